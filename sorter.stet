@@ -1,0 +1,1 @@
+// Decides where each parcel on a loop of tilting trays should drop.
