@@ -1,0 +1,14 @@
+// The reasons why a call can be refused. A refused call changes nothing.
+
+pub table Refusal | message: Str {
+  no_trays        | "the loop needs at least one tray"
+  no_such_tray    | "there is no tray with that number"
+  out_of_step     | "that isn't the tray that should reach the origin next"
+}
+
+Refusal is Shown {
+  fn text(self) -> Text { @message }
+}
+
+// Returns a sentence for the control program's log.
+export fn describe(refusal: Refusal) -> Str { refusal.message }
