@@ -4,6 +4,9 @@ pub table Refusal | message: Str {
   no_trays        | "the loop needs at least one tray"
   no_such_tray    | "there is no tray with that number"
   out_of_step     | "that isn't the tray that should reach the origin next"
+  tray_occupied   | "the tray already has a parcel"
+  tray_empty      | "the tray has no parcel"
+  empty_barcode   | "a barcode can't be empty"
 }
 
 Refusal is Shown {

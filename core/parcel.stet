@@ -1,0 +1,36 @@
+// What is known about a parcel on a tray, and where it should go.
+
+// The control program chooses the numbers, such as one for each depot.
+pub type Destination = Int
+
+// These are bytes and not text, since a scanner can send anything.
+pub type Barcode = List<u8>
+
+// The corrected destination of each barcode that has one.
+pub type Corrections = Map<Barcode, Destination>
+
+pub data Parcel {
+  barcode: Barcode? = none,
+  label_destination: Destination? = none,
+
+  // Two different barcodes were read, so the tray may hold two parcels.
+  is_disputed: Bool = false,
+}
+
+pub fn Parcel.read_label(edit self, barcode: [u8], destination: Destination?) {
+  if @barcode is some(first) and first != barcode {
+    @is_disputed = true
+    return
+  }
+
+  @barcode = copy barcode
+  if destination is not none { @label_destination = destination }
+}
+
+// Returns where the parcel should go now, or none if that isn't known. A correction outranks the
+// label, which still shows the old address each time it passes a scanner.
+pub fn Parcel.destination(self, corrections: Corrections) -> Destination? {
+  if @is_disputed { return none }
+  barcode = try @barcode
+  corrections.get(barcode) else @label_destination
+}
