@@ -4,6 +4,7 @@
 // A panic would abort the control program, so every index and sum has to be proved safe.
 must only panic explicitly
 
+import ./core/chute { Chute, ChutePlan, Contents }
 import ./core/parcel { Corrections, Destination, Parcel }
 import ./core/refusal { Refusal }
 import ./core/track { Track }
@@ -11,19 +12,25 @@ import ./core/track { Track }
 pub data Settings {
   // This is also the number of positions around the loop.
   tray_count: Int,
+
+  // A chute's number is its index here.
+  chutes: List<ChutePlan>,
 }
 
 pub type Sorter {
   track: Track,
+  chutes: List<Chute>,
 
   // The parcel on each tray that has one.
   parcels: Map<Int, Parcel> = Map(),
   corrections: Corrections = Map(),
 }
 
-// Starts with empty trays. `tray_at_origin` is the tray that's now at position 0.
+// Starts with empty trays and no cages. `tray_at_origin` is the tray that's now at position 0.
 export fn Sorter.new(settings: Settings, tray_at_origin: Int) -> Sorter fails Refusal {
-  Sorter { track: Track(settings.tray_count, tray_at_origin) }
+  track = Track(settings.tray_count, tray_at_origin)
+  if settings.chutes.any(plan => not track.has(plan.position)) { fail :no_such_position }
+  Sorter { track, chutes: settings.chutes.map(plan => Chute(plan)) }
 }
 
 // Reports that a parcel was put on a tray. It counts as unread until `read_label` is called.
@@ -59,4 +66,24 @@ export fn Sorter.forget_correction(edit self, barcode: [u8]) -> Bool {
 // Returns where the parcel on a tray should go, or none if that isn't known or there's no parcel.
 export fn Sorter.destination(self, tray: Int) -> Destination? {
   (try @parcels.get(tray)).destination(@corrections)
+}
+
+// Reports that an empty cage was put under a chute. The number is the caller's own, and may be used
+// again once the cage is closed.
+export fn Sorter.open_cage(edit self, chute: Int, cage: Int) fails Refusal {
+  if not 0 <= chute < @chutes.size { fail :no_such_chute }
+  if @chutes.any(other => other.cage?.id == cage) { fail :cage_in_use }
+  @chutes[chute].open_cage(cage)
+}
+
+// Stops tips into a chute's cage, because it has filled up early or someone wants to take it away.
+export fn Sorter.seal_cage(edit self, chute: Int) fails Refusal {
+  if not 0 <= chute < @chutes.size { fail :no_such_chute }
+  @chutes[chute].seal_cage()
+}
+
+// Reports that a chute's cage is being taken away, and returns its contents list.
+export fn Sorter.close_cage(edit self, chute: Int) -> Contents fails Refusal {
+  if not 0 <= chute < @chutes.size { fail :no_such_chute }
+  @chutes[chute].close_cage()
 }

@@ -1,12 +1,17 @@
 // The reasons why a call can be refused. A refused call changes nothing.
 
-pub table Refusal | message: Str {
-  no_trays        | "the loop needs at least one tray"
-  no_such_tray    | "there is no tray with that number"
-  out_of_step     | "that isn't the tray that should reach the origin next"
-  tray_occupied   | "the tray already has a parcel"
-  tray_empty      | "the tray has no parcel"
-  empty_barcode   | "a barcode can't be empty"
+pub table Refusal  | message: Str {
+  no_trays         | "the loop needs at least one tray"
+  no_such_tray     | "there is no tray with that number"
+  out_of_step      | "that isn't the tray that should reach the origin next"
+  tray_occupied    | "the tray already has a parcel"
+  tray_empty       | "the tray has no parcel"
+  empty_barcode    | "a barcode can't be empty"
+  no_such_position | "a chute's position isn't on the loop"
+  no_such_chute    | "there is no chute with that number"
+  cage_present     | "the chute already has a cage"
+  cage_in_use      | "a cage with that number is already under a chute"
+  no_cage          | "the chute has no cage"
 }
 
 Refusal is Shown {

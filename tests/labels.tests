@@ -1,10 +1,8 @@
-import /sorter { Settings, Sorter }
-
-const york = 1
-const leeds = 2
+import /sorter { Sorter }
+import ./hub { leeds, small_hub, york }
 
 fn with_unread_parcel() -> Sorter {
-  var sorter = Sorter(Settings { tray_count: 8 }, 0)
+  var sorter = Sorter(small_hub(), 0)
   sorter.load(0)
   sorter
 }

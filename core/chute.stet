@@ -1,0 +1,64 @@
+// A chute, and the cage that stands under it.
+
+import ./parcel { Barcode, Destination }
+import ./refusal { Refusal }
+
+pub data ChutePlan {
+  // Two chutes may share a position, one on each side of the loop.
+  position: Int,
+
+  // A reserved chute always serves this destination. The others are lent.
+  reserved_for: Destination?,
+}
+
+// A parcel on a cage's list.
+pub data Entry {
+  // This is none only for an unread parcel that fell in by accident.
+  barcode: Barcode?,
+
+  // When its drop was confirmed, the parcel wasn't known to be for this cage's destination.
+  is_misplaced: Bool,
+}
+
+// A cage's contents list, in the order in which the drops were confirmed.
+pub data Contents {
+  cage: Int,
+
+  // This is none if the cage's chute was never given a destination.
+  destination: Destination?,
+  parcels: List<Entry>,
+}
+
+pub data Cage {
+  id: Int,
+  destination: Destination?,
+  parcels: List<Entry> = [],
+
+  // No more tips are ordered into a sealed cage.
+  is_sealed: Bool = false,
+}
+
+pub data Chute {
+  plan: ChutePlan,
+
+  // The destination that the next cage will have.
+  destination: Destination?,
+  cage: Cage? = none,
+}
+
+pub fn Chute.new(plan: ChutePlan) -> Chute { Chute { plan, destination: plan.reserved_for } }
+
+pub fn Chute.open_cage(edit self, id: Int) fails Refusal {
+  if @cage is not none { fail :cage_present }
+  @cage = Cage { id, destination: @destination }
+}
+
+pub fn Chute.seal_cage(edit self) fails Refusal {
+  edit cage = @cage else fail :no_cage
+  cage.is_sealed = true
+}
+
+pub fn Chute.close_cage(edit self) -> Contents fails Refusal {
+  cage = @cage.take() else fail :no_cage
+  Contents { cage: cage.id, destination: cage.destination, parcels: cage.parcels }
+}
