@@ -5,7 +5,7 @@
 must only panic explicitly
 
 import ./core/chute { Chute, ChutePlan, Contents }
-import ./core/parcel { Corrections, Destination, Parcel }
+import ./core/parcel { Corrections, Destination, Exit, Parcel }
 import ./core/refusal { Refusal }
 import ./core/track { Track }
 
@@ -16,6 +16,21 @@ pub data Settings {
   // A chute's number is its index here.
   chutes: List<ChutePlan>,
 }
+
+pub data Tip { tray: Int, exit: Exit }
+
+// What to do now that the loop has moved.
+pub data Orders {
+  // Tip these trays now. Answer each with `confirm_drop`, `tip_failed` or `parcel_lost`.
+  tips: List<Tip>,
+
+  // The chutes whose cages are full or sealed, with nothing falling. Each is repeated until its
+  // cage is closed.
+  cages_to_change: List<Int>,
+}
+
+// A parcel is misplaced if it has landed in a cage that isn't for its current destination.
+pub type Landing = sorted | misplaced
 
 pub type Sorter {
   track: Track,
@@ -30,6 +45,7 @@ pub type Sorter {
 export fn Sorter.new(settings: Settings, tray_at_origin: Int) -> Sorter fails Refusal {
   track = Track(settings.tray_count, tray_at_origin)
   if settings.chutes.any(plan => not track.has(plan.position)) { fail :no_such_position }
+  if settings.chutes.any(plan => plan.cage_capacity < 1) { fail :bad_capacity }
   Sorter { track, chutes: settings.chutes.map(plan => Chute(plan)) }
 }
 
@@ -68,6 +84,82 @@ export fn Sorter.destination(self, tray: Int) -> Destination? {
   (try @parcels.get(tray)).destination(@corrections)
 }
 
+// Reports that the loop has moved on by one tray, which has brought `tray_at_origin` to position 0.
+export fn Sorter.advance(edit self, tray_at_origin: Int) -> Orders fails Refusal {
+  @track.advance(tray_at_origin)
+  tips = @tip_into_cages()
+  Orders { tips, cages_to_change: @cages_to_change() }
+}
+
+fn Sorter.tip_into_cages(edit self) -> List<Tip> {
+  var tips = List<Tip>()
+  for number, edit chute in @chutes {
+    tray = @track.tray_at(chute.plan.position)
+    edit parcel = @parcels.get(tray) else continue
+    if parcel.tip is not none { continue }
+    destination = parcel.destination(@corrections) else continue
+    if not chute.accepts(destination) { continue }
+
+    parcel.tip = :chute(number)
+    chute.falling += 1
+    tips.push(Tip { tray, exit: :chute(number) })
+  }
+
+  tips
+}
+
+fn Sorter.cages_to_change(self) -> List<Int> {
+  var numbers = List<Int>()
+  for number, chute in @chutes {
+    if chute.needs_cage_change() { numbers.push(number) }
+  }
+
+  numbers
+}
+
+// Reports that a tray's parcel has landed. `exit` is where the drop sensor saw it, which is
+// believed even if no tip was ordered there.
+export fn Sorter.confirm_drop(edit self, tray: Int, exit: Exit) -> Landing fails Refusal {
+  if not @track.has(tray) { fail :no_such_tray }
+  parcel = @parcels.get(tray) else fail :tray_empty
+  :chute(chute) = exit
+  if not 0 <= chute < @chutes.size { fail :no_such_chute }
+  belongs = @chutes[chute].receive(parcel.barcode, parcel.destination(@corrections))
+
+  @unload(tray)
+  if belongs { :sorted } else { :misplaced }
+}
+
+// Reports that a tip didn't happen, and the parcel is still on its tray.
+export fn Sorter.tip_failed(edit self, tray: Int) fails Refusal {
+  if not @track.has(tray) { fail :no_such_tray }
+  parcel = @parcels.get(tray) else fail :tray_empty
+  if parcel.tip is none { fail :no_tip }
+  @end_tip(tray)
+}
+
+// Reports that a parcel has left its tray with no confirmed drop, as when it falls off or is lifted
+// off by hand. It goes on no list.
+export fn Sorter.parcel_lost(edit self, tray: Int) fails Refusal {
+  if not @track.has(tray) { fail :no_such_tray }
+  if not @parcels.has(tray) { fail :tray_empty }
+  @unload(tray)
+}
+
+fn Sorter.unload(edit self, tray: Int) {
+  @end_tip(tray)
+  _ = @parcels.swap_remove(tray)
+}
+
+// Gives back the place that a tray's tip was holding, if it has one.
+fn Sorter.end_tip(edit self, tray: Int) {
+  edit parcel = @parcels.get(tray) else return
+  match parcel.tip.take() {
+    some(:chute(chute)) => @chutes[chute].falling -= 1
+    none => {}
+  }
+}
+
 // Reports that an empty cage was put under a chute. The number is the caller's own, and may be used
 // again once the cage is closed.
 export fn Sorter.open_cage(edit self, chute: Int, cage: Int) fails Refusal {
@@ -82,7 +174,9 @@ export fn Sorter.seal_cage(edit self, chute: Int) fails Refusal {
   @chutes[chute].seal_cage()
 }
 
-// Reports that a chute's cage is being taken away, and returns its contents list.
+// Reports that a chute's cage is being taken away, and returns its contents list. It's refused
+// while a parcel is falling toward the cage, so seal the cage first, and wait for
+// `cages_to_change`.
 export fn Sorter.close_cage(edit self, chute: Int) -> Contents fails Refusal {
   if not 0 <= chute < @chutes.size { fail :no_such_chute }
   @chutes[chute].close_cage()

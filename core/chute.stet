@@ -9,6 +9,9 @@ pub data ChutePlan {
 
   // A reserved chute always serves this destination. The others are lent.
   reserved_for: Destination?,
+
+  // The most parcels that are tipped into one cage.
+  cage_capacity: Int,
 }
 
 // A parcel on a cage's list.
@@ -44,9 +47,37 @@ pub data Chute {
   // The destination that the next cage will have.
   destination: Destination?,
   cage: Cage? = none,
+
+  // The tips toward this chute that haven't been answered. Each holds a place in the cage.
+  falling: Size = 0,
 }
 
 pub fn Chute.new(plan: ChutePlan) -> Chute { Chute { plan, destination: plan.reserved_for } }
+
+// Returns how many more tips the cage can take.
+pub fn Chute.room(self) -> Int {
+  cage = @cage else return 0
+  if cage.is_sealed { return 0 }
+  max(@plan.cage_capacity - cage.parcels.size - @falling, 0)
+}
+
+pub fn Chute.accepts(self, destination: Destination) -> Bool {
+  @room() > 0 and @cage?.destination == destination
+}
+
+// Returns whether the cage takes no more parcels, and can be closed.
+pub fn Chute.needs_cage_change(self) -> Bool {
+  @cage is not none and @room() == 0 and @falling == 0
+}
+
+// Lists a parcel that has landed in the cage, and returns whether it belongs there.
+pub fn Chute.receive(edit self, take barcode: Barcode?, destination: Destination?) -> Bool
+    fails Refusal {
+  edit cage = @cage else fail :no_cage
+  belongs = destination is not none and destination == cage.destination
+  cage.parcels.push(Entry { barcode, is_misplaced: not belongs })
+  belongs
+}
 
 pub fn Chute.open_cage(edit self, id: Int) fails Refusal {
   if @cage is not none { fail :cage_present }
@@ -59,6 +90,9 @@ pub fn Chute.seal_cage(edit self) fails Refusal {
 }
 
 pub fn Chute.close_cage(edit self) -> Contents fails Refusal {
+  // A parcel that's falling may yet land in this cage, and would be missing from its list.
+  if @falling > 0 { fail :still_falling }
+
   cage = @cage.take() else fail :no_cage
   Contents { cage: cage.id, destination: cage.destination, parcels: cage.parcels }
 }

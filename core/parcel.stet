@@ -9,12 +9,18 @@ pub type Barcode = List<u8>
 // The corrected destination of each barcode that has one.
 pub type Corrections = Map<Barcode, Destination>
 
+// A place where a parcel can leave the loop.
+pub type Exit = chute(Int)
+
 pub data Parcel {
   barcode: Barcode? = none,
   label_destination: Destination? = none,
 
   // Two different barcodes were read, so the tray may hold two parcels.
   is_disputed: Bool = false,
+
+  // The tip that was ordered and hasn't been answered. Meanwhile the parcel counts as falling.
+  tip: Exit? = none,
 }
 
 pub fn Parcel.read_label(edit self, barcode: [u8], destination: Destination?) {

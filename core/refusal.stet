@@ -12,6 +12,9 @@ pub table Refusal  | message: Str {
   cage_present     | "the chute already has a cage"
   cage_in_use      | "a cage with that number is already under a chute"
   no_cage          | "the chute has no cage"
+  bad_capacity     | "a capacity is too small"
+  no_tip           | "the tray has no tip waiting for an answer"
+  still_falling    | "a tip toward the cage is still waiting for an answer"
 }
 
 Refusal is Shown {

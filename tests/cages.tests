@@ -34,3 +34,9 @@ test "a chute has to be on the loop" {
   settings.chutes[1].position = each(-1, 8)
   expect Sorter(settings, 0) fails :no_such_position
 }
+
+test "a cage has to hold something" {
+  var settings = small_hub()
+  settings.chutes[1].cage_capacity = 0
+  expect Sorter(settings, 0) fails :bad_capacity
+}

@@ -1,0 +1,106 @@
+import /core/chute { Contents, Entry }
+import ./hub { Hub, into, leeds, small_hub, york }
+
+fn entry(barcode: Str, is_misplaced: Bool = false) -> Entry {
+  Entry { barcode: copy barcode.bytes, is_misplaced }
+}
+
+// Returns a hub that has just ordered parcel A, on tray 0, into York's cage.
+fn with_falling_parcel() -> Hub {
+  var hub = Hub(small_hub())
+  hub.put(0, "A", york)
+  expect hub.run(2) == [into(0, tray: 0)]
+  hub
+}
+
+test "a parcel is tipped as it reaches its own cage, and is listed once its drop is confirmed" {
+  var hub = Hub(small_hub())
+  hub.put(0, "A", leeds)
+  expect hub.run(3) == []
+  expect hub.run(1) == [into(1, tray: 0)]
+  expect hub.sorter.confirm_drop(0, :chute(1)) == :sorted
+  expect hub.sorter.confirm_drop(0, :chute(1)) fails :tray_empty
+  expect hub.sorter.close_cage(1)
+    == Contents { cage: 101, destination: leeds, parcels: [entry("A")] }
+}
+
+test "a correction redirects a parcel that's already on the loop" {
+  var hub = Hub(small_hub())
+  hub.put(0, "A", york)
+  expect hub.run(1) == []
+  _ = hub.sorter.correct_address("A", leeds)
+  expect hub.run(3) == [into(1, tray: 0)]
+}
+
+test "nothing is tipped at a chute whose cage is sealed or missing" {
+  var hub = Hub(small_hub())
+  hub.put(0, "A", york)
+  if each(false, true) { hub.sorter.seal_cage(0) } else { _ = hub.sorter.close_cage(0) }
+  expect hub.run(8) == []
+}
+
+test "falling parcels fill a cage, which is due for a change once they have landed" {
+  var hub = Hub(small_hub())
+  for tray in 0..3 { hub.put(tray, "P{tray}", york) }
+  expect hub.run(4) == [into(0, tray: 0), into(0, tray: 1)]
+
+  _ = hub.sorter.confirm_drop(1, :chute(0))
+  expect hub.step().cages_to_change == []
+  expect hub.sorter.close_cage(0) fails :still_falling
+
+  _ = hub.sorter.confirm_drop(0, :chute(0))
+  expect hub.step().cages_to_change == [0] and hub.step().cages_to_change == [0]
+  expect hub.sorter.close_cage(0).parcels == [entry("P1"), entry("P0")]
+
+  hub.sorter.open_cage(0, 200)
+  expect hub.run(5) == [into(0, tray: 2)]
+}
+
+test "a sealed cage still lists the parcel that was falling" {
+  var hub = with_falling_parcel()
+  hub.sorter.seal_cage(0)
+  expect hub.sorter.confirm_drop(0, :chute(0)) == :sorted
+  expect hub.sorter.close_cage(0).parcels == [entry("A")]
+}
+
+test "a tip is ordered again only after it has failed" {
+  var hub = with_falling_parcel()
+  expect hub.run(8) == []
+  hub.sorter.tip_failed(0)
+  expect hub.sorter.tip_failed(0) fails :no_tip
+  expect hub.run(8) == [into(0, tray: 0)]
+}
+
+test "a parcel that didn't drop, or was lost, is on no list" {
+  var hub = with_falling_parcel()
+  if each(false, true) { hub.sorter.tip_failed(0) } else { hub.sorter.parcel_lost(0) }
+  expect hub.sorter.close_cage(0).parcels == []
+}
+
+test "a parcel that lands in the wrong cage is listed there, as misplaced" {
+  var hub = with_falling_parcel()
+  expect hub.sorter.confirm_drop(0, :chute(1)) == :misplaced
+  expect hub.sorter.close_cage(0).parcels == []
+  expect hub.sorter.close_cage(1).parcels == [entry("A", is_misplaced: true)]
+}
+
+test "of two chutes that face each other, only one gets the parcel" {
+  var settings = small_hub()
+  settings.chutes[1] = settings.chutes[0]
+  var hub = Hub(settings)
+  hub.put(0, "A", york)
+  expect hub.run(2) == [into(0, tray: 0)]
+}
+
+test "answers that make no sense are refused, and the tip still waits" {
+  var hub = with_falling_parcel()
+  _ = hub.sorter.close_cage(1)
+  expect hub.sorter.confirm_drop(0, :chute(1)) fails :no_cage
+  expect hub.sorter.confirm_drop(0, :chute(each(-1, 2))) fails :no_such_chute
+  expect hub.sorter.confirm_drop(8, :chute(0)) fails :no_such_tray
+  expect hub.sorter.tip_failed(8) fails :no_such_tray
+  expect hub.sorter.tip_failed(1) fails :tray_empty
+  expect hub.sorter.parcel_lost(8) fails :no_such_tray
+  expect hub.sorter.parcel_lost(1) fails :tray_empty
+  expect hub.sorter.close_cage(0) fails :still_falling
+}
