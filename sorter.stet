@@ -5,6 +5,7 @@
 must only panic explicitly
 
 import ./core/chute { Chute, ChutePlan, Contents }
+import ./core/manual { Manual, ManualPlan }
 import ./core/parcel { Corrections, Destination, Exit, Parcel }
 import ./core/refusal { Refusal }
 import ./core/track { Track }
@@ -15,14 +16,26 @@ pub data Settings {
 
   // A chute's number is its index here.
   chutes: List<ChutePlan>,
+  manual: ManualPlan,
 }
 
 pub data Tip { tray: Int, exit: Exit }
+
+// Why a parcel stays on the loop. With `manual_full`, it has had all its laps.
+pub type Reason = unread | no_cage_yet | manual_full
+
+pub data AnotherLap { tray: Int, reason: Reason }
 
 // What to do now that the loop has moved.
 pub data Orders {
   // Tip these trays now. Answer each with `confirm_drop`, `tip_failed` or `parcel_lost`.
   tips: List<Tip>,
+
+  // The parcel that's passing the manual chute, if it goes around again.
+  another_lap: AnotherLap?,
+
+  // The trays that have gone a whole lap since their tips were ordered, and still need an answer.
+  unanswered: List<Int>,
 
   // The chutes whose cages are full or sealed, with nothing falling. Each is repeated until its
   // cage is closed.
@@ -30,11 +43,12 @@ pub data Orders {
 }
 
 // A parcel is misplaced if it has landed in a cage that isn't for its current destination.
-pub type Landing = sorted | misplaced
+pub type Landing = sorted | misplaced | manual
 
 pub type Sorter {
   track: Track,
   chutes: List<Chute>,
+  manual: Manual,
 
   // The parcel on each tray that has one.
   parcels: Map<Int, Parcel> = Map(),
@@ -44,9 +58,14 @@ pub type Sorter {
 // Starts with empty trays and no cages. `tray_at_origin` is the tray that's now at position 0.
 export fn Sorter.new(settings: Settings, tray_at_origin: Int) -> Sorter fails Refusal {
   track = Track(settings.tray_count, tray_at_origin)
+  if not track.has(settings.manual.position) { fail :no_such_position }
   if settings.chutes.any(plan => not track.has(plan.position)) { fail :no_such_position }
   if settings.chutes.any(plan => plan.cage_capacity < 1) { fail :bad_capacity }
-  Sorter { track, chutes: settings.chutes.map(plan => Chute(plan)) }
+  Sorter {
+    track,
+    chutes: settings.chutes.map(plan => Chute(plan)),
+    manual: Manual(settings.manual),
+  }
 }
 
 // Reports that a parcel was put on a tray. It counts as unread until `read_label` is called.
@@ -87,9 +106,33 @@ export fn Sorter.destination(self, tray: Int) -> Destination? {
 // Reports that the loop has moved on by one tray, which has brought `tray_at_origin` to position 0.
 export fn Sorter.advance(edit self, tray_at_origin: Int) -> Orders fails Refusal {
   @track.advance(tray_at_origin)
-  tips = @tip_into_cages()
-  Orders { tips, cages_to_change: @cages_to_change() }
+  unanswered = @unanswered_tips()
+
+  var tips = @tip_into_cages(), another_lap: AnotherLap? = none
+  tray = @track.tray_at(@manual.plan.position)
+  match @end_lap(tray) {
+    :tipped => tips.push(Tip { tray, exit: :manual })
+    :goes_around(reason) => another_lap = AnotherLap { tray, reason }
+    :nothing_to_decide => {}
+  }
+
+  Orders { tips, another_lap, unanswered, cages_to_change: @cages_to_change() }
 }
+
+// Returns the trays that are back at the exit where their tips were ordered.
+fn Sorter.unanswered_tips(self) -> List<Int> {
+  var trays = List<Int>()
+  for number, chute in @chutes {
+    tray = @track.tray_at(chute.plan.position)
+    if @tip_of(tray) == :chute(number) { trays.push(tray) }
+  }
+
+  tray = @track.tray_at(@manual.plan.position)
+  if @tip_of(tray) == :manual { trays.push(tray) }
+  trays
+}
+
+fn Sorter.tip_of(self, tray: Int) -> Exit? { (try @parcels.get(tray)).tip }
 
 fn Sorter.tip_into_cages(edit self) -> List<Tip> {
   var tips = List<Tip>()
@@ -108,6 +151,27 @@ fn Sorter.tip_into_cages(edit self) -> List<Tip> {
   tips
 }
 
+type LapEnd = tipped | goes_around(Reason) | nothing_to_decide
+
+// Deals with the tray that has reached the manual chute.
+fn Sorter.end_lap(edit self, tray: Int) -> LapEnd {
+  edit parcel = @parcels.get(tray) else return :nothing_to_decide
+
+  // A falling parcel's lap counts too, since its tip may turn out to have failed.
+  parcel.laps += 1
+  if parcel.tip is not none { return :nothing_to_decide }
+
+  has_destination = parcel.destination(@corrections) is not none
+  if not @manual.is_due(parcel, has_destination) {
+    return :goes_around(if has_destination { :no_cage_yet } else { :unread })
+  }
+
+  if not @manual.has_room() { return :goes_around(:manual_full) }
+  parcel.tip = :manual
+  @manual.falling += 1
+  :tipped
+}
+
 fn Sorter.cages_to_change(self) -> List<Int> {
   var numbers = List<Int>()
   for number, chute in @chutes {
@@ -122,12 +186,20 @@ fn Sorter.cages_to_change(self) -> List<Int> {
 export fn Sorter.confirm_drop(edit self, tray: Int, exit: Exit) -> Landing fails Refusal {
   if not @track.has(tray) { fail :no_such_tray }
   parcel = @parcels.get(tray) else fail :tray_empty
-  :chute(chute) = exit
-  if not 0 <= chute < @chutes.size { fail :no_such_chute }
-  belongs = @chutes[chute].receive(parcel.barcode, parcel.destination(@corrections))
+  landing: Landing = match exit {
+    :chute(chute) => {
+      if not 0 <= chute < @chutes.size { fail :no_such_chute }
+      belongs = @chutes[chute].receive(parcel.barcode, parcel.destination(@corrections))
+      if belongs { :sorted } else { :misplaced }
+    }
+    :manual => {
+      @manual.held += 1
+      :manual
+    }
+  }
 
   @unload(tray)
-  if belongs { :sorted } else { :misplaced }
+  landing
 }
 
 // Reports that a tip didn't happen, and the parcel is still on its tray.
@@ -156,6 +228,7 @@ fn Sorter.end_tip(edit self, tray: Int) {
   edit parcel = @parcels.get(tray) else return
   match parcel.tip.take() {
     some(:chute(chute)) => @chutes[chute].falling -= 1
+    some(:manual) => @manual.falling -= 1
     none => {}
   }
 }
@@ -181,3 +254,6 @@ export fn Sorter.close_cage(edit self, chute: Int) -> Contents fails Refusal {
   if not 0 <= chute < @chutes.size { fail :no_such_chute }
   @chutes[chute].close_cage()
 }
+
+// Reports that the staff have taken some parcels out of manual handling, which makes room for more.
+export fn Sorter.clear_manual(edit self, count: Int) fails Refusal { @manual.clear(count) }

@@ -10,7 +10,7 @@ pub type Barcode = List<u8>
 pub type Corrections = Map<Barcode, Destination>
 
 // A place where a parcel can leave the loop.
-pub type Exit = chute(Int)
+pub type Exit = chute(Int) | manual
 
 pub data Parcel {
   barcode: Barcode? = none,
@@ -18,6 +18,9 @@ pub data Parcel {
 
   // Two different barcodes were read, so the tray may hold two parcels.
   is_disputed: Bool = false,
+
+  // How many times it has reached the manual chute.
+  laps: Size = 0,
 
   // The tip that was ordered and hasn't been answered. Meanwhile the parcel counts as falling.
   tip: Exit? = none,

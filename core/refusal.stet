@@ -15,6 +15,8 @@ pub table Refusal  | message: Str {
   bad_capacity     | "a capacity is too small"
   no_tip           | "the tray has no tip waiting for an answer"
   still_falling    | "a tip toward the cage is still waiting for an answer"
+  bad_laps         | "max_unread_laps has to be from 1 to max_laps"
+  bad_count        | "manual handling doesn't hold that many parcels"
 }
 
 Refusal is Shown {

@@ -1,13 +1,15 @@
 // A small hub that the tests share.
 
 import /core/chute { ChutePlan }
+import /core/manual { ManualPlan }
 import /sorter { Orders, Settings, Sorter, Tip }
 
 pub const york = 1
 pub const leeds = 2
+pub const hull = 3
 
-// Eight trays, with a chute for York at position 2 and one for Leeds at position 4. A cage holds
-// two.
+// Eight trays, with a chute for York at position 2 and one for Leeds at position 4. Hull has no
+// chute. Every exit holds two.
 pub fn small_hub() -> Settings {
   Settings {
     tray_count: 8,
@@ -15,6 +17,7 @@ pub fn small_hub() -> Settings {
       ChutePlan { position: 2, reserved_for: york, cage_capacity: 2 },
       ChutePlan { position: 4, reserved_for: leeds, cage_capacity: 2 },
     ],
+    manual: ManualPlan { position: 6, capacity: 2, max_laps: 3, max_unread_laps: 2 },
   }
 }
 
@@ -47,3 +50,5 @@ pub fn Hub.run(edit self, moves: Int) -> List<Tip> {
 }
 
 pub fn into(chute: Int, tray: Int) -> Tip { Tip { tray, exit: :chute(chute) } }
+
+pub fn into_manual(tray: Int) -> Tip { Tip { tray, exit: :manual } }
