@@ -86,10 +86,31 @@ export fn Sorter.read_label(edit self, tray: Int, barcode: [u8], destination: De
 }
 
 // Gives a barcode a destination that outranks its label, until `forget_correction`. The parcel
-// needn't have been loaded yet.
-export fn Sorter.correct_address(edit self, barcode: [u8], destination: Destination) fails Refusal {
+// needn't have been loaded yet. Returns the cages for which this comes too late: those for another
+// destination that the parcel is in or falling toward. Closed cages aren't searched.
+export fn Sorter.correct_address(edit self, barcode: [u8], destination: Destination) -> List<Int>
+    fails Refusal {
   if barcode.is_empty() { fail :empty_barcode }
   @corrections[barcode] = destination
+  @wrong_cages(barcode, destination)
+}
+
+fn Sorter.wrong_cages(self, barcode: [u8], destination: Destination) -> List<Int> {
+  var falling_toward = List<Exit>()
+  for _, parcel in @parcels {
+    if parcel.tip is some(exit) and parcel.barcode == barcode { falling_toward.push(exit) }
+  }
+
+  var cages = List<Int>()
+  for number, chute in @chutes {
+    cage = chute.cage else continue
+    if cage.destination == destination { continue }
+    if falling_toward.has(:chute(number)) or cage.parcels.any(entry => entry.barcode == barcode) {
+      cages.push(cage.id)
+    }
+  }
+
+  cages
 }
 
 // Frees a correction that's no longer needed, so that the label counts again. Returns whether there

@@ -27,7 +27,7 @@ test "a later reading replaces the destination, unless it has none" {
 test "a correction outranks the label, whichever comes first, until it's forgotten" {
   var sorter = with_unread_parcel()
   if each(false, true) { sorter.read_label(0, "A", york) }
-  sorter.correct_address("A", leeds)
+  _ = sorter.correct_address("A", leeds)
   sorter.read_label(0, "A", york)
   expect sorter.destination(0) == leeds
 
@@ -38,7 +38,7 @@ test "a correction outranks the label, whichever comes first, until it's forgott
 test "a correction leaves other barcodes alone" {
   var sorter = with_unread_parcel()
   sorter.read_label(0, "A", york)
-  sorter.correct_address("AB", leeds)
+  _ = sorter.correct_address("AB", leeds)
   expect sorter.destination(0) == york
 }
 
@@ -47,7 +47,7 @@ test "a tray with two barcodes has no destination, whatever is reported later" {
   sorter.read_label(0, "A", york)
   sorter.read_label(0, "B", york)
   sorter.read_label(0, "A", york)
-  sorter.correct_address("A", leeds)
+  _ = sorter.correct_address("A", leeds)
   expect sorter.destination(0) is none
 }
 

@@ -84,6 +84,34 @@ test "a parcel that lands in the wrong cage is listed there, as misplaced" {
   expect hub.sorter.close_cage(1).parcels == [entry("A", is_misplaced: true)]
 }
 
+test "a correction that's too late names the cage" {
+  var hub = with_falling_parcel()
+  if each(false, true) { _ = hub.sorter.confirm_drop(0, :chute(0)) }
+  expect hub.sorter.correct_address("B", leeds) == []
+  expect hub.sorter.correct_address("A", york) == []
+  expect hub.sorter.correct_address("A", leeds) == [100]
+}
+
+test "a parcel that's corrected as it falls is listed as misplaced" {
+  var hub = with_falling_parcel()
+  _ = hub.sorter.correct_address("A", leeds)
+  expect hub.sorter.confirm_drop(0, :chute(0)) == :misplaced
+  expect hub.sorter.close_cage(0).parcels == [entry("A", is_misplaced: true)]
+}
+
+test "a late correction still counts if the tip fails, or the parcel is loaded again" {
+  var hub = with_falling_parcel()
+  _ = hub.sorter.correct_address("A", leeds)
+  if each(false, true) {
+    hub.sorter.tip_failed(0)
+  } else {
+    _ = hub.sorter.confirm_drop(0, :chute(0))
+    hub.put(0, "A", york)
+  }
+
+  expect hub.run(2) == [into(1, tray: 0)]
+}
+
 test "of two chutes that face each other, only one gets the parcel" {
   var settings = small_hub()
   settings.chutes[1] = settings.chutes[0]
