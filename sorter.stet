@@ -5,6 +5,7 @@
 must only panic explicitly
 
 import ./core/chute { Chute, ChutePlan, Contents }
+import ./core/lending { LendingPlan, Loan }
 import ./core/manual { Manual, ManualPlan }
 import ./core/parcel { Corrections, Destination, Exit, Parcel }
 import ./core/refusal { Refusal }
@@ -17,6 +18,7 @@ pub data Settings {
   // A chute's number is its index here.
   chutes: List<ChutePlan>,
   manual: ManualPlan,
+  lending: LendingPlan,
 }
 
 pub data Tip { tray: Int, exit: Exit }
@@ -37,6 +39,10 @@ pub data Orders {
   // The trays that have gone a whole lap since their tips were ordered, and still need an answer.
   unanswered: List<Int>,
 
+  // The chute that changes destination now. Its cage changes with it if that's unused, and is
+  // otherwise sealed, so that it comes up in `cages_to_change`.
+  loan: Loan?,
+
   // The chutes whose cages are full or sealed, with nothing falling. Each is repeated until its
   // cage is closed.
   cages_to_change: List<Int>,
@@ -49,6 +55,7 @@ pub type Sorter {
   track: Track,
   chutes: List<Chute>,
   manual: Manual,
+  lending: LendingPlan,
 
   // The parcel on each tray that has one.
   parcels: Map<Int, Parcel> = Map(),
@@ -61,10 +68,12 @@ export fn Sorter.new(settings: Settings, tray_at_origin: Int) -> Sorter fails Re
   if not track.has(settings.manual.position) { fail :no_such_position }
   if settings.chutes.any(plan => not track.has(plan.position)) { fail :no_such_position }
   if settings.chutes.any(plan => plan.cage_capacity < 1) { fail :bad_capacity }
+  settings.lending.check()
   Sorter {
     track,
     chutes: settings.chutes.map(plan => Chute(plan)),
     manual: Manual(settings.manual),
+    lending: settings.lending,
   }
 }
 
@@ -127,6 +136,7 @@ export fn Sorter.destination(self, tray: Int) -> Destination? {
 // Reports that the loop has moved on by one tray, which has brought `tray_at_origin` to position 0.
 export fn Sorter.advance(edit self, tray_at_origin: Int) -> Orders fails Refusal {
   @track.advance(tray_at_origin)
+  for edit chute in @chutes { chute.note_movement(is_new_lap: tray_at_origin == 0) }
   unanswered = @unanswered_tips()
 
   var tips = @tip_into_cages(), another_lap: AnotherLap? = none
@@ -137,7 +147,8 @@ export fn Sorter.advance(edit self, tray_at_origin: Int) -> Orders fails Refusal
     :nothing_to_decide => {}
   }
 
-  Orders { tips, another_lap, unanswered, cages_to_change: @cages_to_change() }
+  loan = @lend_chute()
+  Orders { tips, another_lap, unanswered, loan, cages_to_change: @cages_to_change() }
 }
 
 // Returns the trays that are back at the exit where their tips were ordered.
@@ -166,6 +177,7 @@ fn Sorter.tip_into_cages(edit self) -> List<Tip> {
 
     parcel.tip = :chute(number)
     chute.falling += 1
+    chute.recent_tips += 1
     tips.push(Tip { tray, exit: :chute(number) })
   }
 
@@ -191,6 +203,24 @@ fn Sorter.end_lap(edit self, tray: Int) -> LapEnd {
   parcel.tip = :manual
   @manual.falling += 1
   :tipped
+}
+
+fn Sorter.lend_chute(edit self) -> Loan? {
+  loan = try @lending.choose(@chutes, @waiting())
+  @chutes[loan.chute].lend(loan.destination)
+  loan
+}
+
+// Counts the parcels that are riding the loop for each destination.
+fn Sorter.waiting(self) -> Map<Destination, Size> {
+  var counts = Map<Destination, Size>()
+  for _, parcel in @parcels {
+    if parcel.tip is none and parcel.destination(@corrections) is some(destination) {
+      counts.get_or_insert(destination, 0) += 1
+    }
+  }
+
+  counts
 }
 
 fn Sorter.cages_to_change(self) -> List<Int> {

@@ -50,6 +50,12 @@ pub data Chute {
 
   // The tips toward this chute that haven't been answered. Each holds a place in the cage.
   falling: Size = 0,
+
+  // The tips since it was last lent. This is halved once a lap, so that old tips fade.
+  recent_tips: Size = 0,
+
+  // For how many movements in a row it has had no room.
+  moves_blocked: Size = 0,
 }
 
 pub fn Chute.new(plan: ChutePlan) -> Chute { Chute { plan, destination: plan.reserved_for } }
@@ -68,6 +74,28 @@ pub fn Chute.accepts(self, destination: Destination) -> Bool {
 // Returns whether the cage takes no more parcels, and can be closed.
 pub fn Chute.needs_cage_change(self) -> Bool {
   @cage is not none and @room() == 0 and @falling == 0
+}
+
+// Returns whether no parcel is in the cage or falling toward it.
+pub fn Chute.is_unused(self) -> Bool { @falling == 0 and @cage?.parcels.size == 0 }
+
+// A chute that's waiting for a cage may be out of service, so it's left until it has one.
+pub fn Chute.can_be_lent(self) -> Bool { @plan.reserved_for is none and @room() > 0 }
+
+// An unused cage changes destination with its chute. Any other is sealed, and keeps its own.
+pub fn Chute.lend(edit self, destination: Destination) {
+  is_unused = @is_unused()
+  if edit @cage is some(cage) {
+    if is_unused { cage.destination = destination } else { cage.is_sealed = true }
+  }
+
+  @destination = destination
+  @recent_tips = 0
+}
+
+pub fn Chute.note_movement(edit self, is_new_lap: Bool) {
+  if @room() > 0 { @moves_blocked = 0 } else { @moves_blocked += 1 }
+  if is_new_lap { @recent_tips /= 2 }
 }
 
 // Lists a parcel that has landed in the cage, and returns whether it belongs there.

@@ -17,6 +17,7 @@ pub table Refusal  | message: Str {
   still_falling    | "a tip toward the cage is still waiting for an answer"
   bad_laps         | "max_unread_laps has to be from 1 to max_laps"
   bad_count        | "manual handling doesn't hold that many parcels"
+  bad_lending      | "busy_threshold and cage_change_moves have to be at least 1"
 }
 
 Refusal is Shown {

@@ -1,6 +1,7 @@
 // A small hub that the tests share.
 
 import /core/chute { ChutePlan }
+import /core/lending { LendingPlan }
 import /core/manual { ManualPlan }
 import /sorter { Orders, Settings, Sorter, Tip }
 
@@ -18,6 +19,7 @@ pub fn small_hub() -> Settings {
       ChutePlan { position: 4, reserved_for: leeds, cage_capacity: 2 },
     ],
     manual: ManualPlan { position: 6, capacity: 2, max_laps: 3, max_unread_laps: 2 },
+    lending: LendingPlan { busy_threshold: 3, cage_change_moves: 10 },
   }
 }
 

@@ -1,0 +1,133 @@
+import /core/chute { ChutePlan }
+import /core/lending { Loan }
+import /sorter { Settings, Sorter }
+import ./hub { Hub, hull, into, leeds, small_hub, york }
+
+// Forty trays, and chutes from position 30 on, so that parcels can wait a while. A cage holds five.
+fn with_chutes(reservations: [Int?]) -> Settings {
+  var settings = Settings { ..small_hub(), tray_count: 40, chutes: [] }
+  settings.manual.position = 39
+  for number, reserved_for in reservations {
+    settings.chutes.push(ChutePlan { position: 30 + number, reserved_for, cage_capacity: 5 })
+  }
+
+  settings
+}
+
+// Loads a parcel at the origin with each movement, and returns the loans that were made.
+fn feed(edit hub: Hub, destination: Int, count: Int) -> List<Loan> {
+  var loans = List<Loan>()
+  for _ in 0..count {
+    hub.put(hub.at_origin, "P{hub.at_origin}", destination)
+    loans += wait(edit hub, 1)
+  }
+
+  loans
+}
+
+// Moves the loop, confirms every tip, and returns the loans that were made.
+fn wait(edit hub: Hub, moves: Int) -> List<Loan> {
+  var loans = List<Loan>()
+  for _ in 0..moves {
+    orders = hub.step()
+    for tip in orders.tips { _ = hub.sorter.confirm_drop(tip.tray, tip.exit) }
+    if orders.loan is some(loan) { loans.push(loan) }
+  }
+
+  loans
+}
+
+fn lent(chute: Int, to: Int) -> List<Loan> { [Loan { chute, destination: to }] }
+
+test "a free chute goes to the first parcel that needs one" {
+  var hub = Hub(with_chutes([york, none]))
+  expect feed(edit hub, york, 1) == []
+  expect feed(edit hub, hull, 1) == lent(1, to: hull)
+  expect hub.run(30) == [into(0, tray: 0), into(1, tray: 1)]
+}
+
+test "a reserved chute is never lent" {
+  var hub = Hub(with_chutes([york]))
+  expect feed(edit hub, hull, 20) == []
+}
+
+test "a destination with more than a cageful waiting gets a second chute" {
+  var hub = Hub(with_chutes([york, none]))
+  expect feed(edit hub, york, 5) == []
+  expect feed(edit hub, york, 1) == lent(1, to: york)
+}
+
+test "an empty cage changes destination only for more parcels than are waiting for it" {
+  var hub = Hub(with_chutes([none]))
+  expect feed(edit hub, york, 2) == lent(0, to: york)
+  expect feed(edit hub, hull, 2) == []
+  expect feed(edit hub, hull, 1) == lent(0, to: hull)
+  expect wait(edit hub, 20) == []
+  expect hub.sorter.close_cage(0).destination == hull
+}
+
+test "a part-filled cage is closed for a busy destination, and keeps its own" {
+  var hub = Hub(with_chutes([none, none]))
+  _ = feed(edit hub, york, 1) + feed(edit hub, leeds, 2) + wait(edit hub, 80)
+
+  // Both are idle, so it's the fuller one that goes. One chute is enough.
+  expect feed(edit hub, hull, 2) == []
+  expect feed(edit hub, hull, 1) == lent(1, to: hull)
+  expect hub.step().cages_to_change == [1]
+  expect feed(edit hub, hull, 2) == []
+
+  contents = hub.sorter.close_cage(1)
+  expect contents.destination == leeds and contents.parcels.size == 2
+  hub.sorter.open_cage(1, 200)
+  expect wait(edit hub, 35) == []
+  expect hub.sorter.close_cage(1).parcels.size == 5
+}
+
+test "a cage keeps its destination while its first parcel is falling" {
+  var hub = Hub(with_chutes([none]))
+  _ = feed(edit hub, york, 1)
+  expect hub.run(29) == [into(0, tray: 0)]
+  expect feed(edit hub, hull, 4) == lent(0, to: hull)
+  expect hub.sorter.confirm_drop(0, :chute(0)) == :sorted
+  expect hub.sorter.close_cage(0).destination == york
+}
+
+test "a chute that has just been busy is harder to take" {
+  var hub = Hub(with_chutes([none]))
+  _ = feed(edit hub, york, 2) + wait(edit hub, 30)
+  expect feed(edit hub, hull, 4) == []
+  expect feed(edit hub, hull, 1) == lent(0, to: hull)
+}
+
+test "a destination borrows another chute when its cage change is late" {
+  var hub = Hub(with_chutes([york, none]))
+  hub.sorter.seal_cage(0)
+  expect feed(edit hub, york, 1) + wait(edit hub, 9) == []
+  expect wait(edit hub, 1) == lent(1, to: york)
+}
+
+test "a chute with no cage isn't lent" {
+  var hub = Hub(with_chutes([none]))
+  _ = hub.sorter.close_cage(0)
+  expect feed(edit hub, york, 10) == []
+}
+
+test "cages may be as large as a number can say" {
+  var settings = with_chutes([york, york, none])
+  for edit plan in settings.chutes { plan.cage_capacity = Int.max_value() }
+  settings.lending.busy_threshold = Int.max_value()
+  var hub = Hub(settings)
+  expect feed(edit hub, york, 3) + feed(edit hub, hull, 3) == lent(2, to: hull)
+  expect wait(edit hub, 40) + feed(edit hub, leeds, 20) == []
+}
+
+test "a plan for lending that makes no sense is refused" {
+  var settings = small_hub()
+  if each(false, true) {
+    settings.lending.busy_threshold = 0
+  } else {
+    settings.lending.cage_change_moves = 0
+  }
+
+  expect Sorter(settings, 0) fails :bad_lending
+}
