@@ -1,0 +1,269 @@
+// Runs random shifts on small hubs, beside a model of the physical hub that's written from the
+// spec. The model learns the sorter's decisions only from its orders, and checks each one.
+
+import random
+import /core/chute { ChutePlan, Entry }
+import /core/lending { LendingPlan }
+import /core/manual { ManualPlan }
+import /core/parcel { Exit }
+import /sorter { Settings, Sorter, Tip }
+
+data Item {
+  barcodes: List<Text> = [],
+  label: Int? = none,
+  ordered_to: Exit? = none,
+  distance: Int = 0,
+  manual_passes: Int = 0,
+
+  // It has met a full manual chute, or has had a tip that wasn't answered in time or failed.
+  was_held_up: Bool = false,
+}
+
+data Tray { number: Int, item: Item? = none }
+data Bin { id: Int, destination: Int?, entries: List<Entry> = [], is_open: Bool = true }
+
+data World {
+  settings: Settings,
+  sorter: Sorter,
+
+  // The trays by position, and the cages and the signs by chute.
+  belt: List<Tray>,
+  bins: List<Bin?>,
+  signs: List<Int?>,
+  corrections: Map<Text, Int> = Map(),
+  in_manual: Int = 0,
+}
+
+fn random_world(edit rng: random.Rng) -> World {
+  tray_count = 1 + rng.below(9)
+  max_laps = 1 + rng.below(3)
+  var chutes = List<ChutePlan>()
+  for _ in 0..rng.below(4) {
+    chutes.push(ChutePlan {
+      position: rng.below(tray_count),
+      reserved_for: if rng.below(4) == 0 { rng.below(4) } else { none },
+      cage_capacity: 1 + rng.below(4),
+    })
+  }
+
+  manual = ManualPlan {
+    position: rng.below(tray_count),
+    capacity: rng.below(4),
+    max_laps,
+    max_unread_laps: 1 + rng.below(max_laps),
+  }
+
+  lending = LendingPlan { busy_threshold: 1 + rng.below(2), cage_change_moves: 1 + rng.below(9) }
+  settings = Settings { tray_count, chutes, manual, lending }
+  first = rng.below(tray_count)
+  World {
+    settings,
+    sorter: Sorter(settings, first),
+    belt: List.filled_by(tray_count, at => Tray { number: (first - at).floor_mod(tray_count) }),
+    bins: chutes.map(_ => none),
+    signs: chutes.map(plan => plan.reserved_for),
+  }
+}
+
+fn World.address(self, item: Item) -> Int? {
+  [barcode] = item.barcodes else return none
+  @corrections.get(barcode) else item.label
+}
+
+fn World.falling(self, exit: Exit) -> Int { @belt.count(tray => tray.item?.ordered_to == exit) }
+
+fn World.has_room(self, exit: Exit) -> Bool {
+  :chute(chute) = exit else return @in_manual + @falling(exit) < @settings.manual.capacity
+  bin = @bins[chute] else return false
+  bin.is_open and bin.entries.size + @falling(exit) < @settings.chutes[chute].cage_capacity
+}
+
+// Orders the tips that the spec calls for at the chutes.
+fn World.tip_at_chutes(edit self) -> List<Tip> {
+  var tips = List<Tip>()
+  for chute, plan in @settings.chutes {
+    item = @belt[plan.position].item else continue
+    address = @address(item) else continue
+    if item.ordered_to is none
+        and @bins[chute]?.destination == address
+        and @has_room(:chute(chute)) {
+      @belt[plan.position].item = Item { ..item, ordered_to: :chute(chute) }
+      tips.push(Tip { tray: @belt[plan.position].number, exit: :chute(chute) })
+    }
+  }
+
+  tips
+}
+
+fn World.tip_at_manual(edit self) -> List<Tip> {
+  plan = @settings.manual
+  var item = copy (@belt[plan.position].item else return [])
+  item.manual_passes += 1
+  is_due = item.barcodes.size > 1
+    or item.manual_passes >= plan.max_laps
+    or (@address(item) is none and item.manual_passes >= plan.max_unread_laps)
+
+  is_tipped = is_due and item.ordered_to is none and @has_room(:manual)
+  if is_tipped { item.ordered_to = :manual } else if is_due { item.was_held_up = true }
+  @belt[plan.position].item = item
+  if is_tipped { [Tip { tray: @belt[plan.position].number, exit: :manual }] } else { [] }
+}
+
+fn World.move(edit self) {
+  @belt.insert(0, @belt.pop() else panic("the loop has trays"))
+  for edit tray in @belt {
+    if edit tray.item is some(item) { item.distance += 1 }
+  }
+
+  orders = @sorter.advance(@belt[0].number)
+  expect orders.tips == @tip_at_chutes() + @tip_at_manual()
+
+  at_manual = @belt[@settings.manual.position]
+  stays_on = at_manual.item is some(item) and item.ordered_to is none
+  expect orders.another_lap?.tray == if stays_on { at_manual.number } else { none }
+
+  if orders.loan is some(loan) {
+    expect @settings.chutes[loan.chute].reserved_for is none
+    expect @signs[loan.chute] != loan.destination
+    expect @belt.any(tray => tray.item is some(item) and @address(item) == loan.destination)
+    @signs[loan.chute] = loan.destination
+    is_falling = @falling(:chute(loan.chute)) > 0
+    edit bin = @bins[loan.chute] else panic("a chute with no cage was lent")
+    if is_falling or bin.entries.size > 0 {
+      bin.is_open = false
+    } else {
+      bin.destination = loan.destination
+    }
+  }
+
+  for chute, bin in @bins {
+    is_done = bin is not none and not @has_room(:chute(chute)) and @falling(:chute(chute)) == 0
+    expect orders.cages_to_change.has(chute) == is_done
+  }
+
+  // This measures laps by distance, and not as the sorter counts them.
+  for tray in @belt {
+    if tray.item is some(item) and item.ordered_to is none and not item.was_held_up {
+      expect item.distance < @settings.manual.max_laps * @settings.tray_count
+    }
+  }
+}
+
+fn World.land(edit self, position: Int, exit: Exit) {
+  tray = @belt[position].number
+  item = @belt[position].item else {
+    expect @sorter.confirm_drop(tray, exit) fails :tray_empty
+    return
+  }
+
+  address = @address(item)
+  if exit is :chute(chute) {
+    edit bin = @bins[chute] else {
+      expect @sorter.confirm_drop(tray, exit) fails :no_cage
+      return
+    }
+
+    is_misplaced = address is none or address != bin.destination
+    bin.entries.push(Entry { barcode: item.barcodes.first().map(b => copy b.bytes), is_misplaced })
+    expect @sorter.confirm_drop(tray, exit) == if is_misplaced { :misplaced } else { :sorted }
+  } else {
+    @in_manual += 1
+    expect @sorter.confirm_drop(tray, exit) == :manual
+  }
+
+  @belt[position].item = none
+}
+
+fn World.change_cage(edit self, chute: Int, new_id: Int) {
+  bin = @bins[chute] else {
+    @sorter.open_cage(chute, new_id)
+    @bins[chute] = Bin { id: new_id, destination: @signs[chute] }
+    return
+  }
+
+  if @falling(:chute(chute)) > 0 {
+    expect @sorter.close_cage(chute) fails :still_falling
+    return
+  }
+
+  contents = @sorter.close_cage(chute)
+  expect contents.cage == bin.id and contents.destination == bin.destination
+  expect contents.parcels == bin.entries
+  @bins[chute] = none
+}
+
+// Something happens to one tray. Few barcodes and destinations are used, so that they often meet.
+fn World.tray_event(edit self, edit rng: random.Rng) {
+  position = rng.below(@belt.size)
+  tray = @belt[position].number
+  edit item = @belt[position].item else {
+    @sorter.load(tray)
+    @belt[position].item = Item {}
+    return
+  }
+
+  luck = rng.below(30)
+  if luck == 0 {
+    @sorter.parcel_lost(tray)
+    @belt[position].item = none
+  } else if luck < 6 and item.ordered_to is not none {
+    @sorter.tip_failed(tray)
+    item.was_held_up = item.was_held_up or item.ordered_to == :manual
+    item.ordered_to = none
+  } else if luck < 24 and item.ordered_to is some(exit) {
+    @land(position, exit)
+  } else if item.barcodes.is_empty() or luck > 26 {
+    barcode = "B{rng.below(8)}"
+    label: Int? = if rng.below(6) == 0 { none } else { rng.below(4) }
+    @sorter.read_label(tray, barcode, label)
+    item.barcodes.push_unique(barcode)
+    item.label = label else item.label
+  }
+}
+
+fn World.cage_event(edit self, edit rng: random.Rng, time: Int) {
+  if @bins.is_empty() { return }
+  chute = rng.below(@bins.size)
+  luck = rng.below(20)
+  if luck == 0 {
+    @land(rng.below(@belt.size), :chute(chute))
+  } else if luck == 1 and edit @bins[chute] is some(bin) {
+    @sorter.seal_cage(chute)
+    bin.is_open = false
+  } else if luck == 2 or not @has_room(:chute(chute)) {
+    @change_cage(chute, time)
+  }
+}
+
+fn World.office_event(edit self, edit rng: random.Rng) {
+  barcode = "B{rng.below(8)}"
+  match rng.below(4) {
+    0 => {
+      destination = rng.below(4)
+      _ = @sorter.correct_address(barcode, destination)
+      @corrections[barcode] = destination
+    }
+    1 => expect @sorter.forget_correction(barcode)
+      == (@corrections.swap_remove(barcode) is not none)
+    else => {
+      count = rng.below(@in_manual + 1)
+      @sorter.clear_manual(count)
+      @in_manual -= count
+    }
+  }
+}
+
+test "the sorter agrees with a model of the hub" (seed: u32) {
+  var rng = random.new(seed)
+  for _ in 0..4 {
+    var world = random_world(edit rng)
+    for time in 0..600 {
+      match rng.below(16) {
+        0..=3 => world.move()
+        4..=5 => world.cage_event(edit rng, time)
+        6 => world.office_event(edit rng)
+        else => world.tray_event(edit rng)
+      }
+    }
+  }
+}
