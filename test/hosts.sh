@@ -11,3 +11,6 @@ compile() {
 compile demo
 dist/demo >dist/demo.out
 diff -u hosts/c/demo.expected dist/demo.out
+
+compile shift_test
+dist/shift_test

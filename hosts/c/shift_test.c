@@ -1,0 +1,237 @@
+// Runs a whole shift at a full-size hub, with unread labels, corrections, jams, missed movement
+// reports and slow cage changes. It keeps its own record of every parcel, and checks the library's
+// orders and lists against that. The busy destinations change four times during the shift.
+#include <inttypes.h>
+#include <stdio.h>
+#include <stdlib.h>
+#include <string.h>
+#include <time.h>
+#include "sorter.h"
+
+enum {
+  TRAYS = 800, CHUTES = 120, RESERVED = 10, DESTINATIONS = 200, CAGE_SIZE = 60, MANUAL_SIZE = 40,
+  MAX_LAPS = 3, SCANNER_AT = 5, MANUAL_AT = TRAYS - 5,
+  SHIFT = 120000,  // This is eight hours at 15,000 trays an hour.
+  FALL_MOVES = 4, CAGE_CHANGE_MOVES = 250, NONE = -1, MANUAL = CHUTES,
+};
+
+#define EXPECT(condition) \
+  do { if (!(condition)) { printf("FAILED at line %d: %s\n", __LINE__, #condition); exit(1); } } while (0)
+
+// Every result's `ok` is its first case.
+#define OK(result) EXPECT((result).kind == 0)
+
+typedef struct { int label, address, loaded_at, laps; bool is_read, is_torn, was_held_up, is_misplaced; } Parcel;
+typedef struct { int parcel, exit, lands_at; } Tray;
+typedef struct { int sign, destination, id, count, falling, change_at, parcels[CAGE_SIZE]; bool is_open; } Chute;
+
+static sorter_Sorter sorter;
+static sorter_ChutePlan plans[CHUTES];
+static Parcel parcels[SHIFT];
+static Tray trays[TRAYS];
+static Chute chutes[CHUTES];
+static int now, loaded, in_manual, falling_to_manual, cages_opened;
+static int listed, handled, lost, cages_closed, loans, extra_laps;
+
+static int below(int limit) {
+  static uint64_t state = 1;
+  state = state * 6364136223846793005u + 1442695040888963407u;
+  return (int)((state >> 33) % (uint64_t)limit);
+}
+
+static int tray_at(int position) { return (now + TRAYS - position) % TRAYS; }
+
+// A barcode is the bytes of its parcel's number, which have zeros in them and often aren't UTF-8.
+static sorter_Bytes barcode(const int *parcel) { return (sorter_Bytes){(const uint8_t *)parcel, sizeof *parcel}; }
+
+// A third of the parcels are for the reserved chutes, and nearly all the rest are for the sixty
+// destinations whose trucks are being unloaded.
+static int random_destination(void) {
+  int luck = below(100), others = DESTINATIONS - RESERVED;
+  if (luck < 33) return below(RESERVED);
+  if (luck < 97) return RESERVED + (now / (SHIFT / 5) * 40 + below(60)) % others;
+  return RESERVED + below(others);
+}
+
+static void load_and_scan(void) {
+  if (now < SHIFT && trays[tray_at(0)].parcel == NONE && below(10) < 8) {
+    int destination = random_destination();
+    parcels[loaded] = (Parcel){.label = destination, .address = destination, .loaded_at = now, .is_torn = below(200) == 0};
+    trays[tray_at(0)].parcel = loaded++;
+    OK(sorter_Sorter_load(&sorter, tray_at(0)));
+  }
+
+  int number = trays[tray_at(SCANNER_AT)].parcel;
+  if (number == NONE || parcels[number].is_torn || below(50) == 0) return;
+  parcels[number].is_read = true;
+  OK(sorter_Sorter_read_label(&sorter, tray_at(SCANNER_AT), barcode(&number), (sorter_IntOrNone){true, parcels[number].label}));
+}
+
+static void correct_an_address(void) {
+  int number = trays[below(TRAYS)].parcel;
+  if (number == NONE) return;
+  parcels[number].address = random_destination();
+  sorter_IntListOrRefusal late = sorter_Sorter_correct_address(&sorter, barcode(&number), parcels[number].address);
+  OK(late);
+  sorter_drop_IntList(&late.ok);
+}
+
+static void open_cage(int number) {
+  Chute *chute = &chutes[number];
+  *chute = (Chute){.sign = chute->sign, .destination = chute->sign, .id = ++cages_opened, .change_at = NONE, .is_open = true};
+  OK(sorter_Sorter_open_cage(&sorter, number, chute->id));
+}
+
+static void close_cage(int number) {
+  const Chute *chute = &chutes[number];
+  sorter_ContentsOrRefusal closed = sorter_Sorter_close_cage(&sorter, number);
+  OK(closed);
+  EXPECT(closed.ok.cage == chute->id && closed.ok.parcels.size == (size_t)chute->count);
+  EXPECT((closed.ok.destination.is_some ? closed.ok.destination.value : NONE) == chute->destination);
+  for (int i = 0; i < chute->count; i++) {
+    const sorter_Entry *entry = &closed.ok.parcels.data[i];
+    EXPECT(entry->barcode.is_some && entry->barcode.value.size == sizeof(int));
+    EXPECT(memcmp(entry->barcode.value.data, &chute->parcels[i], sizeof(int)) == 0);
+    EXPECT(entry->is_misplaced == parcels[chute->parcels[i]].is_misplaced);
+    sorter_Sorter_forget_correction(&sorter, barcode(&chute->parcels[i]));
+  }
+  listed += chute->count;
+  cages_closed++;
+  sorter_drop_Contents(&closed.ok);
+}
+
+static void tip(const sorter_Tip *order) {
+  Tray *tray = &trays[order->tray];
+  EXPECT(tray->parcel != NONE && tray->exit == NONE);
+  tray->lands_at = now + 1 + below(FALL_MOVES);
+  if (order->exit.kind == sorter_Exit_manual) {
+    EXPECT(order->tray == tray_at(MANUAL_AT) && in_manual + falling_to_manual++ < MANUAL_SIZE);
+    tray->exit = MANUAL;
+    return;
+  }
+
+  tray->exit = (int)order->exit.chute;
+  Chute *chute = &chutes[tray->exit];
+  EXPECT(order->tray == tray_at((int)plans[tray->exit].position));
+  EXPECT(chute->is_open && chute->count + chute->falling++ < CAGE_SIZE);
+  EXPECT(parcels[tray->parcel].is_read && parcels[tray->parcel].address == chute->destination);
+}
+
+static void answer_tip(int number, bool has_failed) {
+  Tray *tray = &trays[number];
+  Parcel *parcel = &parcels[tray->parcel];
+  int exit_number = tray->exit;
+  tray->exit = NONE;
+  if (exit_number == MANUAL) falling_to_manual--;
+  else chutes[exit_number].falling--;
+
+  if (has_failed) {
+    parcel->was_held_up |= exit_number == MANUAL;
+    OK(sorter_Sorter_tip_failed(&sorter, number));
+    return;
+  }
+
+  if (below(5000) == 0) {
+    lost++;
+    OK(sorter_Sorter_parcel_lost(&sorter, number));
+  } else if (exit_number == MANUAL) {
+    in_manual++;
+    handled++;
+    OK(sorter_Sorter_confirm_drop(&sorter, number, &(sorter_Exit){.kind = sorter_Exit_manual}));
+  } else {
+    Chute *chute = &chutes[exit_number];
+    chute->parcels[chute->count++] = tray->parcel;
+    parcel->is_misplaced = parcel->address != chute->destination;
+    OK(sorter_Sorter_confirm_drop(&sorter, number, &(sorter_Exit){.kind = sorter_Exit_chute, .chute = exit_number}));
+  }
+  tray->parcel = NONE;
+}
+
+// Reports one movement. If the report is late, its tips are past their chutes, and are answered as failed.
+static void move(bool is_late) {
+  now++;
+  sorter_OrdersOrRefusal moved = sorter_Sorter_advance(&sorter, tray_at(0));
+  OK(moved);
+  sorter_Orders *orders = &moved.ok;
+  EXPECT(orders->unanswered.size == 0);
+  for (size_t i = 0; i < orders->tips.size; i++) tip(&orders->tips.data[i]);
+
+  const Tray *passing = &trays[tray_at(MANUAL_AT)];
+  EXPECT(orders->another_lap.is_some == (passing->parcel != NONE && passing->exit == NONE));
+  if (orders->another_lap.is_some) {
+    Parcel *parcel = &parcels[passing->parcel];
+    extra_laps++;
+    parcel->was_held_up |= ++parcel->laps >= MAX_LAPS && in_manual + falling_to_manual >= MANUAL_SIZE;
+    EXPECT(parcel->was_held_up || now - parcel->loaded_at < (MAX_LAPS - 1) * TRAYS);
+  }
+
+  if (orders->loan.is_some) {
+    Chute *chute = &chutes[orders->loan.value.chute];
+    EXPECT(!plans[orders->loan.value.chute].reserved_for.is_some);
+    chute->sign = (int)orders->loan.value.destination;
+    if (chute->count + chute->falling == 0) chute->destination = chute->sign;
+    else chute->is_open = false;
+    loans++;
+  }
+
+  for (size_t i = 0; i < orders->cages_to_change.size; i++) {
+    Chute *chute = &chutes[orders->cages_to_change.data[i]];
+    if (chute->change_at == NONE) chute->change_at = now + 50 + below(CAGE_CHANGE_MOVES);
+  }
+  for (size_t i = 0; is_late && i < orders->tips.size; i++) answer_tip((int)orders->tips.data[i].tray, true);
+  sorter_drop_Orders(orders);
+}
+
+static void run_one_move(void) {
+  if (below(5000) == 0) {
+    sorter_OrdersOrRefusal skipped = sorter_Sorter_advance(&sorter, (now + 2) % TRAYS);
+    EXPECT(skipped.kind == sorter_OrdersOrRefusal_failed && skipped.failed == sorter_Refusal_out_of_step);
+    move(true);
+  }
+  move(false);
+
+  for (int tray = 0; tray < TRAYS; tray++) {
+    if (trays[tray].exit != NONE && trays[tray].lands_at <= now) answer_tip(tray, below(500) == 0);
+  }
+  for (int chute = 0; chute < CHUTES; chute++) {
+    if (chutes[chute].change_at == NONE || chutes[chute].change_at > now) continue;
+    close_cage(chute);
+    open_cage(chute);
+  }
+  load_and_scan();
+  if (below(100) == 0) correct_an_address();
+  if (in_manual > 0 && below(25) == 0) {
+    in_manual--;
+    OK(sorter_Sorter_clear_manual(&sorter, 1));
+  }
+}
+
+int main(void) {
+  for (int chute = 0; chute < CHUTES; chute++) {
+    bool is_reserved = chute < RESERVED;
+    plans[chute] = (sorter_ChutePlan){.position = 20 + chute / 2 * 12, .reserved_for = {is_reserved, chute}, .cage_capacity = CAGE_SIZE};
+    chutes[chute].sign = is_reserved ? chute : NONE;
+  }
+  sorter_Settings settings = {
+    .tray_count = TRAYS,
+    .chutes = {.data = plans, .size = CHUTES, .capacity = 0},
+    .manual = {.position = MANUAL_AT, .capacity = MANUAL_SIZE, .max_laps = MAX_LAPS, .max_unread_laps = 2},
+    .lending = {.busy_threshold = 3, .cage_change_moves = CAGE_CHANGE_MOVES + 50},
+  };
+  sorter_SorterOrRefusal made = sorter_Sorter_new(&settings, 0);
+  OK(made);
+  sorter = made.ok;
+  for (int chute = 0; chute < CHUTES; chute++) open_cage(chute);
+  for (int tray = 0; tray < TRAYS; tray++) trays[tray] = (Tray){.parcel = NONE, .exit = NONE};
+
+  while (now < SHIFT + 10 * TRAYS) run_one_move();
+  for (int chute = 0; chute < CHUTES; chute++) close_cage(chute);
+  sorter_drop_Sorter(&sorter);
+
+  printf("%d parcels: %d in %d cages, %d handled by hand, %d lost. %d extra laps, %d loans, %.0f us a move.\n",
+         loaded, listed, cages_closed, handled, lost, extra_laps, loans, 1e6 * (double)clock() / CLOCKS_PER_SEC / now);
+  EXPECT(listed + handled + lost == loaded);
+
+  // Lending has to earn its keep: little goes to manual handling, and the cages leave fairly full.
+  EXPECT(handled < loaded / 25 && listed > cages_closed * CAGE_SIZE * 2 / 3);
+}
