@@ -61,6 +61,27 @@ pub type Sorter {
   parcels: Map<Int, Parcel> = Map(),
   corrections: Corrections = Map(),
 }
+  claim @track.has(@manual.plan.position)
+  claim every chute in @chutes { @track.has(chute.plan.position) }
+
+  // Each exit's count of falling parcels is the number of trays that are tipping toward it.
+  claim @manual.falling == tipping_toward(@parcels, :manual)
+  claim every number, chute in @chutes { chute.falling == tipping_toward(@parcels, :chute(number)) }
+  claim every _, parcel in @parcels {
+    if parcel.tip is some(:chute(number)) { 0 <= number < @chutes.size }
+  }
+
+  // A falling parcel has a cage to land in.
+  claim every chute in @chutes { chute.falling == 0 or chute.cage is not none }
+
+  // **Refusals.** A refused call changes nothing.
+  claim every pub method {
+    if fails { identical(self, old self) }
+  }
+
+spec fn tipping_toward(parcels: Map<Int, Parcel>, exit: Exit) -> Int {
+  parcels.values().count(parcel => parcel.tip == exit)
+}
 
 // Starts with empty trays and no cages. `tray_at_origin` is the tray that's now at position 0.
 export fn Sorter.new(settings: Settings, tray_at_origin: Int) -> Sorter fails Refusal {
@@ -270,14 +291,17 @@ export fn Sorter.parcel_lost(edit self, tray: Int) fails Refusal {
 }
 
 fn Sorter.unload(edit self, tray: Int) {
+  proved require @parcels.has(tray)
+
   @end_tip(tray)
   _ = @parcels.swap_remove(tray)
 }
 
 // Gives back the place that a tray's tip was holding, if it has one.
 fn Sorter.end_tip(edit self, tray: Int) {
-  edit parcel = @parcels.get(tray) else return
-  match parcel.tip.take() {
+  proved require @parcels.has(tray)
+
+  match @parcels[tray].tip.take() {
     some(:chute(chute)) => @chutes[chute].falling -= 1
     some(:manual) => @manual.falling -= 1
     none => {}

@@ -63,8 +63,8 @@ pub fn Chute.new(plan: ChutePlan) -> Chute { Chute { plan, destination: plan.res
 // Returns how many more tips the cage can take.
 pub fn Chute.room(self) -> Int {
   cage = @cage else return 0
-  if cage.is_sealed { return 0 }
-  max(@plan.cage_capacity - cage.parcels.size - @falling, 0)
+  taken = cage.parcels.size + @falling
+  if cage.is_sealed or taken >= @plan.cage_capacity { 0 } else { @plan.cage_capacity - taken }
 }
 
 pub fn Chute.accepts(self, destination: Destination) -> Bool {

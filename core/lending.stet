@@ -28,7 +28,7 @@ pub fn LendingPlan.choose(self, chutes: [Chute], waiting: Map<Destination, Size>
   shortfalls = @shortfalls(chutes, waiting)
 
   // A tie goes to the lowest number.
-  neediest = try shortfalls.entry_list().min_by(entry => (-entry.value, entry.key))
+  neediest = try shortfalls.entry_list().max_by(entry => (entry.value, -i128(entry.key)))
 
   var best: (Cost, Int)? = none
   for number, chute in chutes {
