@@ -7,9 +7,11 @@ must only panic explicitly
 import ./core/chute { Chute, ChutePlan, Contents }
 import ./core/lending { LendingPlan, Loan }
 import ./core/manual { Manual, ManualPlan }
-import ./core/parcel { Corrections, Destination, Exit, Parcel }
+import ./core/parcel { Barcode, Corrections, Destination, Exit, Parcel }
 import ./core/refusal { Refusal }
 import ./core/track { Track }
+
+part rules
 
 pub data Settings {
   // This is also the number of positions around the loop.
@@ -61,6 +63,7 @@ pub type Sorter {
   parcels: Map<Int, Parcel> = Map(),
   corrections: Corrections = Map(),
 }
+  claim 1 <= @manual.plan.max_unread_laps <= @manual.plan.max_laps
   claim @track.has(@manual.plan.position)
   claim every chute in @chutes { @track.has(chute.plan.position) }
 
@@ -74,17 +77,39 @@ pub type Sorter {
   // A falling parcel has a cage to land in.
   claim every chute in @chutes { chute.falling == 0 or chute.cage is not none }
 
+  // The settings never change.
+  claim every pub method {
+    @track.tray_count == old @track.tray_count
+      and @manual.plan == old @manual.plan
+      and @chutes.size == old @chutes.size
+      and every number, chute in @chutes { chute.plan == (old @chutes)[number].plan }
+  }
+
+  // **Laps.** Only a movement changes where a parcel is or how many laps it has had.
+  claim every pub method except [advance] {
+    @track == old @track
+      and every tray, parcel in @parcels { parcel.laps == ((old @parcels).get(tray)?.laps else 0) }
+  }
+
+  // **Right cage.** A correction lasts until it's replaced or forgotten.
+  claim every pub method except [correct_address, forget_correction] {
+    identical(@corrections, old @corrections)
+  }
+
   // **Refusals.** A refused call changes nothing.
   claim every pub method {
     if fails { identical(self, old self) }
   }
 
-spec fn tipping_toward(parcels: Map<Int, Parcel>, exit: Exit) -> Int {
-  parcels.values().count(parcel => parcel.tip == exit)
-}
-
 // Starts with empty trays and no cages. `tray_at_origin` is the tray that's now at position 0.
 export fn Sorter.new(settings: Settings, tray_at_origin: Int) -> Sorter fails Refusal {
+  claim if succeeds {
+    result.track.tray_count == settings.tray_count
+      and result.track.at_origin == tray_at_origin
+      and result.manual.plan == settings.manual
+      and result.chutes.map(chute => chute.plan) == settings.chutes
+  }
+
   track = Track(settings.tray_count, tray_at_origin)
   if not track.has(settings.manual.position) { fail :no_such_position }
   if settings.chutes.any(plan => not track.has(plan.position)) { fail :no_such_position }
@@ -120,6 +145,12 @@ export fn Sorter.read_label(edit self, tray: Int, barcode: [u8], destination: De
 // destination that the parcel is in or falling toward. Closed cages aren't searched.
 export fn Sorter.correct_address(edit self, barcode: [u8], destination: Destination) -> List<Int>
     fails Refusal {
+  claim succeeds == (barcode.size > 0)
+  claim if succeeds { @corrections.get(barcode) == destination }
+  claim every other: Barcode {
+    other == barcode or @corrections.get(other) == (old @corrections).get(other)
+  }
+
   if barcode.is_empty() { fail :empty_barcode }
   @corrections[barcode] = destination
   @wrong_cages(barcode, destination)
@@ -146,6 +177,10 @@ fn Sorter.wrong_cages(self, barcode: [u8], destination: Destination) -> List<Int
 // Frees a correction that's no longer needed, so that the label counts again. Returns whether there
 // was one.
 export fn Sorter.forget_correction(edit self, barcode: [u8]) -> Bool {
+  claim every other: Barcode {
+    @corrections.get(other) == if other == barcode { none } else { (old @corrections).get(other) }
+  }
+
   @corrections.swap_remove(barcode) is not none
 }
 
@@ -156,6 +191,51 @@ export fn Sorter.destination(self, tray: Int) -> Destination? {
 
 // Reports that the loop has moved on by one tray, which has brought `tray_at_origin` to position 0.
 export fn Sorter.advance(edit self, tray_at_origin: Int) -> Orders fails Refusal {
+  claim succeeds == (tray_at_origin == (old @track.at_origin + 1) % @track.tray_count)
+  claim if succeeds { @track.at_origin == tray_at_origin }
+
+  // **Right cage.** Each tip is for a tray that has just reached an exit that may take its parcel.
+  claim if succeeds {
+    every tip in result.tips {
+      tip.tray == @tray_over(tip.exit) and (old self).may_tip(tip.tray, tip.exit)
+    }
+  }
+
+  // No tray is tipped two ways, and every tip waits for an answer.
+  claim if succeeds {
+    every tip in result.tips { @tip_of(tip.tray) == tip.exit }
+  }
+
+  // No parcel counts as falling unless its tip was ordered.
+  claim if succeeds {
+    every tray, parcel in old @parcels {
+      @tip_of(tray) == parcel.tip or any tip in result.tips { tip.tray == tray }
+    }
+  }
+
+  // No parcel rides past a cage that may take it.
+  claim if succeeds {
+    every chute in 0..@chutes.size {
+      if (old self).may_tip(@tray_over(:chute(chute)), :chute(chute)) {
+        any tip in result.tips { tip.tray == @tray_over(:chute(chute)) }
+      }
+    }
+  }
+
+  // **Laps.** A parcel that ends its last lap is tipped, if manual handling has room.
+  claim if succeeds and (old self).may_tip(@tray_over(:manual), :manual) {
+    if @parcels[@tray_over(:manual)].laps >= @manual.plan.max_laps {
+      any tip in result.tips { tip.tray == @tray_over(:manual) }
+    }
+  }
+
+  // A lap is counted each time that a parcel reaches the manual chute.
+  claim if succeeds {
+    every tray, parcel in old @parcels {
+      @parcels.get(tray)?.laps == parcel.laps + if tray == @tray_over(:manual) { 1 } else { 0 }
+    }
+  }
+
   @track.advance(tray_at_origin)
   for edit chute in @chutes { chute.note_movement(is_new_lap: tray_at_origin == 0) }
   unanswered = @unanswered_tips()
@@ -188,21 +268,36 @@ fn Sorter.unanswered_tips(self) -> List<Int> {
 fn Sorter.tip_of(self, tray: Int) -> Exit? { (try @parcels.get(tray)).tip }
 
 fn Sorter.tip_into_cages(edit self) -> List<Tip> {
-  var tips = List<Tip>()
-  for number, edit chute in @chutes {
-    tray = @track.tray_at(chute.plan.position)
-    edit parcel = @parcels.get(tray) else continue
-    if parcel.tip is not none { continue }
-    destination = parcel.destination(@corrections) else continue
-    if not chute.accepts(destination) { continue }
+  claim @only_tipped_since(old self, result)
+  claim @has_served_chutes(old self, @chutes.size)
 
-    parcel.tip = :chute(number)
-    chute.falling += 1
-    chute.recent_tips += 1
-    tips.push(Tip { tray, exit: :chute(number) })
+  var tips = List<Tip>()
+  for number in 0..@chutes.size {
+    invariant @only_tipped_since(old self, tips) and @has_served_chutes(old self, number)
+    invariant every later in number..@chutes.size {
+      @chutes[later].falling == (old @chutes)[later].falling
+    }
+
+    if @tip_into_cage(number) is some(tip) { tips.push(tip) }
   }
 
   tips
+}
+
+fn Sorter.tip_into_cage(edit self, number: Int) -> Tip? {
+  proved require 0 <= number < @chutes.size
+
+  edit chute = @chutes[number]
+  tray = @track.tray_at(chute.plan.position)
+  edit parcel = @parcels.get(tray) else return none
+  if parcel.tip is not none or not chute.accepts(try parcel.destination(@corrections)) {
+    return none
+  }
+
+  parcel.tip = :chute(number)
+  chute.falling += 1
+  chute.recent_tips += 1
+  Tip { tray, exit: :chute(number) }
 }
 
 type LapEnd = tipped | goes_around(Reason) | nothing_to_decide

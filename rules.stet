@@ -1,0 +1,75 @@
+// The terms that the sorter's claims use. They follow the spec's words, and call none of the code
+// that makes the decisions.
+
+part of sorter
+
+spec fn tipping_toward(parcels: Map<Int, Parcel>, exit: Exit) -> Int {
+  parcels.values().count(parcel => parcel.tip == exit)
+}
+
+// The tray that was at the origin as many moves ago as the exit is far from it.
+spec fn Sorter.tray_over(self, exit: Exit) -> Int {
+  position = match exit {
+    :chute(number) => @chutes.get(number)?.plan.position else 0
+    :manual => @manual.plan.position
+  }
+
+  (@track.at_origin - position).floor_mod(@track.tray_count)
+}
+
+// The corrected address if there is one, and otherwise the label's.
+spec fn Sorter.current_destination(self, parcel: Parcel) -> Destination? {
+  barcode = try parcel.barcode
+  if parcel.is_disputed { return none }
+  if @corrections.has(barcode) { @corrections.get(barcode) } else { parcel.label_destination }
+}
+
+// The tray has a parcel that isn't falling yet. The exit has room for it beside those that are, and
+// is either manual handling or an open cage for the parcel's current destination.
+spec fn Sorter.may_tip(self, tray: Int, exit: Exit) -> Bool {
+  parcel = @parcels.get(tray) else return false
+  if parcel.tip is not none { return false }
+  falling = tipping_toward(@parcels, exit)
+  :chute(number) = exit else return @manual.held + falling < @manual.plan.capacity
+
+  chute = @chutes.get(number) else return false
+  cage = chute.cage else return false
+  not cage.is_sealed
+    and cage.parcels.size + falling < chute.plan.cage_capacity
+    and cage.destination is not none
+    and cage.destination == @current_destination(parcel)
+}
+
+// The rest are steps in the proof of `advance`.
+
+// Nothing that bears on a tip has changed, except that these were ordered into cages, as was
+// allowed.
+spec fn Sorter.only_tipped_since(self, before: Sorter, tips: [Tip]) -> Bool {
+  @track == before.track
+    and @manual == before.manual
+    and identical(@corrections, before.corrections)
+    and @chutes.size == before.chutes.size
+    and (every number, chute in @chutes {
+      chute.plan == before.chutes[number].plan and chute.cage == before.chutes[number].cage
+    })
+    and (every tray: Int { @parcels.has(tray) == before.parcels.has(tray) })
+    and (every tray, parcel in @parcels {
+      identical(parcel, Parcel { ..before.parcels[tray], tip: parcel.tip })
+        and (parcel.tip == before.parcels[tray].tip or any tip in tips { tip.tray == tray })
+    })
+    and (every tip in tips {
+      tip.exit is :chute(_)
+        and tip.tray == before.tray_over(tip.exit)
+        and before.may_tip(tip.tray, tip.exit)
+        and @tip_of(tip.tray) == tip.exit
+    })
+}
+
+// Each tray that one of the first few chutes could take has been tipped.
+spec fn Sorter.has_served_chutes(self, before: Sorter, count: Int) -> Bool {
+  every number in 0..count {
+    if before.may_tip(before.tray_over(:chute(number)), :chute(number)) {
+      @tip_of(before.tray_over(:chute(number))) is not none
+    }
+  }
+}
