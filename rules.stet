@@ -40,6 +40,24 @@ spec fn Sorter.may_tip(self, tray: Int, exit: Exit) -> Bool {
     and cage.destination == @current_destination(parcel)
 }
 
+spec fn Sorter.can_land_at(self, exit: Exit) -> Bool {
+  exit is not :chute(number) or @chutes.get(number)?.cage is not none
+}
+
+// The list of the cage that's under a chute. It's empty if there is none.
+spec fn Sorter.listed(self, chute: Int) -> [Entry] {
+  if @chutes.get(chute)?.cage is some(cage) { cage.parcels } else { [] }
+}
+
+spec fn keeps_cage(before: Chute, after: Chute) -> Bool {
+  was = before.cage else return true
+  cage = after.cage else return false
+  cage.id == was.id
+    and (cage.is_sealed or not was.is_sealed)
+    and (cage.destination == was.destination
+      or was.parcels.size + before.falling + after.falling == 0)
+}
+
 // The rest are steps in the proof of `advance`.
 
 // Nothing that bears on a tip has changed, except that these were ordered into cages, as was
@@ -50,7 +68,9 @@ spec fn Sorter.only_tipped_since(self, before: Sorter, tips: [Tip]) -> Bool {
     and identical(@corrections, before.corrections)
     and @chutes.size == before.chutes.size
     and (every number, chute in @chutes {
-      chute.plan == before.chutes[number].plan and chute.cage == before.chutes[number].cage
+      chute.plan == before.chutes[number].plan
+        and chute.cage == before.chutes[number].cage
+        and chute.falling >= before.chutes[number].falling
     })
     and (every tray: Int { @parcels.has(tray) == before.parcels.has(tray) })
     and (every tray, parcel in @parcels {

@@ -4,7 +4,7 @@
 // A panic would abort the control program, so every index and sum has to be proved safe.
 must only panic explicitly
 
-import ./core/chute { Chute, ChutePlan, Contents }
+import ./core/chute { Chute, ChutePlan, Contents, Entry }
 import ./core/lending { LendingPlan, Loan }
 import ./core/manual { Manual, ManualPlan }
 import ./core/parcel { Barcode, Corrections, Destination, Exit, Parcel }
@@ -95,6 +95,19 @@ pub type Sorter {
   claim every pub method except [correct_address, forget_correction] {
     identical(@corrections, old @corrections)
   }
+
+  // **Right cage.** Until it's closed, a cage stays the same cage, and stays sealed once it is. It
+  // keeps its destination once a parcel is in it or falling toward it.
+  claim every pub method except [close_cage] {
+    every number, chute in @chutes { keeps_cage((old @chutes)[number], chute) }
+  }
+
+  // **Lists.** Nothing but a confirmed drop changes a list before its cage is closed.
+  claim every pub method except [confirm_drop, close_cage] {
+    every number in 0..@chutes.size { @listed(number) == (old self).listed(number) }
+  }
+
+  claim every pub method except [confirm_drop, clear_manual] { @manual.held == old @manual.held }
 
   // **Refusals.** A refused call changes nothing.
   claim every pub method {
@@ -304,6 +317,13 @@ type LapEnd = tipped | goes_around(Reason) | nothing_to_decide
 
 // Deals with the tray that has reached the manual chute.
 fn Sorter.end_lap(edit self, tray: Int) -> LapEnd {
+  claim every other: Int {
+    other == tray or @parcels.get(other) == (old @parcels).get(other)
+  }
+
+  claim @tip_of(tray) == if result is :tipped { some(Exit.manual) } else { (old self).tip_of(tray) }
+  claim if result is :tipped { (old self).may_tip(tray, :manual) }
+
   edit parcel = @parcels.get(tray) else return :nothing_to_decide
 
   // A falling parcel's lap counts too, since its tip may turn out to have failed.
@@ -322,6 +342,14 @@ fn Sorter.end_lap(edit self, tray: Int) -> LapEnd {
 }
 
 fn Sorter.lend_chute(edit self) -> Loan? {
+  claim identical(self, Sorter { ..old self, chutes: @chutes }) and @chutes.size == old @chutes.size
+  claim every number, chute in @chutes {
+    keeps_cage((old @chutes)[number], chute)
+      and chute.plan == (old @chutes)[number].plan
+      and chute.falling == (old @chutes)[number].falling
+      and @listed(number) == (old self).listed(number)
+  }
+
   loan = try @lending.choose(@chutes, @waiting())
   @chutes[loan.chute].lend(loan.destination)
   loan
@@ -351,6 +379,26 @@ fn Sorter.cages_to_change(self) -> List<Int> {
 // Reports that a tray's parcel has landed. `exit` is where the drop sensor saw it, which is
 // believed even if no tip was ordered there.
 export fn Sorter.confirm_drop(edit self, tray: Int, exit: Exit) -> Landing fails Refusal {
+  claim succeeds == (@track.has(tray) and old @parcels.has(tray) and (old self).can_land_at(exit))
+
+  // **Lists.** The parcel leaves its tray, and joins the end of that one list.
+  claim if succeeds { not @parcels.has(tray) }
+  claim if succeeds {
+    every number in 0..@chutes.size {
+      if exit == :chute(number) {
+        @listed(number).last() is some(entry)
+          and entry.barcode == (old @parcels)[tray].barcode
+          and @listed(number) == (old self).listed(number) + [entry]
+      } else {
+        @listed(number) == (old self).listed(number)
+      }
+    }
+  }
+
+  claim if succeeds {
+    @manual.held == old @manual.held + if exit is :manual { 1 } else { 0 }
+  }
+
   if not @track.has(tray) { fail :no_such_tray }
   parcel = @parcels.get(tray) else fail :tray_empty
   landing: Landing = match exit {
@@ -371,6 +419,8 @@ export fn Sorter.confirm_drop(edit self, tray: Int, exit: Exit) -> Landing fails
 
 // Reports that a tip didn't happen, and the parcel is still on its tray.
 export fn Sorter.tip_failed(edit self, tray: Int) fails Refusal {
+  claim if succeeds { @parcels.has(tray) and @tip_of(tray) is none }
+
   if not @track.has(tray) { fail :no_such_tray }
   parcel = @parcels.get(tray) else fail :tray_empty
   if parcel.tip is none { fail :no_tip }
@@ -406,6 +456,8 @@ fn Sorter.end_tip(edit self, tray: Int) {
 // Reports that an empty cage was put under a chute. The number is the caller's own, and may be used
 // again once the cage is closed.
 export fn Sorter.open_cage(edit self, chute: Int, cage: Int) fails Refusal {
+  claim if succeeds { @chutes[chute].cage?.id == cage and @listed(chute) == [] }
+
   if not 0 <= chute < @chutes.size { fail :no_such_chute }
   if @chutes.any(other => other.cage?.id == cage) { fail :cage_in_use }
   @chutes[chute].open_cage(cage)
@@ -413,6 +465,8 @@ export fn Sorter.open_cage(edit self, chute: Int, cage: Int) fails Refusal {
 
 // Stops tips into a chute's cage, because it has filled up early or someone wants to take it away.
 export fn Sorter.seal_cage(edit self, chute: Int) fails Refusal {
+  claim if succeeds { @chutes[chute].cage?.is_sealed == true }
+
   if not 0 <= chute < @chutes.size { fail :no_such_chute }
   @chutes[chute].seal_cage()
 }
@@ -421,9 +475,24 @@ export fn Sorter.seal_cage(edit self, chute: Int) fails Refusal {
 // while a parcel is falling toward the cage, so seal the cage first, and wait for
 // `cages_to_change`.
 export fn Sorter.close_cage(edit self, chute: Int) -> Contents fails Refusal {
+  // **Lists.** A cage can be closed just when nothing is falling toward it, and gives up its list.
+  claim succeeds
+    == ((old self).can_land_at(:chute(chute)) and tipping_toward(@parcels, :chute(chute)) == 0)
+  claim if succeeds {
+    (old @chutes)[chute].cage is some(cage)
+      and result == Contents { cage: cage.id, destination: cage.destination, parcels: cage.parcels }
+      and @chutes[chute].cage is none
+  }
+
+  claim every other in 0..@chutes.size { other == chute or @chutes[other] == (old @chutes)[other] }
+
   if not 0 <= chute < @chutes.size { fail :no_such_chute }
   @chutes[chute].close_cage()
 }
 
 // Reports that the staff have taken some parcels out of manual handling, which makes room for more.
-export fn Sorter.clear_manual(edit self, count: Int) fails Refusal { @manual.clear(count) }
+export fn Sorter.clear_manual(edit self, count: Int) fails Refusal {
+  claim if succeeds { @manual.held == old @manual.held - count }
+
+  @manual.clear(count)
+}
