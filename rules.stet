@@ -49,6 +49,19 @@ spec fn Sorter.listed(self, chute: Int) -> [Entry] {
   if @chutes.get(chute)?.cage is some(cage) { cage.parcels } else { [] }
 }
 
+spec fn has_same_label(before: Parcel, after: Parcel?) -> Bool {
+  after is some(parcel)
+    and parcel.barcode == before.barcode
+    and parcel.label_destination == before.label_destination
+    and parcel.is_disputed == before.is_disputed
+}
+
+spec fn Sorter.only_changed_tray(self, before: Sorter, tray: Int) -> Bool {
+  every other: Int {
+    other == tray or @parcels.get(other) == before.parcels.get(other)
+  }
+}
+
 spec fn keeps_cage(before: Chute, after: Chute) -> Bool {
   was = before.cage else return true
   cage = after.cage else return false

@@ -91,6 +91,11 @@ pub type Sorter {
       and every tray, parcel in @parcels { parcel.laps == ((old @parcels).get(tray)?.laps else 0) }
   }
 
+  // A parcel stays on its tray until it's reported gone, and only a scan changes its label.
+  claim every pub method except [confirm_drop, parcel_lost, read_label] {
+    every tray, parcel in old @parcels { has_same_label(parcel, @parcels.get(tray)) }
+  }
+
   // **Right cage.** A correction lasts until it's replaced or forgotten.
   claim every pub method except [correct_address, forget_correction] {
     identical(@corrections, old @corrections)
@@ -138,6 +143,10 @@ export fn Sorter.new(settings: Settings, tray_at_origin: Int) -> Sorter fails Re
 
 // Reports that a parcel was put on a tray. It counts as unread until `read_label` is called.
 export fn Sorter.load(edit self, tray: Int) fails Refusal {
+  claim succeeds == (@track.has(tray) and not old @parcels.has(tray))
+  claim if succeeds { @parcels.get(tray) == Parcel {} }
+  claim @only_changed_tray(old self, tray)
+
   if not @track.has(tray) { fail :no_such_tray }
   if @parcels.has(tray) { fail :tray_occupied }
   @parcels[tray] = Parcel {}
@@ -147,6 +156,8 @@ export fn Sorter.load(edit self, tray: Int) fails Refusal {
 // scan that read nothing needs no report.
 export fn Sorter.read_label(edit self, tray: Int, barcode: [u8], destination: Destination?)
     fails Refusal {
+  claim @only_changed_tray(old self, tray)
+
   if not @track.has(tray) { fail :no_such_tray }
   if barcode.is_empty() { fail :empty_barcode }
   edit parcel = @parcels.get(tray) else fail :tray_empty
@@ -317,10 +328,7 @@ type LapEnd = tipped | goes_around(Reason) | nothing_to_decide
 
 // Deals with the tray that has reached the manual chute.
 fn Sorter.end_lap(edit self, tray: Int) -> LapEnd {
-  claim every other: Int {
-    other == tray or @parcels.get(other) == (old @parcels).get(other)
-  }
-
+  claim @only_changed_tray(old self, tray)
   claim @tip_of(tray) == if result is :tipped { some(Exit.manual) } else { (old self).tip_of(tray) }
   claim if result is :tipped { (old self).may_tip(tray, :manual) }
 
@@ -383,6 +391,7 @@ export fn Sorter.confirm_drop(edit self, tray: Int, exit: Exit) -> Landing fails
 
   // **Lists.** The parcel leaves its tray, and joins the end of that one list.
   claim if succeeds { not @parcels.has(tray) }
+  claim @only_changed_tray(old self, tray)
   claim if succeeds {
     every number in 0..@chutes.size {
       if exit == :chute(number) {
@@ -420,6 +429,7 @@ export fn Sorter.confirm_drop(edit self, tray: Int, exit: Exit) -> Landing fails
 // Reports that a tip didn't happen, and the parcel is still on its tray.
 export fn Sorter.tip_failed(edit self, tray: Int) fails Refusal {
   claim if succeeds { @parcels.has(tray) and @tip_of(tray) is none }
+  claim @only_changed_tray(old self, tray)
 
   if not @track.has(tray) { fail :no_such_tray }
   parcel = @parcels.get(tray) else fail :tray_empty
@@ -430,6 +440,9 @@ export fn Sorter.tip_failed(edit self, tray: Int) fails Refusal {
 // Reports that a parcel has left its tray with no confirmed drop, as when it falls off or is lifted
 // off by hand. It goes on no list.
 export fn Sorter.parcel_lost(edit self, tray: Int) fails Refusal {
+  claim if succeeds { not @parcels.has(tray) }
+  claim @only_changed_tray(old self, tray)
+
   if not @track.has(tray) { fail :no_such_tray }
   if not @parcels.has(tray) { fail :tray_empty }
   @unload(tray)
