@@ -23,3 +23,10 @@ test "a loop needs trays, and starts at one of them" {
   expect Track.new(0, 0) fails :no_trays
   expect Track.new(4, each(-1, 4)) fails :no_such_tray
 }
+
+test "a loop may be as long as a number can say" {
+  last = Int.max_value() - 1
+  var track = Track.new(Int.max_value(), last)
+  track.advance(0)
+  expect track.tray_at(1) == last and track.tray_at(last) == 1
+}

@@ -1,4 +1,5 @@
 import /core/chute { Contents }
+import /core/refusal { Refusal, describe }
 import /sorter { Sorter }
 import ./hub { leeds, small_hub }
 
@@ -39,4 +40,8 @@ test "a cage has to hold something" {
   var settings = small_hub()
   settings.chutes[1].cage_capacity = 0
   expect Sorter(settings, 0) fails :bad_capacity
+}
+
+test "a refusal has a sentence for the log" {
+  expect describe(:no_cage) == "the chute has no cage" and "{Refusal.no_cage}" == describe(:no_cage)
 }
