@@ -20,3 +20,27 @@
    parcels that are still falling.
 5. A cage never changes destination once a parcel is in it or falling toward it.
 6. A report that makes no sense is refused and changes nothing. It never stops the control program.
+
+## Other rules
+- A parcel is tipped into the first cage that it reaches that may take it. Of chutes that share a
+  position, the lowest number comes first, and manual handling comes last.
+- A parcel with no known destination goes to manual handling after `max_unread_laps`. That includes one
+  whose barcode was read without a destination.
+- A later reading of the same barcode replaces the label's destination, unless it has none.
+- A tray on which two different barcodes were read goes to manual handling at its first chance, and no
+  correction changes that.
+- A correction outranks every reading of the label, may come before the parcel does, and still applies
+  if the parcel is loaded again. It doesn't give the parcel more laps.
+- Two parcels with the same barcode are both sorted and both listed, and a correction applies to both.
+- The misplaced mark is set when the drop is confirmed. A correction that comes after that doesn't
+  change the list, but its result names the cage, if that's still under its chute.
+- A confirmed drop is accepted even into a sealed or full cage, or from a tray that wasn't tipped. It's
+  refused at a chute with no cage, and the parcel then has to be reported lost.
+- Places in manual handling go to parcels in the order in which they arrive.
+- A cage's number can't be under two chutes at once, but may be used again after it's closed.
+- At most one chute changes destination with each movement. One whose cage is missing, full or sealed
+  isn't lent until it has a new cage.
+- A chute that has had no room for more than `cage_change_moves` stops counting as room for its
+  destination, which may then borrow another.
+- Of destinations that are equally short, the lowest number borrows first. Of chutes that would be
+  missed equally, one with an empty cage goes first, and then the one with the least room left.

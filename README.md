@@ -1,2 +1,80 @@
 # Parcel Loop Sorter
-A library for the C control program of a tilt-tray sorter. It decides where each parcel drops.
+A library for the C control program of a tilt-tray sorter. The program reports what its sensors see.
+The library says which tray to tip where, which parcels go around again and when a chute should change
+destination, and it issues a contents list for every closed cage.
+
+## Build it and run the demo
+```sh
+stet release sorter.stet --lib c -o out
+cc -O2 -iquote out hosts/c/demo.c out/libsorter.a -pthread -o out/demo
+out/demo
+```
+[hosts/c/demo.c](hosts/c/demo.c) is a small control program to start from, and
+[this](hosts/c/demo.expected) is what it prints. out/sorter.h describes every call and setting.
+`test/hosts.sh` checks the demo, and runs a simulated eight-hour shift from C.
+
+## Calling it
+Positions are counted in trays, downstream from a point that you choose, the *origin*. Trays are
+numbered from 0 in the order in which they pass it. Destinations and cages have numbers of your own,
+and a barcode is any bytes. Each name below begins with `sorter_Sorter_`.
+
+| When | Call |
+|-|-|
+| The program starts | `new`, and then `open_cage` for each chute that has an empty cage |
+| The loop moves by one tray | `advance`, and carry out the orders that it returns |
+| A parcel is put on a tray | `load` |
+| A scanner reads a label | `read_label`. A scan that reads nothing needs no call |
+| An address is corrected | `correct_address`, and `forget_correction` once the parcel has left the hub |
+| A drop sensor sees a parcel | `confirm_drop` |
+| A tray didn't tip | `tip_failed` |
+| A parcel has gone, with no drop into a cage or manual handling | `parcel_lost` |
+| A cage is full early, or is wanted | `seal_cage` |
+| A cage is changed | `close_cage`, which returns its list, and then `open_cage` |
+| The staff deal with parcels in manual handling | `clear_manual` |
+
+- **Answer every tip,** with `confirm_drop`, `tip_failed` or `parcel_lost`. Until then the parcel holds
+  a place at its exit, and the cage can't be closed. Keep a cage in place until `close_cage` succeeds.
+- **Report every movement.** If you've missed some, `advance` is refused as `out_of_step`. Call it for
+  each tray that you missed, and answer those calls' tips with `tip_failed` instead of carrying them out.
+- **A refused call** returns the reason, which `sorter_describe` puts into words.
+- **Free each result that holds a list** with its `sorter_drop_…` function. Corrections take up memory
+  until they're forgotten.
+- **Use a sorter from one thread at a time.** Running out of memory aborts the process, and so does a
+  value that its C type doesn't define, such as an unknown `kind` in an exit.
+
+A movement takes about 20 microseconds with 800 trays and 120 chutes, and about 120 with 10,000 trays
+and 1,500 chutes.
+
+## How chutes are lent
+A chute is either reserved for one destination or lent. With each movement, the destination that's
+shortest of room may take the chute that would be missed least. A chute counts as room for one cageful,
+so a very busy destination can have several. An empty cage just changes destination. A part-filled one
+is sealed and changed first, and only if the borrower's need is greater by `busy_threshold` parcels.
+
+## What's proved
+These hold for any settings and any sequence of calls. The claims are in sorter.stet, and the terms that
+they use are in rules.stet.
+- A tip is ordered only for the tray that has just reached the exit. That exit is manual handling, or an
+  unsealed cage for the parcel's corrected address, or for its label's if there's no correction. It has
+  room for the parcel, counting those that are still falling.
+- A parcel that reaches such a cage is tipped, unless it's already falling.
+- A lap is counted each time that a parcel reaches the manual chute. On its last allowed lap, and on any
+  later one, it's tipped if manual handling has room, unless it's already falling. So a jammed tray or an
+  unanswered tip can still keep a parcel on the loop for longer.
+- A confirmed drop takes the parcel off its tray, and adds its barcode to the list of that cage alone.
+  Nothing else changes a list. Closing a cage returns the list, and is refused while a parcel is falling
+  toward it.
+- A cage keeps its destination once a parcel is in it or falling toward it.
+- A refused call changes nothing. No index is out of range, and no sum overflows, apart from 64-bit
+  counts that go up by one.
+
+## What's only tested
+- Which label a parcel has after several scans, and that unread parcels and trays with two barcodes go to
+  manual handling sooner, while other parcels don't go early.
+- Which chute is lent and when, and that a reserved one never is.
+- The other advice in the results: `another_lap`, `unanswered`, `cages_to_change`, the mark on a misplaced
+  parcel, and the cages that a late correction names.
+- The C interface and the C programs.
+
+The tests include random shifts that are checked against a model of the hub. Nothing has been run on a
+real sorter, and the library can't tell if a sensor's report is false.
