@@ -65,8 +65,8 @@ they use are in rules.stet.
   Nothing else changes a list. Closing a cage returns the list, and is refused while a parcel is falling
   toward it.
 - A cage keeps its destination once a parcel is in it or falling toward it.
-- A refused call changes nothing. No index is out of range, and no sum overflows, apart from 64-bit
-  counts that go up by one.
+- A refused call changes nothing. No index is out of range. No sum overflows, apart from the 64-bit
+  counts and lending's 128-bit totals, which are checked at run time and are too wide to fill in practice.
 
 ## What's only tested
 - Which label a parcel has after several scans, and that unread parcels and trays with two barcodes go to
