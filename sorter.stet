@@ -144,7 +144,11 @@ export fn Sorter.new(settings: Settings, tray_at_origin: Int) -> Sorter fails Re
 // Reports that a parcel was put on a tray. It counts as unread until `read_label` is called.
 export fn Sorter.load(edit self, tray: Int) fails Refusal {
   claim succeeds == (@track.has(tray) and not old @parcels.has(tray))
-  claim if succeeds { @parcels.get(tray) == Parcel {} }
+  claim if succeeds {
+    @parcels.get(tray)
+      == Parcel { barcode: none, label_destination: none, is_disputed: false, laps: 0, tip: none }
+  }
+
   claim @only_changed_tray(old self, tray)
 
   if not @track.has(tray) { fail :no_such_tray }
@@ -156,6 +160,23 @@ export fn Sorter.load(edit self, tray: Int) fails Refusal {
 // scan that read nothing needs no report.
 export fn Sorter.read_label(edit self, tray: Int, barcode: [u8], destination: Destination?)
     fails Refusal {
+  // **Right cage.** The first barcode is kept, with the last destination that was read with it. Any
+  // other barcode disputes the tray, for good.
+  claim if succeeds {
+    (old @parcels).get(tray) is some(was)
+      and if was.barcode is none or was.barcode == barcode {
+        @parcels.get(tray)
+          == Parcel { ..was, barcode, label_destination: destination else was.label_destination }
+      } else {
+        @parcels.get(tray) == Parcel { ..was, is_disputed: true }
+      }
+  }
+
+  // A parcel is never sent on the strength of another barcode than the one that was last seen.
+  claim if succeeds and @current_destination(@parcels[tray]) is not none {
+    @parcels[tray].barcode == barcode
+  }
+
   claim @only_changed_tray(old self, tray)
 
   if not @track.has(tray) { fail :no_such_tray }
@@ -201,6 +222,7 @@ fn Sorter.wrong_cages(self, barcode: [u8], destination: Destination) -> List<Int
 // Frees a correction that's no longer needed, so that the label counts again. Returns whether there
 // was one.
 export fn Sorter.forget_correction(edit self, barcode: [u8]) -> Bool {
+  claim result == (old @corrections).has(barcode)
   claim every other: Barcode {
     @corrections.get(other) == if other == barcode { none } else { (old @corrections).get(other) }
   }
@@ -210,6 +232,9 @@ export fn Sorter.forget_correction(edit self, barcode: [u8]) -> Bool {
 
 // Returns where the parcel on a tray should go, or none if that isn't known or there's no parcel.
 export fn Sorter.destination(self, tray: Int) -> Destination? {
+  claim result
+    == if @parcels.get(tray) is some(parcel) { @current_destination(parcel) } else { none }
+
   (try @parcels.get(tray)).destination(@corrections)
 }
 
