@@ -66,6 +66,7 @@ pub type Sorter {
   claim 1 <= @manual.plan.max_unread_laps <= @manual.plan.max_laps
   claim @track.has(@manual.plan.position)
   claim every chute in @chutes { @track.has(chute.plan.position) }
+  claim every tray, _ in @parcels { @track.has(tray) }
 
   // Each exit's count of falling parcels is the number of trays that are tipping toward it.
   claim @manual.falling == tipping_toward(@parcels, :manual)
@@ -81,6 +82,7 @@ pub type Sorter {
   claim every pub method {
     @track.tray_count == old @track.tray_count
       and @manual.plan == old @manual.plan
+      and @lending == old @lending
       and @chutes.size == old @chutes.size
       and every number, chute in @chutes { chute.plan == (old @chutes)[number].plan }
   }
@@ -121,11 +123,20 @@ pub type Sorter {
 
 // Starts with empty trays and no cages. `tray_at_origin` is the tray that's now at position 0.
 export fn Sorter.new(settings: Settings, tray_at_origin: Int) -> Sorter fails Refusal {
+  claim succeeds == (makes_sense(settings) and 0 <= tray_at_origin < settings.tray_count)
   claim if succeeds {
     result.track.tray_count == settings.tray_count
       and result.track.at_origin == tray_at_origin
       and result.manual.plan == settings.manual
+      and result.lending == settings.lending
       and result.chutes.map(chute => chute.plan) == settings.chutes
+  }
+
+  claim if succeeds {
+    result.parcels.is_empty()
+      and result.corrections.is_empty()
+      and result.manual.held == 0
+      and every chute in result.chutes { chute.cage is none }
   }
 
   track = Track(settings.tray_count, tray_at_origin)
@@ -160,6 +171,8 @@ export fn Sorter.load(edit self, tray: Int) fails Refusal {
 // scan that read nothing needs no report.
 export fn Sorter.read_label(edit self, tray: Int, barcode: [u8], destination: Destination?)
     fails Refusal {
+  claim succeeds == (old @parcels.has(tray) and barcode.size > 0)
+
   // **Right cage.** The first barcode is kept, with the last destination that was read with it. Any
   // other barcode disputes the tray, for good.
   claim if succeeds {
@@ -314,7 +327,12 @@ fn Sorter.unanswered_tips(self) -> List<Int> {
   trays
 }
 
-fn Sorter.tip_of(self, tray: Int) -> Exit? { (try @parcels.get(tray)).tip }
+fn Sorter.tip_of(self, tray: Int) -> Exit? {
+  // Other claims call this, so it has one of its own.
+  claim result == if @parcels.has(tray) { @parcels[tray].tip } else { none }
+
+  (try @parcels.get(tray)).tip
+}
 
 fn Sorter.tip_into_cages(edit self) -> List<Tip> {
   claim @only_tipped_since(old self, result)
@@ -412,7 +430,7 @@ fn Sorter.cages_to_change(self) -> List<Int> {
 // Reports that a tray's parcel has landed. `exit` is where the drop sensor saw it, which is
 // believed even if no tip was ordered there.
 export fn Sorter.confirm_drop(edit self, tray: Int, exit: Exit) -> Landing fails Refusal {
-  claim succeeds == (@track.has(tray) and old @parcels.has(tray) and (old self).can_land_at(exit))
+  claim succeeds == (old @parcels.has(tray) and (old self).can_land_at(exit))
 
   // **Lists.** The parcel leaves its tray, and joins the end of that one list.
   claim if succeeds { not @parcels.has(tray) }
@@ -453,6 +471,7 @@ export fn Sorter.confirm_drop(edit self, tray: Int, exit: Exit) -> Landing fails
 
 // Reports that a tip didn't happen, and the parcel is still on its tray.
 export fn Sorter.tip_failed(edit self, tray: Int) fails Refusal {
+  claim succeeds == ((old self).tip_of(tray) is not none)
   claim if succeeds { @parcels.has(tray) and @tip_of(tray) is none }
   claim @only_changed_tray(old self, tray)
 
@@ -465,6 +484,7 @@ export fn Sorter.tip_failed(edit self, tray: Int) fails Refusal {
 // Reports that a parcel has left its tray with no confirmed drop, as when it falls off or is lifted
 // off by hand. It goes on no list.
 export fn Sorter.parcel_lost(edit self, tray: Int) fails Refusal {
+  claim succeeds == old @parcels.has(tray)
   claim if succeeds { not @parcels.has(tray) }
   claim @only_changed_tray(old self, tray)
 
@@ -494,6 +514,10 @@ fn Sorter.end_tip(edit self, tray: Int) {
 // Reports that an empty cage was put under a chute. The number is the caller's own, and may be used
 // again once the cage is closed.
 export fn Sorter.open_cage(edit self, chute: Int, cage: Int) fails Refusal {
+  claim succeeds
+    == ((old @chutes).get(chute) is some(was)
+      and was.cage is none
+      and every other in old @chutes { other.cage?.id != cage })
   claim if succeeds { @chutes[chute].cage?.id == cage and @listed(chute) == [] }
 
   if not 0 <= chute < @chutes.size { fail :no_such_chute }
@@ -503,6 +527,7 @@ export fn Sorter.open_cage(edit self, chute: Int, cage: Int) fails Refusal {
 
 // Stops tips into a chute's cage, because it has filled up early or someone wants to take it away.
 export fn Sorter.seal_cage(edit self, chute: Int) fails Refusal {
+  claim succeeds == (old self).can_land_at(:chute(chute))
   claim if succeeds { @chutes[chute].cage?.is_sealed == true }
 
   if not 0 <= chute < @chutes.size { fail :no_such_chute }
@@ -530,6 +555,7 @@ export fn Sorter.close_cage(edit self, chute: Int) -> Contents fails Refusal {
 
 // Reports that the staff have taken some parcels out of manual handling, which makes room for more.
 export fn Sorter.clear_manual(edit self, count: Int) fails Refusal {
+  claim succeeds == (0 <= count <= old @manual.held)
   claim if succeeds { @manual.held == old @manual.held - count }
 
   @manual.clear(count)

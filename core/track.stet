@@ -15,7 +15,12 @@ pub fn Track.new(tray_count: Int, at_origin: Int) -> Track fails Refusal {
 }
 
 // Returns whether the number is that of a tray, or equally of a position.
-pub fn Track.has(self, number: Int) -> Bool { 0 <= number < @tray_count }
+pub fn Track.has(self, number: Int) -> Bool {
+  // The sorter's claims call this, so it has one of its own.
+  claim result == any tray in 0..@tray_count { tray == number }
+
+  0 <= number < @tray_count
+}
 
 pub fn Track.next_at_origin(self) -> Int {
   if @at_origin + 1 == @tray_count { 0 } else { @at_origin + 1 }
