@@ -73,6 +73,39 @@ spec fn Sorter.only_changed_tray(self, before: Sorter, tray: Int) -> Bool {
   }
 }
 
+spec fn Sorter.only_changed_chute(self, before: Sorter, chute: Int) -> Bool {
+  every other in 0..@chutes.size {
+    other == chute or @chutes.get(other) == before.chutes.get(other)
+  }
+}
+
+// The chutes and their cages are as they were, apart from the one that the loan names.
+spec fn Sorter.only_lent_since(self, before: Sorter, loan: Loan?) -> Bool {
+  @chutes.size == before.chutes.size
+    and (loan is not some(made) or 0 <= made.chute < @chutes.size)
+    and every number, chute in @chutes {
+      if loan is some(made) and made.chute == number {
+        was_lent(before.chutes[number], chute, made.destination)
+      } else {
+        chute.destination == before.chutes[number].destination
+          and chute.cage == before.chutes[number].cage
+      }
+    }
+}
+
+// The chute isn't reserved, and had an unsealed cage. That takes the new destination if no parcel
+// is in it or falling toward it, and is otherwise sealed.
+spec fn was_lent(before: Chute, after: Chute, destination: Destination) -> Bool {
+  was = before.cage else return false
+  cage = after.cage else return false
+  is_unused = was.parcels.size + after.falling == 0
+  before.plan.reserved_for is none
+    and not was.is_sealed
+    and after.destination == destination
+    and cage.destination == (if is_unused { some(destination) } else { was.destination })
+    and cage.is_sealed == not is_unused
+}
+
 spec fn keeps_cage(before: Chute, after: Chute) -> Bool {
   was = before.cage else return true
   cage = after.cage else return false
@@ -93,6 +126,7 @@ spec fn Sorter.only_tipped_since(self, before: Sorter, tips: [Tip]) -> Bool {
     and @chutes.size == before.chutes.size
     and (every number, chute in @chutes {
       chute.plan == before.chutes[number].plan
+        and chute.destination == before.chutes[number].destination
         and chute.cage == before.chutes[number].cage
         and chute.falling >= before.chutes[number].falling
     })

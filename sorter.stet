@@ -4,7 +4,7 @@
 // A panic would abort the control program, so every index and sum has to be proved safe.
 must only panic explicitly
 
-import ./core/chute { Chute, ChutePlan, Contents, Entry }
+import ./core/chute { Cage, Chute, ChutePlan, Contents, Entry }
 import ./core/lending { LendingPlan, Loan }
 import ./core/manual { Manual, ManualPlan }
 import ./core/parcel { Barcode, Corrections, Destination, Exit, Parcel }
@@ -78,6 +78,26 @@ pub type Sorter {
   // A falling parcel has a cage to land in.
   claim every chute in @chutes { chute.falling == 0 or chute.cage is not none }
 
+  // **Signs.** A reserved chute keeps its destination, and so does every cage that's put under it.
+  claim every chute in @chutes {
+    if chute.plan.reserved_for is some(reserved) {
+      chute.destination == reserved
+        and (chute.cage is not some(cage) or cage.destination == reserved)
+    }
+  }
+
+  // **Signs.** A cage that takes tips is for its chute's destination.
+  claim every chute in @chutes {
+    chute.cage is not some(cage) or cage.is_sealed or cage.destination == chute.destination
+  }
+
+  // No two cages have the same number.
+  claim every number, chute in @chutes {
+    every earlier in 0..number {
+      chute.cage is not some(cage) or @chutes[earlier].cage?.id != cage.id
+    }
+  }
+
   // The settings never change.
   claim every pub method {
     @track.tray_count == old @track.tray_count
@@ -109,6 +129,19 @@ pub type Sorter {
     every number, chute in @chutes { keeps_cage((old @chutes)[number], chute) }
   }
 
+  // **Signs.** Only a movement, whose orders say so, changes a chute's destination.
+  claim every pub method except [advance] {
+    every number, chute in @chutes { chute.destination == (old @chutes)[number].destination }
+  }
+
+  // **Signs.** No other call puts a cage under a chute, seals one or changes its destination.
+  claim every pub method except [advance, open_cage, seal_cage, close_cage] {
+    every number, chute in @chutes {
+      chute.cage?.destination == (old @chutes)[number].cage?.destination
+        and chute.cage?.is_sealed == (old @chutes)[number].cage?.is_sealed
+    }
+  }
+
   // **Lists.** Nothing but a confirmed drop changes a list before its cage is closed.
   claim every pub method except [confirm_drop, close_cage] {
     every number in 0..@chutes.size { @listed(number) == (old self).listed(number) }
@@ -136,7 +169,9 @@ export fn Sorter.new(settings: Settings, tray_at_origin: Int) -> Sorter fails Re
     result.parcels.is_empty()
       and result.corrections.is_empty()
       and result.manual.held == 0
-      and every chute in result.chutes { chute.cage is none }
+      and every chute in result.chutes {
+        chute.cage is none and chute.destination == chute.plan.reserved_for
+      }
   }
 
   track = Track(settings.tray_count, tray_at_origin)
@@ -298,16 +333,30 @@ export fn Sorter.advance(edit self, tray_at_origin: Int) -> Orders fails Refusal
     }
   }
 
+  // **Signs.** The loan in the orders is the change that was made, and there was no other.
+  claim if succeeds { @only_lent_since(old self, result.loan) }
+
   @track.advance(tray_at_origin)
   for edit chute in @chutes { chute.note_movement(is_new_lap: tray_at_origin == 0) }
   unanswered = @unanswered_tips()
 
   var tips = @tip_into_cages(), another_lap: AnotherLap? = none
+  spec cage_tips = tips
   tray = @track.tray_at(@manual.plan.position)
+  prove tray == @tray_over(:manual)
+  prove if (old self).may_tip(tray, :manual) {
+    @may_tip(tray, :manual) or any tip in tips { tip.tray == tray }
+  }
+
   match @end_lap(tray) {
     :tipped => tips.push(Tip { tray, exit: :manual })
     :goes_around(reason) => another_lap = AnotherLap { tray, reason }
     :nothing_to_decide => {}
+  }
+
+  prove every tip in cage_tips { tips.has(tip) }
+  prove every other, parcel in old @parcels {
+    @tip_of(other) == parcel.tip or any tip in tips { tip.tray == other }
   }
 
   loan = @lend_chute()
@@ -400,6 +449,8 @@ fn Sorter.lend_chute(edit self) -> Loan? {
       and chute.falling == (old @chutes)[number].falling
       and @listed(number) == (old self).listed(number)
   }
+
+  claim @only_lent_since(old self, result)
 
   loan = try @lending.choose(@chutes, @waiting())
   @chutes[loan.chute].lend(loan.destination)
@@ -518,7 +569,14 @@ export fn Sorter.open_cage(edit self, chute: Int, cage: Int) fails Refusal {
     == ((old @chutes).get(chute) is some(was)
       and was.cage is none
       and every other in old @chutes { other.cage?.id != cage })
-  claim if succeeds { @chutes[chute].cage?.id == cage and @listed(chute) == [] }
+
+  // **Signs.** The cage is for the chute's reserved destination, or else for that of its last loan.
+  claim if succeeds {
+    @chutes[chute].cage
+      == Cage { id: cage, destination: @chutes[chute].destination, parcels: [], is_sealed: false }
+  }
+
+  claim @only_changed_chute(old self, chute)
 
   if not 0 <= chute < @chutes.size { fail :no_such_chute }
   if @chutes.any(other => other.cage?.id == cage) { fail :cage_in_use }
@@ -528,7 +586,12 @@ export fn Sorter.open_cage(edit self, chute: Int, cage: Int) fails Refusal {
 // Stops tips into a chute's cage, because it has filled up early or someone wants to take it away.
 export fn Sorter.seal_cage(edit self, chute: Int) fails Refusal {
   claim succeeds == (old self).can_land_at(:chute(chute))
-  claim if succeeds { @chutes[chute].cage?.is_sealed == true }
+  claim if succeeds {
+    (old @chutes)[chute].cage is some(was)
+      and @chutes[chute].cage == Cage { ..was, is_sealed: true }
+  }
+
+  claim @only_changed_chute(old self, chute)
 
   if not 0 <= chute < @chutes.size { fail :no_such_chute }
   @chutes[chute].seal_cage()
@@ -547,7 +610,7 @@ export fn Sorter.close_cage(edit self, chute: Int) -> Contents fails Refusal {
       and @chutes[chute].cage is none
   }
 
-  claim every other in 0..@chutes.size { other == chute or @chutes[other] == (old @chutes)[other] }
+  claim @only_changed_chute(old self, chute)
 
   if not 0 <= chute < @chutes.size { fail :no_such_chute }
   @chutes[chute].close_cage()

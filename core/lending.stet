@@ -25,6 +25,10 @@ pub data Loan { chute: Int, destination: Destination }
 // Returns the loan that helps the neediest destination at the least cost, if it's worth that cost.
 // `waiting` has the number of parcels that are riding the loop for each destination.
 pub fn LendingPlan.choose(self, chutes: [Chute], waiting: Map<Destination, Size>) -> Loan? {
+  claim if result is some(loan) {
+    0 <= loan.chute < chutes.size and chutes[loan.chute].can_be_lent()
+  }
+
   shortfalls = @shortfalls(chutes, waiting)
 
   // A tie goes to the lowest number.
