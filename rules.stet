@@ -51,6 +51,28 @@ spec fn Sorter.may_tip(self, tray: Int, exit: Exit) -> Bool {
     and cage.destination == @current_destination(parcel)
 }
 
+// The parcel is due for manual handling. That's sooner if its destination isn't known, and at once
+// if its tray has two barcodes.
+spec fn Sorter.has_had_its_laps(self, parcel: Parcel) -> Bool {
+  parcel.laps >= @manual.plan.max_laps
+    or (@current_destination(parcel) is none and parcel.laps >= @manual.plan.max_unread_laps)
+    or parcel.is_disputed
+}
+
+// Why a tray's parcel is still riding once it has passed the manual chute, if it is.
+spec fn Sorter.reason_to_stay(self, tray: Int) -> Reason? {
+  parcel = try @parcels.get(tray)
+  if parcel.tip is not none { return none }
+  if @has_had_its_laps(parcel) { return :manual_full }
+  if @current_destination(parcel) is none { :unread } else { :no_cage_yet }
+}
+
+spec fn has_no_tray_twice(tips: [Tip]) -> Bool {
+  every at, tip in tips {
+    every earlier in 0..at { tips[earlier].tray != tip.tray }
+  }
+}
+
 spec fn Sorter.can_land_at(self, exit: Exit) -> Bool {
   exit is not :chute(number) or @chutes.get(number)?.cage is not none
 }
@@ -115,10 +137,17 @@ spec fn keeps_cage(before: Chute, after: Chute) -> Bool {
       or was.parcels.size + before.falling + after.falling == 0)
 }
 
-// The rest are steps in the proof of `advance`.
+// Each tray that one of the first few chutes could take has been tipped there, or at a lower one.
+spec fn Sorter.has_served_chutes(self, before: Sorter, count: Int) -> Bool {
+  every number in 0..count {
+    if before.may_tip(@tray_over(:chute(number)), :chute(number)) {
+      @tip_of(@tray_over(:chute(number))) is some(:chute(chosen)) and chosen <= number
+    }
+  }
+}
 
-// Nothing that bears on a tip has changed, except that these were ordered into cages, as was
-// allowed.
+// This is a step in the proof of `advance`. Nothing that bears on a tip has changed, except that
+// these were ordered into cages, as was allowed.
 spec fn Sorter.only_tipped_since(self, before: Sorter, tips: [Tip]) -> Bool {
   @track == before.track
     and @manual == before.manual
@@ -135,19 +164,11 @@ spec fn Sorter.only_tipped_since(self, before: Sorter, tips: [Tip]) -> Bool {
       identical(parcel, Parcel { ..before.parcels[tray], tip: parcel.tip })
         and (parcel.tip == before.parcels[tray].tip or any tip in tips { tip.tray == tray })
     })
+    and has_no_tray_twice(tips)
     and (every tip in tips {
       tip.exit is :chute(_)
         and tip.tray == before.tray_over(tip.exit)
         and before.may_tip(tip.tray, tip.exit)
         and @tip_of(tip.tray) == tip.exit
     })
-}
-
-// Each tray that one of the first few chutes could take has been tipped.
-spec fn Sorter.has_served_chutes(self, before: Sorter, count: Int) -> Bool {
-  every number in 0..count {
-    if before.may_tip(before.tray_over(:chute(number)), :chute(number)) {
-      @tip_of(before.tray_over(:chute(number))) is not none
-    }
-  }
 }

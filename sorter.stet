@@ -298,7 +298,8 @@ export fn Sorter.advance(edit self, tray_at_origin: Int) -> Orders fails Refusal
     }
   }
 
-  // No tray is tipped two ways, and every tip waits for an answer.
+  // No tray is tipped twice or two ways, and every tip waits for an answer.
+  claim if succeeds { has_no_tray_twice(result.tips) }
   claim if succeeds {
     every tip in result.tips { @tip_of(tip.tray) == tip.exit }
   }
@@ -310,7 +311,8 @@ export fn Sorter.advance(edit self, tray_at_origin: Int) -> Orders fails Refusal
     }
   }
 
-  // No parcel rides past a cage that may take it.
+  // No parcel rides past a cage that may take it. If several may, it gets the lowest chute, and it
+  // doesn't go to manual handling.
   claim if succeeds {
     every chute in 0..@chutes.size {
       if (old self).may_tip(@tray_over(:chute(chute)), :chute(chute)) {
@@ -319,10 +321,32 @@ export fn Sorter.advance(edit self, tray_at_origin: Int) -> Orders fails Refusal
     }
   }
 
+  claim if succeeds { @has_served_chutes(old self, @chutes.size) }
+
   // **Laps.** A parcel that ends its last lap is tipped, if manual handling has room.
   claim if succeeds and (old self).may_tip(@tray_over(:manual), :manual) {
-    if @parcels[@tray_over(:manual)].laps >= @manual.plan.max_laps {
+    if @has_had_its_laps(@parcels[@tray_over(:manual)]) {
       any tip in result.tips { tip.tray == @tray_over(:manual) }
+    }
+  }
+
+  // No parcel is sent to manual handling early.
+  claim if succeeds {
+    every tip in result.tips {
+      tip.exit is not :manual or @has_had_its_laps(@parcels[tip.tray])
+    }
+  }
+
+  // A parcel that goes around again is named, with the reason.
+  claim if succeeds {
+    result.another_lap == @reason_to_stay(@tray_over(:manual))
+      .map(reason => AnotherLap { tray: @tray_over(:manual), reason })
+  }
+
+  // **Laps.** Whatever its label, a parcel starts a lap too many only if manual handling is full.
+  claim if succeeds and @parcels.get(@tray_over(:manual)) is some(parcel) {
+    if parcel.tip is none and parcel.laps >= @manual.plan.max_laps {
+      @manual.held + tipping_toward(@parcels, :manual) >= @manual.plan.capacity
     }
   }
 
@@ -354,7 +378,13 @@ export fn Sorter.advance(edit self, tray_at_origin: Int) -> Orders fails Refusal
     :nothing_to_decide => {}
   }
 
-  prove every tip in cage_tips { tips.has(tip) }
+  prove every at, tip in cage_tips { tips[at] == tip }
+  prove every other: Int {
+    if any tip in cage_tips { tip.tray == other } {
+      any tip in tips { tip.tray == other }
+    }
+  }
+
   prove every other, parcel in old @parcels {
     @tip_of(other) == parcel.tip or any tip in tips { tip.tray == other }
   }
@@ -389,7 +419,9 @@ fn Sorter.tip_into_cages(edit self) -> List<Tip> {
 
   var tips = List<Tip>()
   for number in 0..@chutes.size {
-    invariant @only_tipped_since(old self, tips) and @has_served_chutes(old self, number)
+    invariant @only_tipped_since(old self, tips)
+    invariant every tip in tips { tip.exit is :chute(earlier) and earlier < number }
+    invariant @has_served_chutes(old self, number)
     invariant every later in number..@chutes.size {
       @chutes[later].falling == (old @chutes)[later].falling
     }
@@ -422,7 +454,9 @@ type LapEnd = tipped | goes_around(Reason) | nothing_to_decide
 fn Sorter.end_lap(edit self, tray: Int) -> LapEnd {
   claim @only_changed_tray(old self, tray)
   claim @tip_of(tray) == if result is :tipped { some(Exit.manual) } else { (old self).tip_of(tray) }
-  claim if result is :tipped { (old self).may_tip(tray, :manual) }
+  claim (result is :tipped)
+    == ((old self).may_tip(tray, :manual) and @has_had_its_laps(@parcels[tray]))
+  claim @reason_to_stay(tray) == if result is :goes_around(reason) { some(reason) } else { none }
 
   edit parcel = @parcels.get(tray) else return :nothing_to_decide
 

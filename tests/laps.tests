@@ -15,9 +15,10 @@ test "a parcel with no cage goes around until its last lap, and then to manual h
   expect hub.sorter.confirm_drop(0, :manual) == :manual
 }
 
-test "an unread parcel has fewer laps" {
+test "an unread parcel has fewer laps, even if its barcode was made out" {
   var hub = Hub(small_hub())
   hub.sorter.load(0)
+  if each(false, true) { hub.sorter.read_label(0, "A", none) }
   expect hub.run(5) == []
   expect hub.step().another_lap == AnotherLap { tray: 0, reason: :unread }
   expect hub.run(7) == [] and hub.run(1) == [into_manual(0)]
