@@ -28,7 +28,8 @@
   whose barcode was read without a destination.
 - A later reading of the same barcode replaces the label's destination, unless it has none.
 - A tray on which two different barcodes were read goes to manual handling at its first chance, and no
-  correction changes that.
+  correction changes that. If it falls into a cage anyway, it's listed as misplaced, under the first
+  barcode alone.
 - A correction outranks every reading of the label, may come before the parcel does, and still applies
   if the parcel is loaded again. It doesn't give the parcel more laps.
 - Two parcels with the same barcode are both sorted and both listed, and a correction applies to both.

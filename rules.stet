@@ -82,6 +82,46 @@ spec fn Sorter.listed(self, chute: Int) -> [Entry] {
   if @chutes.get(chute)?.cage is some(cage) { cage.parcels } else { [] }
 }
 
+// A parcel is sorted only if it's known to be for the cage that it lands in.
+spec fn Sorter.landing(self, parcel: Parcel, exit: Exit) -> Landing {
+  :chute(number) = exit else return :manual
+  destination = @current_destination(parcel) else return :misplaced
+  if @chutes.get(number)?.cage?.destination == destination { :sorted } else { :misplaced }
+}
+
+// The chute's cage is full or sealed, and nothing is falling toward it.
+spec fn Sorter.is_finished(self, number: Int) -> Bool {
+  chute = @chutes.get(number) else return false
+  cage = chute.cage else return false
+  (cage.is_sealed or cage.parcels.size >= chute.plan.cage_capacity)
+    and tipping_toward(@parcels, :chute(number)) == 0
+}
+
+// A parcel with the barcode is in the chute's cage or falling toward it, and the cage isn't for the
+// destination.
+spec fn Sorter.is_too_late(self, number: Int, barcode: [u8], destination: Destination) -> Bool {
+  cage = @chutes.get(number)?.cage else return false
+  cage.destination != destination
+    and ((any entry in cage.parcels { entry.barcode == barcode })
+      or any _, parcel in @parcels { parcel.barcode == barcode and parcel.tip == :chute(number) })
+}
+
+// These are the numbers of the cages, under the first few chutes, for which a correction is too
+// late.
+spec fn Sorter.names_late_cages(
+  self,
+  ids: [Int],
+  count: Int,
+  barcode: [u8],
+  destination: Destination,
+) -> Bool {
+  every id: Int {
+    ids.has(id) == any number in 0..count {
+      @chutes.get(number)?.cage?.id == id and @is_too_late(number, barcode, destination)
+    }
+  }
+}
+
 spec fn has_same_label(before: Parcel, after: Parcel?) -> Bool {
   after is some(parcel)
     and parcel.barcode == before.barcode

@@ -244,19 +244,33 @@ export fn Sorter.correct_address(edit self, barcode: [u8], destination: Destinat
     other == barcode or @corrections.get(other) == (old @corrections).get(other)
   }
 
+  // Every cage for which it's too late is named, and no other.
+  claim if succeeds {
+    @names_late_cages(result, @chutes.size, barcode, destination)
+  }
+
   if barcode.is_empty() { fail :empty_barcode }
   @corrections[barcode] = destination
   @wrong_cages(barcode, destination)
 }
 
 fn Sorter.wrong_cages(self, barcode: [u8], destination: Destination) -> List<Int> {
+  claim @names_late_cages(result, @chutes.size, barcode, destination)
+
   var falling_toward = List<Exit>()
   for _, parcel in @parcels {
     if parcel.tip is some(exit) and parcel.barcode == barcode { falling_toward.push(exit) }
   }
 
+  prove every exit: Exit {
+    falling_toward.has(exit)
+      == any _, parcel in @parcels { parcel.barcode == barcode and parcel.tip == exit }
+  }
+
   var cages = List<Int>()
   for number, chute in @chutes {
+    invariant @names_late_cages(cages, number, barcode, destination)
+
     cage = chute.cage else continue
     if cage.destination == destination { continue }
     if falling_toward.has(:chute(number)) or cage.parcels.any(entry => entry.barcode == barcode) {
@@ -360,6 +374,19 @@ export fn Sorter.advance(edit self, tray_at_origin: Int) -> Orders fails Refusal
   // **Signs.** The loan in the orders is the change that was made, and there was no other.
   claim if succeeds { @only_lent_since(old self, result.loan) }
 
+  // A tip that's still unanswered is pointed out each time that its tray is back at that exit.
+  claim if succeeds {
+    every tray: Int {
+      result.unanswered.has(tray)
+        == ((old self).tip_of(tray) is some(exit) and tray == @tray_over(exit))
+    }
+  }
+
+  // The cages that can be closed and take no more tips are named, and no others.
+  claim if succeeds {
+    every chute: Int { result.cages_to_change.has(chute) == @is_finished(chute) }
+  }
+
   @track.advance(tray_at_origin)
   for edit chute in @chutes { chute.note_movement(is_new_lap: tray_at_origin == 0) }
   unanswered = @unanswered_tips()
@@ -395,8 +422,19 @@ export fn Sorter.advance(edit self, tray_at_origin: Int) -> Orders fails Refusal
 
 // Returns the trays that are back at the exit where their tips were ordered.
 fn Sorter.unanswered_tips(self) -> List<Int> {
+  claim every tray: Int {
+    result.has(tray) == (@tip_of(tray) is some(exit) and tray == @tray_over(exit))
+  }
+
   var trays = List<Int>()
   for number, chute in @chutes {
+    invariant every seen: Int {
+      trays.has(seen)
+        == (@tip_of(seen) is some(:chute(earlier))
+          and earlier < number
+          and seen == @tray_over(:chute(earlier)))
+    }
+
     tray = @track.tray_at(chute.plan.position)
     if @tip_of(tray) == :chute(number) { trays.push(tray) }
   }
@@ -504,6 +542,8 @@ fn Sorter.waiting(self) -> Map<Destination, Size> {
 }
 
 fn Sorter.cages_to_change(self) -> List<Int> {
+  claim every chute: Int { result.has(chute) == @is_finished(chute) }
+
   var numbers = List<Int>()
   for number, chute in @chutes {
     if chute.needs_cage_change() { numbers.push(number) }
@@ -525,6 +565,7 @@ export fn Sorter.confirm_drop(edit self, tray: Int, exit: Exit) -> Landing fails
       if exit == :chute(number) {
         @listed(number).last() is some(entry)
           and entry.barcode == (old @parcels)[tray].barcode
+          and entry.is_misplaced == (result is :misplaced)
           and @listed(number) == (old self).listed(number) + [entry]
       } else {
         @listed(number) == (old self).listed(number)
@@ -532,6 +573,7 @@ export fn Sorter.confirm_drop(edit self, tray: Int, exit: Exit) -> Landing fails
     }
   }
 
+  claim if succeeds { result == (old self).landing((old @parcels)[tray], exit) }
   claim if succeeds {
     @manual.held == old @manual.held + if exit is :manual { 1 } else { 0 }
   }

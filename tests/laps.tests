@@ -80,7 +80,7 @@ test "laps count while a tip is unanswered" {
 
 test "a tip that's unanswered after a whole lap is pointed out" {
   var hub = Hub(small_hub())
-  hub.put(0, "A", each(york, hull))
+  hub.put(0, "A", each(york, leeds, hull))
   while hub.step().tips.is_empty() {}
   for _ in 0..7 { expect hub.step().unanswered == [] }
   expect hub.step().unanswered == [0]

@@ -1,5 +1,5 @@
 import /core/chute { Contents, Entry }
-import ./hub { Hub, into, leeds, small_hub, york }
+import ./hub { Hub, hull, into, leeds, small_hub, york }
 
 fn entry(barcode: Str, is_misplaced: Bool = false) -> Entry {
   Entry { barcode: copy barcode.bytes, is_misplaced }
@@ -90,6 +90,26 @@ test "a correction that's too late names the cage" {
   expect hub.sorter.correct_address("B", leeds) == []
   expect hub.sorter.correct_address("A", york) == []
   expect hub.sorter.correct_address("A", leeds) == [100]
+}
+
+test "a late correction names every cage that has a parcel with the barcode" {
+  var hub = Hub(small_hub())
+  hub.put(0, "A", york)
+  hub.put(7, "A", leeds)
+  expect hub.run(3) == [into(0, tray: 0), into(1, tray: 7)]
+  if each(false, true) { _ = hub.sorter.confirm_drop(0, :chute(0)) }
+  if each(false, true) { _ = hub.sorter.confirm_drop(7, :chute(1)) }
+  expect hub.sorter.correct_address("A", hull) == [100, 101]
+  expect hub.sorter.correct_address("A", york) == [101]
+}
+
+test "a tray with two barcodes is known by the first, if it falls into a cage" {
+  var hub = with_falling_parcel()
+  hub.sorter.read_label(0, "B", york)
+  expect hub.sorter.correct_address("B", leeds) == []
+  expect hub.sorter.correct_address("A", leeds) == [100]
+  expect hub.sorter.confirm_drop(0, :chute(0)) == :misplaced
+  expect hub.sorter.close_cage(0).parcels == [entry("A", is_misplaced: true)]
 }
 
 test "a parcel that's corrected as it falls is listed as misplaced" {
