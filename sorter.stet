@@ -118,6 +118,16 @@ pub type Sorter {
     every tray, parcel in old @parcels { has_same_label(parcel, @parcels.get(tray)) }
   }
 
+  // No parcel appears on a tray unless it was loaded.
+  claim every pub method except [load] {
+    every tray, _ in @parcels { (old @parcels).has(tray) }
+  }
+
+  // Only a movement orders a tip, and only an answer ends one.
+  claim every pub method except [advance, confirm_drop, tip_failed, parcel_lost] {
+    every tray: Int { @tip_of(tray) == (old self).tip_of(tray) }
+  }
+
   // **Right cage.** A correction lasts until it's replaced or forgotten.
   claim every pub method except [correct_address, forget_correction] {
     identical(@corrections, old @corrections)
@@ -393,6 +403,11 @@ export fn Sorter.advance(edit self, tray_at_origin: Int) -> Orders fails Refusal
 
   var tips = @tip_into_cages(), another_lap: AnotherLap? = none
   spec cage_tips = tips
+  prove every other, parcel in old @parcels {
+    @parcels.get(other)?.laps == parcel.laps
+      and (@tip_of(other) == parcel.tip or any tip in cage_tips { tip.tray == other })
+  }
+
   tray = @track.tray_at(@manual.plan.position)
   prove tray == @tray_over(:manual)
   prove if (old self).may_tip(tray, :manual) {
@@ -491,6 +506,8 @@ type LapEnd = tipped | goes_around(Reason) | nothing_to_decide
 // Deals with the tray that has reached the manual chute.
 fn Sorter.end_lap(edit self, tray: Int) -> LapEnd {
   claim @only_changed_tray(old self, tray)
+  claim @parcels.has(tray) == (old @parcels).has(tray)
+  claim if (old @parcels).get(tray) is some(was) { @parcels.get(tray)?.laps == was.laps + 1 }
   claim @tip_of(tray) == if result is :tipped { some(Exit.manual) } else { (old self).tip_of(tray) }
   claim (result is :tipped)
     == ((old self).may_tip(tray, :manual) and @has_had_its_laps(@parcels[tray]))
