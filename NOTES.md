@@ -43,5 +43,8 @@
   isn't lent until it has a new cage.
 - A chute that has had no room for more than `cage_change_moves` stops counting as room for its
   destination, which may then borrow another.
+- A chute would be missed by the parcels that it would leave without room, and by its tips since it was
+  last lent. Those tips count for half as much each time that tray 0 reaches the origin.
 - Of destinations that are equally short, the lowest number borrows first. Of chutes that would be
-  missed equally, one with an empty cage goes first, and then the one with the least room left.
+  missed equally, one with an empty cage goes first, then the one with the least room left, and then the
+  lowest number.

@@ -99,6 +99,43 @@ test "a chute that has just been busy is harder to take" {
   expect feed(edit hub, hull, 1) == lent(0, to: hull)
 }
 
+test "a busy chute's tips count for half as much with each lap" {
+  var hub = Hub(with_chutes([none]))
+  laps = each(0, 1, 2, 3)
+  _ = feed(edit hub, york, 4) + wait(edit hub, 26 + 3 + 40 * laps)
+
+  // It takes the four tips as they now count, and `busy_threshold` more.
+  needed = [4, 2, 1, 0][laps] + 3
+  expect feed(edit hub, hull, needed - 1) == []
+  expect feed(edit hub, hull, 1) == lent(0, to: hull)
+}
+
+test "a chute's tips for its last destination don't count once it's lent" {
+  var hub = Hub(with_chutes([none]))
+  _ = feed(edit hub, york, 4) + wait(edit hub, 36)
+  expect feed(edit hub, hull, 5) == lent(0, to: hull)
+  _ = hub.sorter.close_cage(0)
+  hub.sorter.open_cage(0, 200)
+
+  // One more than Hull's five is enough.
+  expect feed(edit hub, leeds, 5) == []
+  expect feed(edit hub, leeds, 1) == lent(0, to: leeds)
+}
+
+test "of destinations that are equally short, the lowest number borrows first" {
+  var hub = Hub(with_chutes([none, none, none]))
+  low = each(Int.min_value(), york)
+  order = each([low, leeds, hull], [hull, leeds, low], [leeds, low, hull])
+  for tray, destination in order { hub.put(tray, "P{tray}", destination) }
+  expect wait(edit hub, 3) == lent(0, to: low) + lent(1, to: leeds) + lent(2, to: hull)
+}
+
+test "the destination that's shortest of room borrows first" {
+  var hub = Hub(with_chutes([none, none]))
+  for tray, destination in [york, hull, hull] { hub.put(tray, "P{tray}", destination) }
+  expect wait(edit hub, 2) == lent(0, to: hull) + lent(1, to: york)
+}
+
 test "a destination borrows another chute when its cage change is late" {
   var hub = Hub(with_chutes([york, none]))
   hub.sorter.seal_cage(0)

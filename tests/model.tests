@@ -3,10 +3,12 @@
 
 import random
 import /core/chute { ChutePlan, Entry }
-import /core/lending { LendingPlan }
+import /core/lending { LendingPlan, Loan }
 import /core/manual { ManualPlan }
 import /core/parcel { Exit }
-import /sorter { Settings, Sorter, Tip }
+import /sorter { AnotherLap, Reason, Settings, Sorter, Tip }
+
+const destination_count = 4
 
 data Item {
   barcodes: List<Text> = [],
@@ -22,14 +24,18 @@ data Item {
 data Tray { number: Int, item: Item? = none }
 data Bin { id: Int, destination: Int?, entries: List<Entry> = [], is_open: Bool = true }
 
+// What lending remembers about a chute.
+data History { fading_tips: Int = 0, moves_without_room: Int = 0 }
+
 data World {
   settings: Settings,
   sorter: Sorter,
 
-  // The trays by position, and the cages and the signs by chute.
+  // The trays by position, and the cages, signs and histories by chute.
   belt: List<Tray>,
   bins: List<Bin?>,
   signs: List<Int?>,
+  histories: List<History>,
   corrections: Map<Text, Int> = Map(),
   in_manual: Int = 0,
 }
@@ -41,7 +47,7 @@ fn random_world(edit rng: random.Rng) -> World {
   for _ in 0..rng.below(4) {
     chutes.push(ChutePlan {
       position: rng.below(tray_count),
-      reserved_for: if rng.below(4) == 0 { rng.below(4) } else { none },
+      reserved_for: if rng.below(4) == 0 { rng.below(destination_count) } else { none },
       cage_capacity: 1 + rng.below(4),
     })
   }
@@ -62,6 +68,7 @@ fn random_world(edit rng: random.Rng) -> World {
     belt: List.filled_by(tray_count, at => Tray { number: (first - at).floor_mod(tray_count) }),
     bins: chutes.map(_ => none),
     signs: chutes.map(plan => plan.reserved_for),
+    histories: chutes.map(_ => History {}),
   }
 }
 
@@ -89,24 +96,95 @@ fn World.tip_at_chutes(edit self) -> List<Tip> {
         and @has_room(:chute(chute)) {
       @belt[plan.position].item = Item { ..item, ordered_to: :chute(chute) }
       tips.push(Tip { tray: @belt[plan.position].number, exit: :chute(chute) })
+      @histories[chute].fading_tips += 1
     }
   }
 
   tips
 }
 
+fn World.is_due(self, item: Item) -> Bool {
+  item.barcodes.size > 1
+    or item.manual_passes >= @settings.manual.max_laps
+    or (@address(item) is none and item.manual_passes >= @settings.manual.max_unread_laps)
+}
+
 fn World.tip_at_manual(edit self) -> List<Tip> {
   plan = @settings.manual
   var item = copy (@belt[plan.position].item else return [])
   item.manual_passes += 1
-  is_due = item.barcodes.size > 1
-    or item.manual_passes >= plan.max_laps
-    or (@address(item) is none and item.manual_passes >= plan.max_unread_laps)
-
+  is_due = @is_due(item)
   is_tipped = is_due and item.ordered_to is none and @has_room(:manual)
   if is_tipped { item.ordered_to = :manual } else if is_due { item.was_held_up = true }
   @belt[plan.position].item = item
   if is_tipped { [Tip { tray: @belt[plan.position].number, exit: :manual }] } else { [] }
+}
+
+fn World.another_lap(self) -> AnotherLap? {
+  tray = @belt[@settings.manual.position]
+  item = try tray.item
+  if item.ordered_to is not none { return none }
+  reason: Reason = if @is_due(item) {
+    :manual_full
+  } else if @address(item) is none {
+    :unread
+  } else {
+    :no_cage_yet
+  }
+
+  AnotherLap { tray: tray.number, reason }
+}
+
+// Returns the trays that are over the exit toward which they were ordered.
+fn World.overdue(self) -> List<Int> {
+  var trays = List<Int>()
+  for position, tray in @belt {
+    ordered_at = match tray.item?.ordered_to else continue {
+      :chute(chute) => @settings.chutes[chute].position
+      :manual => @settings.manual.position
+    }
+
+    if position == ordered_at { trays.push(tray.number) }
+  }
+
+  trays
+}
+
+// How many of a destination's riding parcels are beyond the cagefuls that it can count on, if it
+// had to do without one chute.
+fn World.shortfall(self, destination: Int, without: Int? = none) -> Int {
+  var short = @belt.count(
+    tray => tray.item is some(item) and item.ordered_to is none and @address(item) == destination
+  )
+  for chute, plan in @settings.chutes {
+    is_late = @histories[chute].moves_without_room > @settings.lending.cage_change_moves
+    if @signs[chute] == destination and without != chute and not is_late {
+      short -= plan.cage_capacity
+    }
+  }
+
+  short
+}
+
+// Tries every destination at every chute, and returns the best of the loans that are worth making.
+fn World.best_loan(self) -> Loan? {
+  var offers = List<((Int, Int, Int, Int, Int), Loan)>()
+  for chute, plan in @settings.chutes {
+    if plan.reserved_for is not none or not @has_room(:chute(chute)) { continue }
+    taken = (@bins[chute]?.entries.size else 0) + @falling(:chute(chute))
+    stranded = @signs[chute].map(lender => max(@shortfall(lender, without: chute), 0)) else 0
+    margin = if taken == 0 { 1 } else { @settings.lending.busy_threshold }
+    price = stranded + @histories[chute].fading_tips + margin
+    wasted = if taken == 0 { 0 } else { plan.cage_capacity - taken }
+    for destination in 0..destination_count {
+      need = @shortfall(destination)
+      if need >= price {
+        offers.push(((-need, destination, price, wasted, chute), Loan { chute, destination }))
+      }
+    }
+  }
+
+  (try offers.min_by(offer => offer.0)).1
 }
 
 fn World.move(edit self) {
@@ -115,18 +193,25 @@ fn World.move(edit self) {
     if edit tray.item is some(item) { item.distance += 1 }
   }
 
-  orders = @sorter.advance(@belt[0].number)
-  expect orders.tips == @tip_at_chutes() + @tip_at_manual()
+  for chute in 0..@histories.size {
+    has_room = @has_room(:chute(chute))
+    edit history = @histories[chute]
+    history.moves_without_room = if has_room { 0 } else { history.moves_without_room + 1 }
+    if @belt[0].number == 0 { history.fading_tips /= 2 }
+  }
 
-  at_manual = @belt[@settings.manual.position]
-  stays_on = at_manual.item is some(item) and item.ordered_to is none
-  expect orders.another_lap?.tray == if stays_on { at_manual.number } else { none }
+  orders = @sorter.advance(@belt[0].number)
+  expect orders.unanswered.sorted() == @overdue().sorted()
+  expect orders.tips == @tip_at_chutes() + @tip_at_manual()
+  expect orders.another_lap == @another_lap()
+  expect orders.loan == @best_loan()
 
   if orders.loan is some(loan) {
     expect @settings.chutes[loan.chute].reserved_for is none
     expect @signs[loan.chute] != loan.destination
     expect @belt.any(tray => tray.item is some(item) and @address(item) == loan.destination)
     @signs[loan.chute] = loan.destination
+    @histories[loan.chute].fading_tips = 0
     is_falling = @falling(:chute(loan.chute)) > 0
     edit bin = @bins[loan.chute] else panic("a chute with no cage was lent")
     if is_falling or bin.entries.size > 0 {
@@ -214,7 +299,7 @@ fn World.tray_event(edit self, edit rng: random.Rng) {
     @land(position, exit)
   } else if item.barcodes.is_empty() or luck > 26 {
     barcode = "B{rng.below(8)}"
-    label: Int? = if rng.below(6) == 0 { none } else { rng.below(4) }
+    label: Int? = if rng.below(6) == 0 { none } else { rng.below(destination_count) }
     @sorter.read_label(tray, barcode, label)
     item.barcodes.push_unique(barcode)
     item.label = label else item.label
@@ -239,7 +324,7 @@ fn World.office_event(edit self, edit rng: random.Rng) {
   barcode = "B{rng.below(8)}"
   match rng.below(4) {
     0 => {
-      destination = rng.below(4)
+      destination = rng.below(destination_count)
       _ = @sorter.correct_address(barcode, destination)
       @corrections[barcode] = destination
     }
