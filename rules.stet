@@ -155,6 +155,13 @@ spec fn Sorter.only_lent_since(self, before: Sorter, loan: Loan?) -> Bool {
     }
 }
 
+// Some parcel that isn't falling is for the destination.
+spec fn Sorter.is_awaited(self, destination: Destination) -> Bool {
+  any _, parcel in @parcels {
+    parcel.tip is none and @current_destination(parcel) == destination
+  }
+}
+
 // The chute isn't reserved, and had an unsealed cage. That takes the new destination if no parcel
 // is in it or falling toward it, and is otherwise sealed.
 spec fn was_lent(before: Chute, after: Chute, destination: Destination) -> Bool {

@@ -64,6 +64,7 @@ pub type Sorter {
   corrections: Corrections = Map(),
 }
   claim 1 <= @manual.plan.max_unread_laps <= @manual.plan.max_laps
+  claim @lending.busy_threshold >= 1 and every chute in @chutes { chute.plan.cage_capacity >= 1 }
   claim @track.has(@manual.plan.position)
   claim every chute in @chutes { @track.has(chute.plan.position) }
   claim every tray, _ in @parcels { @track.has(tray) }
@@ -384,6 +385,12 @@ export fn Sorter.advance(edit self, tray_at_origin: Int) -> Orders fails Refusal
   // **Signs.** The loan in the orders is the change that was made, and there was no other.
   claim if succeeds { @only_lent_since(old self, result.loan) }
 
+  // The staff never change a cage or a sign for nothing. A loan gives its chute another
+  // destination, and a parcel for that one is still riding the loop.
+  claim if succeeds and result.loan is some(loan) {
+    (old @chutes)[loan.chute].destination != loan.destination and @is_awaited(loan.destination)
+  }
+
   // A tip that's still unanswered is pointed out each time that its tray is back at that exit.
   claim if succeeds {
     every tray: Int {
@@ -540,6 +547,9 @@ fn Sorter.lend_chute(edit self) -> Loan? {
   }
 
   claim @only_lent_since(old self, result)
+  claim if result is some(loan) {
+    (old @chutes)[loan.chute].destination != loan.destination and @is_awaited(loan.destination)
+  }
 
   loan = try @lending.choose(@chutes, @waiting())
   @chutes[loan.chute].lend(loan.destination)
@@ -548,6 +558,8 @@ fn Sorter.lend_chute(edit self) -> Loan? {
 
 // Counts the parcels that are riding the loop for each destination.
 fn Sorter.waiting(self) -> Map<Destination, Size> {
+  claim every destination, _ in result { @is_awaited(destination) }
+
   var counts = Map<Destination, Size>()
   for _, parcel in @parcels {
     if parcel.tip is none and parcel.destination(@corrections) is some(destination) {

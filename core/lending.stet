@@ -25,8 +25,14 @@ pub data Loan { chute: Int, destination: Destination }
 // Returns the loan that helps the neediest destination at the least cost, if it's worth that cost.
 // `waiting` has the number of parcels that are riding the loop for each destination.
 pub fn LendingPlan.choose(self, chutes: [Chute], waiting: Map<Destination, Size>) -> Loan? {
+  proved require @busy_threshold >= 1 and every chute in chutes { chute.plan.cage_capacity >= 1 }
+
   claim if result is some(loan) {
     0 <= loan.chute < chutes.size and chutes[loan.chute].can_be_lent()
+  }
+
+  claim if result is some(loan) {
+    waiting.has(loan.destination) and chutes[loan.chute].destination != loan.destination
   }
 
   shortfalls = @shortfalls(chutes, waiting)
@@ -51,6 +57,10 @@ pub fn LendingPlan.choose(self, chutes: [Chute], waiting: Map<Destination, Size>
 type Shortfalls = Map<Destination, i128>
 
 fn LendingPlan.shortfalls(self, chutes: [Chute], waiting: Map<Destination, Size>) -> Shortfalls {
+  proved require every chute in chutes { chute.plan.cage_capacity >= 1 }
+
+  claim every destination, shortfall in result { shortfall <= 0 or waiting.has(destination) }
+
   var shortfalls = Shortfalls()
   for destination, count in waiting { shortfalls[destination] = count }
   for chute in chutes {
