@@ -68,6 +68,11 @@ they use are in rules.stet.
 - A refused call changes nothing. No index is out of range. No sum overflows, apart from the 64-bit
   counts and lending's 128-bit totals, which are checked at run time and are too wide to fill in practice.
 
+The released sorter.h lists the claims that begin with `every pub method` under "not proved". **They are
+proved,** and a note above them says so. Stet puts every claim of that form under that heading, whatever
+its verdict. `stet prove --list-claims` prints the verdicts, and `test/header.sh` checks that nothing else
+is listed there, and that a call which breaks such a claim is rejected.
+
 ## What's only tested
 - Which label a parcel has after several scans, and that unread parcels and trays with two barcodes go to
   manual handling sooner, while other parcels don't go early.

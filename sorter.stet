@@ -4,6 +4,9 @@
 // A panic would abort the control program, so every index and sum has to be proved safe.
 must only panic explicitly
 
+// No claim may be left to tests, so a release has proved them all.
+must be proved
+
 import ./core/chute { Cage, Chute, ChutePlan, Contents, Entry }
 import ./core/lending { LendingPlan, Loan }
 import ./core/manual { Manual, ManualPlan }
@@ -53,6 +56,13 @@ pub data Orders {
 // A parcel is misplaced if it has landed in a cage that isn't for its current destination.
 pub type Landing = sorted | misplaced | manual
 
+// The state of one loop.
+//
+// EVERY CLAIM ON THIS TYPE IS PROVED in a release, which isn't built otherwise. That includes those
+// that begin with `every pub method`, although sorter.h lists them as "not proved". That heading is
+// a fault in how Stet writes the header, which puts any claim of this form under it. Each holds for
+// every call that changes a sorter, apart from those that it names after `except`.
+// `stet prove --list-claims` prints the verdict for each call.
 pub type Sorter {
   track: Track,
   chutes: List<Chute>,
