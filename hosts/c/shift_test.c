@@ -31,7 +31,7 @@ static Parcel parcels[SHIFT];
 static Tray trays[TRAYS];
 static Chute chutes[CHUTES];
 static int now, loaded, in_manual, falling_to_manual, cages_opened;
-static int listed, handled, lost, cages_closed, loans, extra_laps;
+static int listed, handled, lost, cages_closed, loans, extra_laps, late_corrections;
 
 static int below(int limit) {
   static uint64_t state = 1;
@@ -68,11 +68,20 @@ static void load_and_scan(void) {
 }
 
 static void correct_an_address(void) {
-  int number = trays[below(TRAYS)].parcel;
+  int tray = below(TRAYS), number = trays[tray].parcel;
   if (number == NONE) return;
   parcels[number].address = random_destination();
   sorter_IntListOrRefusal late = sorter_Sorter_correct_address(&sorter, barcode(&number), parcels[number].address);
   OK(late);
+
+  // The parcel is still on its tray, so it's too late only if it's falling toward another's cage.
+  int toward = trays[tray].exit;
+  bool is_late = toward != NONE && toward != MANUAL && chutes[toward].destination != parcels[number].address;
+  EXPECT(is_late ? late.ok.size == 1 && late.ok.data[0] == chutes[toward].id : late.ok.size == 0);
+  late_corrections += is_late;
+
+  sorter_IntOrNone destination = sorter_Sorter_destination(&sorter, tray);
+  EXPECT(parcels[number].is_read ? destination.is_some && destination.value == parcels[number].address : !destination.is_some);
   sorter_drop_IntList(&late.ok);
 }
 
@@ -117,6 +126,12 @@ static void tip(const sorter_Tip *order) {
   EXPECT(parcels[tray->parcel].is_read && parcels[tray->parcel].address == chute->destination);
 }
 
+static void confirm_drop(int tray, sorter_Exit seen_at, sorter_Landing expected) {
+  sorter_LandingOrRefusal landing = sorter_Sorter_confirm_drop(&sorter, tray, &seen_at);
+  OK(landing);
+  EXPECT(landing.ok == expected);
+}
+
 static void answer_tip(int number, bool has_failed) {
   Tray *tray = &trays[number];
   Parcel *parcel = &parcels[tray->parcel];
@@ -137,12 +152,13 @@ static void answer_tip(int number, bool has_failed) {
   } else if (exit_number == MANUAL) {
     in_manual++;
     handled++;
-    OK(sorter_Sorter_confirm_drop(&sorter, number, &(sorter_Exit){.kind = sorter_Exit_manual}));
+    confirm_drop(number, (sorter_Exit){.kind = sorter_Exit_manual}, sorter_Landing_manual);
   } else {
     Chute *chute = &chutes[exit_number];
     chute->parcels[chute->count++] = tray->parcel;
     parcel->is_misplaced = parcel->address != chute->destination;
-    OK(sorter_Sorter_confirm_drop(&sorter, number, &(sorter_Exit){.kind = sorter_Exit_chute, .chute = exit_number}));
+    sorter_Landing landing = parcel->is_misplaced ? sorter_Landing_misplaced : sorter_Landing_sorted;
+    confirm_drop(number, (sorter_Exit){.kind = sorter_Exit_chute, .chute = exit_number}, landing);
   }
   tray->parcel = NONE;
 }
@@ -225,12 +241,19 @@ int main(void) {
   for (int tray = 0; tray < TRAYS; tray++) trays[tray] = (Tray){.parcel = NONE, .exit = NONE};
 
   while (now < SHIFT + 10 * TRAYS) run_one_move();
-  for (int chute = 0; chute < CHUTES; chute++) close_cage(chute);
+
+  // The cages are sealed at the end of the shift, and then all come up for a change.
+  for (int chute = 0; chute < CHUTES; chute++) OK(sorter_Sorter_seal_cage(&sorter, chute));
+  move(false);
+  for (int chute = 0; chute < CHUTES; chute++) {
+    EXPECT(chutes[chute].change_at != NONE);
+    close_cage(chute);
+  }
   sorter_drop_Sorter(&sorter);
 
   printf("%d parcels: %d in %d cages, %d handled by hand, %d lost. %d extra laps, %d loans, %.0f us a move.\n",
          loaded, listed, cages_closed, handled, lost, extra_laps, loans, 1e6 * (double)clock() / CLOCKS_PER_SEC / now);
-  EXPECT(listed + handled + lost == loaded);
+  EXPECT(listed + handled + lost == loaded && late_corrections > 0);
 
   // Lending has to earn its keep: little goes to manual handling, and the cages leave fairly full.
   EXPECT(handled < loaded / 25 && listed > cages_closed * CAGE_SIZE * 2 / 3);
