@@ -290,6 +290,7 @@ fn Sorter.wrong_cages(self, barcode: [u8], destination: Destination) -> List<Int
 
   var cages = List<Int>()
   for number, chute in @chutes {
+    // The list is right for the chutes that have been searched.
     invariant @names_late_cages(cages, number, barcode, destination)
 
     cage = chute.cage else continue
@@ -419,6 +420,9 @@ export fn Sorter.advance(edit self, tray_at_origin: Int) -> Orders fails Refusal
   unanswered = @unanswered_tips()
 
   var tips = @tip_into_cages(), another_lap: AnotherLap? = none
+
+  // The proof goes in two stages: what holds after the tips into cages, and that `end_lap` keeps
+  // it.
   spec cage_tips = tips
   prove every other, parcel in old @parcels {
     @parcels.get(other)?.laps == parcel.laps
@@ -438,12 +442,6 @@ export fn Sorter.advance(edit self, tray_at_origin: Int) -> Orders fails Refusal
   }
 
   prove every at, tip in cage_tips { tips[at] == tip }
-  prove every other: Int {
-    if any tip in cage_tips { tip.tray == other } {
-      any tip in tips { tip.tray == other }
-    }
-  }
-
   prove every other, parcel in old @parcels {
     @tip_of(other) == parcel.tip or any tip in tips { tip.tray == other }
   }
