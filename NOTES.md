@@ -20,6 +20,9 @@
    parcels that are still falling.
 5. A cage never changes destination once a parcel is in it or falling toward it.
 6. A report that makes no sense is refused and changes nothing. It never stops the control program.
+7. A report that makes sense is accepted.
+8. A chute changes destination only by the loan in the orders, since the staff label cages by those. A
+   reserved chute never does.
 
 ## Other rules
 - A parcel is tipped into the first cage that it reaches that may take it. Of chutes that share a

@@ -54,32 +54,48 @@ is sealed and changed first, and only if the borrower's need is greater by `busy
 ## What's proved
 These hold for any settings and any sequence of calls. The claims are in sorter.stet, and the terms that
 they use are in rules.stet.
-- A tip is ordered only for the tray that has just reached the exit. That exit is manual handling, or an
-  unsealed cage for the parcel's corrected address, or for its label's if there's no correction. It has
-  room for the parcel, counting those that are still falling.
-- A parcel that reaches such a cage is tipped, unless it's already falling.
-- A lap is counted each time that a parcel reaches the manual chute. On its last allowed lap, and on any
-  later one, it's tipped if manual handling has room, unless it's already falling. So a jammed tray or an
-  unanswered tip can still keep a parcel on the loop for longer.
-- A confirmed drop takes the parcel off its tray, and adds its barcode to the list of that cage alone.
-  Nothing else changes a list. Closing a cage returns the list, and is refused while a parcel is falling
-  toward it.
-- A cage keeps its destination once a parcel is in it or falling toward it.
-- A refused call changes nothing. No index is out of range. No sum overflows, apart from the 64-bit
-  counts and lending's 128-bit totals, which are checked at run time and are too wide to fill in practice.
+- **Destinations.** A parcel keeps the first barcode that was read on its tray, and the last destination
+  that was read with that barcode. A correction outranks the label until it's forgotten. Once another
+  barcode is read on the tray, the parcel has no destination.
+- **Tips.** A tip is ordered only for the tray that has just reached the exit, and never for one that's
+  already falling. That exit is manual handling, or an unsealed cage for the parcel's destination. It has
+  room for the parcel, counting those that are still falling. A parcel that reaches such a cage is tipped
+  into it, or into the one under the lowest chute if it reaches several at once.
+- **Laps.** A lap is counted each time that a parcel reaches the manual chute. On its last allowed lap, and
+  on any later one, it's tipped if manual handling has room, unless it's already falling. So a jammed tray
+  or an unanswered tip can still keep a parcel on the loop for longer. The last lap is `max_laps`, or
+  `max_unread_laps` with no destination, or the first with two barcodes. No parcel goes there sooner.
+- **Lists.** A confirmed drop takes the parcel off its tray, and adds its barcode to the list of that cage
+  alone. It's marked as misplaced just when it isn't known to be for that cage's destination. Nothing else
+  changes a list. Closing a cage returns its number, destination and list, and is refused while a parcel
+  is falling toward it.
+- **Cages.** A new cage is for its chute's reserved destination, or for that of the chute's last loan, if
+  it has had one. It keeps that destination once a parcel is in it or falling toward it. No two cages have
+  the same number at once.
+- **Loans.** A chute changes destination just when the `loan` in the orders says so. Its cage then changes
+  with it if that's unused, and is otherwise sealed. Only a loan or `seal_cage` seals a cage. A reserved
+  chute is never lent, and a loan is always to another destination, for which a parcel is riding the loop.
+- **Advice.** `another_lap` has the right tray and reason. `unanswered`, `cages_to_change` and the result
+  of a correction name all the trays, chutes or cages that they should, and no others.
+- **Refusals.** Each call is accepted just when it makes sense, as its claim on `succeeds` says. A refused
+  call changes nothing. No index is out of range.
 
 The released sorter.h lists the claims that begin with `every pub method` under "not proved". **They are
 proved,** and a note above them says so. Stet puts every claim of that form under that heading, whatever
 its verdict. `stet prove --list-claims` prints the verdicts, and `test/header.sh` checks that nothing else
 is listed there, and that a call which breaks such a claim is rejected.
 
-## What's only tested
-- Which label a parcel has after several scans, and that unread parcels and trays with two barcodes go to
-  manual handling sooner, while other parcels don't go early.
-- Which chute is lent and when, and that a reserved one never is.
-- The other advice in the results: `another_lap`, `unanswered`, `cages_to_change`, the mark on a misplaced
-  parcel, and the cages that a late correction names.
-- The C interface and the C programs.
+## What's checked at run time
+No sum can overflow, apart from the 64-bit counts and lending's 128-bit totals. Those are checked, and are
+too wide to fill in practice.
 
-The tests include random shifts that are checked against a model of the hub. Nothing has been run on a
-real sorter, and the library can't tell if a sensor's report is false.
+## What's only tested
+- That a chute is lent at all, and which one, when and to whom. The proofs would hold if none ever were.
+- Which reason a refusal gives.
+- The order of the lists in the advice, and that they name nothing twice.
+- The C interface and the C programs. The proofs are about the Stet source, and hold while the caller
+  follows the rules at the top of sorter.h.
+
+The tests include random shifts that are checked against a model of the hub, which predicts every order,
+including each loan. Nothing has been run on a real sorter, and the library can't tell if a sensor's
+report is false.
