@@ -78,6 +78,24 @@ test "laps count while a tip is unanswered" {
   expect hub.run(2) == [into_manual(0)]
 }
 
+// Returns a hub whose last chute is blocked. Parcel A has been ordered into it on each of its three
+// laps, and each failure was only reported once the tray had passed the manual chute.
+fn with_blocked_chute() -> Hub {
+  var hub = Hub(small_hub())
+  hub.put(0, "A", leeds)
+  for _ in 0..3 {
+    expect hub.run(8) == [into(1, tray: 0)]
+    hub.sorter.tip_failed(0)
+  }
+
+  hub
+}
+
+test "a blocked chute doesn't keep a parcel from manual handling" {
+  var hub = with_blocked_chute()
+  expect hub.run(8) == [into_manual(0)]
+}
+
 test "a tip that's unanswered after a whole lap is pointed out" {
   var hub = Hub(small_hub())
   hub.put(0, "A", each(york, leeds, hull))
