@@ -3,9 +3,10 @@
 ## Open questions about the spec
 - **What is a lap?** Here a parcel's lap ends each time it reaches the manual chute, wherever it was
   loaded. That keeps every parcel within the allowed laps, but the first one may be short.
-- **What if a tray doesn't tip?** The library can only order tips. A parcel whose tip fails, or is
-  never answered, can exceed its laps although manual handling has room. It's ordered off at its
-  next chance once the failure is reported.
+- **What if a tray doesn't tip?** A parcel can then exceed its laps although manual handling has
+  room. If its last tip into a cage is still unanswered as it passes the manual chute, it gets one
+  extra lap. It gets more if the manual tip fails, or if a tip is never answered. The library could
+  instead tip an unanswered tray into manual handling, but that tray may well be empty.
 - **What if the address is corrected after the tip was ordered?** The tip isn't recalled. The caller
   is told that it's too late, and the cage's list has the parcel, marked as misplaced.
 - **What if a parcel lands in another chute than was ordered?** The drop sensor is believed, so it's
@@ -14,7 +15,8 @@
 
 ## Rules that must always hold
 1. A parcel is tipped only into an open cage for its current destination, or into manual handling.
-2. No parcel circles more than the allowed laps while manual handling has room.
+2. No parcel circles more than the allowed laps while manual handling has room. Tips into cages that
+   fail, however often, add one lap at most if each is answered within a lap.
 3. Each cage's list holds exactly the parcels that were confirmed dropped there.
 4. No tip is ordered into a cage, or into manual handling, that has no room left for it, counting the
    parcels that are still falling.

@@ -60,11 +60,14 @@ they use are in rules.stet.
 - **Tips.** A tip is ordered only for the tray that has just reached the exit, and never for one that's
   already falling. That exit is manual handling, or an unsealed cage for the parcel's destination. It has
   room for the parcel, counting those that are still falling. A parcel that reaches such a cage is tipped
-  into it, or into the one under the lowest chute if it reaches several at once.
+  into it, or into the one under the lowest chute if it reaches several at once. The one exception is
+  under Failed tips.
 - **Laps.** A lap is counted each time that a parcel reaches the manual chute. On its last allowed lap, and
   on any later one, it's tipped if manual handling has room, unless it's already falling. So a jammed tray
   or an unanswered tip can still keep a parcel on the loop for longer. The last lap is `max_laps`, or
   `max_unread_laps` with no destination, or the first with two barcodes. No parcel goes there sooner.
+- **Failed tips.** If a tip into a cage is reported as failed once the parcel has had `max_laps`, the parcel
+  rides past its cages whenever manual handling has room. That ends if its tip there fails too.
 - **Lists.** A confirmed drop takes the parcel off its tray, and adds its barcode to the list of that cage
   alone. It's marked as misplaced just when it isn't known to be for that cage's destination. Nothing else
   changes a list. Closing a cage returns its number, destination and list, and is refused while a parcel
@@ -90,6 +93,8 @@ No sum can overflow, apart from the 64-bit counts and lending's 128-bit totals. 
 too wide to fill in practice.
 
 ## What's only tested
+- That failed tips into cages cost a parcel one extra lap at most, while manual handling has room and each
+  tip is answered within a lap.
 - That a chute is lent at all, and which one, when and to whom. The proofs would hold if none ever were.
 - Which reason a refusal gives.
 - The order of the lists in the advice, and that they name nothing twice.

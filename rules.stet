@@ -36,7 +36,8 @@ spec fn Sorter.current_destination(self, parcel: Parcel) -> Destination? {
 }
 
 // The tray has a parcel that isn't falling yet. The exit has room for it beside those that are, and
-// is either manual handling or an open cage for the parcel's current destination.
+// is either manual handling or an open cage for the parcel's current destination. It isn't a cage
+// if the parcel is bound for manual handling.
 spec fn Sorter.may_tip(self, tray: Int, exit: Exit) -> Bool {
   parcel = @parcels.get(tray) else return false
   if parcel.tip is not none { return false }
@@ -49,6 +50,13 @@ spec fn Sorter.may_tip(self, tray: Int, exit: Exit) -> Bool {
     and cage.parcels.size + falling < chute.plan.cage_capacity
     and cage.destination is not none
     and cage.destination == @current_destination(parcel)
+    and not @is_bound_for_manual(parcel)
+}
+
+// A cage has failed to take the parcel after its last lap, and manual handling has room for it.
+spec fn Sorter.is_bound_for_manual(self, parcel: Parcel) -> Bool {
+  parcel.is_out_of_tries
+    and @manual.held + tipping_toward(@parcels, :manual) < @manual.plan.capacity
 }
 
 // The parcel is due for manual handling. That's sooner if its destination isn't known, and at once
@@ -155,10 +163,12 @@ spec fn Sorter.only_lent_since(self, before: Sorter, loan: Loan?) -> Bool {
     }
 }
 
-// Some parcel that isn't falling is for the destination.
+// Some parcel that isn't falling, or bound for manual handling, is for the destination.
 spec fn Sorter.is_awaited(self, destination: Destination) -> Bool {
   any _, parcel in @parcels {
-    parcel.tip is none and @current_destination(parcel) == destination
+    parcel.tip is none
+      and not @is_bound_for_manual(parcel)
+      and @current_destination(parcel) == destination
   }
 }
 

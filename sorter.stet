@@ -86,6 +86,11 @@ pub type Sorter {
     if parcel.tip is some(:chute(number)) { 0 <= number < @chutes.size }
   }
 
+  // **Laps.** No parcel is kept from its cage until it has had all its laps.
+  claim every _, parcel in @parcels {
+    if parcel.is_out_of_tries { parcel.laps >= @manual.plan.max_laps }
+  }
+
   // A falling parcel has a cage to land in.
   claim every chute in @chutes { chute.falling == 0 or chute.cage is not none }
 
@@ -122,6 +127,13 @@ pub type Sorter {
   claim every pub method except [advance] {
     @track == old @track
       and every tray, parcel in @parcels { parcel.laps == ((old @parcels).get(tray)?.laps else 0) }
+  }
+
+  // **Laps.** Only a failed tip changes whether a parcel is out of tries.
+  claim every pub method except [tip_failed] {
+    every tray, parcel in @parcels {
+      parcel.is_out_of_tries == ((old @parcels).get(tray)?.is_out_of_tries else false)
+    }
   }
 
   // A parcel stays on its tray until it's reported gone, and only a scan changes its label.
@@ -212,8 +224,14 @@ export fn Sorter.new(settings: Settings, tray_at_origin: Int) -> Sorter fails Re
 export fn Sorter.load(edit self, tray: Int) fails Refusal {
   claim succeeds == (@track.has(tray) and not old @parcels.has(tray))
   claim if succeeds {
-    @parcels.get(tray)
-      == Parcel { barcode: none, label_destination: none, is_disputed: false, laps: 0, tip: none }
+    @parcels.get(tray) == Parcel {
+      barcode: none,
+      label_destination: none,
+      is_disputed: false,
+      laps: 0,
+      tip: none,
+      is_out_of_tries: false,
+    }
   }
 
   claim @only_changed_tray(old self, tray)
@@ -506,9 +524,8 @@ fn Sorter.tip_into_cage(edit self, number: Int) -> Tip? {
   edit chute = @chutes[number]
   tray = @track.tray_at(chute.plan.position)
   edit parcel = @parcels.get(tray) else return none
-  if parcel.tip is not none or not chute.accepts(try parcel.destination(@corrections)) {
-    return none
-  }
+  if parcel.tip is not none or @manual.is_expecting(parcel) { return none }
+  if not chute.accepts(try parcel.destination(@corrections)) { return none }
 
   parcel.tip = :chute(number)
   chute.falling += 1
@@ -564,13 +581,14 @@ fn Sorter.lend_chute(edit self) -> Loan? {
   loan
 }
 
-// Counts the parcels that are riding the loop for each destination.
+// Counts the parcels that are waiting for a cage, for each destination.
 fn Sorter.waiting(self) -> Map<Destination, Size> {
   claim every destination, _ in result { @is_awaited(destination) }
 
   var counts = Map<Destination, Size>()
   for _, parcel in @parcels {
-    if parcel.tip is none and parcel.destination(@corrections) is some(destination) {
+    if parcel.tip is not none or @manual.is_expecting(parcel) { continue }
+    if parcel.destination(@corrections) is some(destination) {
       counts.get_or_insert(destination, 0) += 1
     }
   }
@@ -633,15 +651,26 @@ export fn Sorter.confirm_drop(edit self, tray: Int, exit: Exit) -> Landing fails
   landing
 }
 
-// Reports that a tip didn't happen, and the parcel is still on its tray.
+// Reports that a tip didn't happen, and the parcel is still on its tray. If the tip was toward a
+// cage and the parcel has had all its laps, no cage is tried again while manual handling has room.
 export fn Sorter.tip_failed(edit self, tray: Int) fails Refusal {
   claim succeeds == ((old self).tip_of(tray) is not none)
   claim if succeeds { @parcels.has(tray) and @tip_of(tray) is none }
+
+  // **Laps.** A parcel that has had its laps gets one failure at a cage. If it's the manual chute
+  // that fails, the cages get another turn.
+  claim if succeeds {
+    @parcels[tray].is_out_of_tries
+      == ((old self).tip_of(tray) is some(:chute(_))
+        and @parcels[tray].laps >= @manual.plan.max_laps)
+  }
+
   claim @only_changed_tray(old self, tray)
 
   if not @track.has(tray) { fail :no_such_tray }
-  parcel = @parcels.get(tray) else fail :tray_empty
-  if parcel.tip is none { fail :no_tip }
+  edit parcel = @parcels.get(tray) else fail :tray_empty
+  exit = parcel.tip else fail :no_tip
+  parcel.is_out_of_tries = exit is :chute(_) and parcel.laps >= @manual.plan.max_laps
   @end_tip(tray)
 }
 

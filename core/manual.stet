@@ -41,6 +41,10 @@ pub fn Manual.is_due(self, parcel: Parcel, has_destination: Bool) -> Bool {
   parcel.is_disputed or parcel.laps >= allowed
 }
 
+// Returns whether a parcel has to ride past its cages to come here. If it were tipped at a blocked
+// chute again, it could count as falling each time that it came by, and never leave the loop.
+pub fn Manual.is_expecting(self, parcel: Parcel) -> Bool { parcel.is_out_of_tries and @has_room() }
+
 pub fn Manual.clear(edit self, count: Int) fails Refusal {
   if not 0 <= count <= @held { fail :bad_count }
   @held -= count

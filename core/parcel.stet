@@ -24,6 +24,9 @@ pub data Parcel {
 
   // The tip that was ordered and hasn't been answered. Meanwhile the parcel counts as falling.
   tip: Exit? = none,
+
+  // The last tip that failed was toward a cage, and the parcel had had all its laps by then.
+  is_out_of_tries: Bool = false,
 }
 
 pub fn Parcel.read_label(edit self, barcode: [u8], destination: Destination?) {

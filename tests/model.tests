@@ -19,6 +19,9 @@ data Item {
 
   // It has met a full manual chute, or has had a tip that wasn't answered in time or failed.
   was_held_up: Bool = false,
+
+  // Where its last tip failed, if it had had its laps by then.
+  failed_late_at: Exit? = none,
 }
 
 data Tray { number: Int, item: Item? = none }
@@ -85,15 +88,17 @@ fn World.has_room(self, exit: Exit) -> Bool {
   bin.is_open and bin.entries.size + @falling(exit) < @settings.chutes[chute].cage_capacity
 }
 
+fn World.wants_cage(self, item: Item) -> Bool {
+  item.ordered_to is none and not (item.failed_late_at is some(:chute(_)) and @has_room(:manual))
+}
+
 // Orders the tips that the spec calls for at the chutes.
 fn World.tip_at_chutes(edit self) -> List<Tip> {
   var tips = List<Tip>()
   for chute, plan in @settings.chutes {
     item = @belt[plan.position].item else continue
     address = @address(item) else continue
-    if item.ordered_to is none
-        and @bins[chute]?.destination == address
-        and @has_room(:chute(chute)) {
+    if @wants_cage(item) and @bins[chute]?.destination == address and @has_room(:chute(chute)) {
       @belt[plan.position].item = Item { ..item, ordered_to: :chute(chute) }
       tips.push(Tip { tray: @belt[plan.position].number, exit: :chute(chute) })
       @histories[chute].fading_tips += 1
@@ -154,7 +159,7 @@ fn World.overdue(self) -> List<Int> {
 // had to do without one chute.
 fn World.shortfall(self, destination: Int, without: Int? = none) -> Int {
   var short = @belt.count(
-    tray => tray.item is some(item) and item.ordered_to is none and @address(item) == destination
+    tray => tray.item is some(item) and @wants_cage(item) and @address(item) == destination
   )
   for chute, plan in @settings.chutes {
     is_late = @histories[chute].moves_without_room > @settings.lending.cage_change_moves
@@ -294,6 +299,7 @@ fn World.tray_event(edit self, edit rng: random.Rng) {
   } else if luck < 6 and item.ordered_to is not none {
     @sorter.tip_failed(tray)
     item.was_held_up = item.was_held_up or item.ordered_to == :manual
+    if item.manual_passes >= @settings.manual.max_laps { item.failed_late_at = item.ordered_to }
     item.ordered_to = none
   } else if luck < 24 and item.ordered_to is some(exit) {
     @land(position, exit)
