@@ -44,6 +44,8 @@
   refused at a chute with no cage, and the parcel then has to be reported lost.
 - Places in manual handling go to parcels in the order in which they arrive.
 - A cage's number can't be under two chutes at once, but may be used again after it's closed.
+- `unanswered`, `cages_to_change` and the result of a correction are in the order of the chutes'
+  numbers, with manual handling last.
 - At most one chute changes destination with each movement. One whose cage is missing, full or sealed
   isn't lent until it has a new cage.
 - A chute that has had no room for more than `cage_change_moves` stops counting as room for its

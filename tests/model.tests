@@ -140,19 +140,20 @@ fn World.another_lap(self) -> AnotherLap? {
   AnotherLap { tray: tray.number, reason }
 }
 
-// Returns the trays that are over the exit toward which they were ordered.
+// Returns the trays that are over the exit toward which they were ordered, by chute and with manual
+// handling last.
 fn World.overdue(self) -> List<Int> {
-  var trays = List<Int>()
+  var found = List<(Int, Int)>()
   for position, tray in @belt {
-    ordered_at = match tray.item?.ordered_to else continue {
-      :chute(chute) => @settings.chutes[chute].position
-      :manual => @settings.manual.position
+    (rank, ordered_at) = match tray.item?.ordered_to else continue {
+      :chute(chute) => (chute, @settings.chutes[chute].position)
+      :manual => (@settings.chutes.size, @settings.manual.position)
     }
 
-    if position == ordered_at { trays.push(tray.number) }
+    if position == ordered_at { found.push((rank, tray.number)) }
   }
 
-  trays
+  found.sorted().map(((_, tray)) => tray)
 }
 
 // How many of a destination's riding parcels are beyond the cagefuls that it can count on, if it
@@ -206,7 +207,7 @@ fn World.move(edit self) {
   }
 
   orders = @sorter.advance(@belt[0].number)
-  expect orders.unanswered.sorted() == @overdue().sorted()
+  expect orders.unanswered == @overdue()
   expect orders.tips == @tip_at_chutes() + @tip_at_manual()
   expect orders.another_lap == @another_lap()
   expect orders.loan == @best_loan()
@@ -226,10 +227,13 @@ fn World.move(edit self) {
     }
   }
 
+  var done = List<Int>()
   for chute, bin in @bins {
     is_done = bin is not none and not @has_room(:chute(chute)) and @falling(:chute(chute)) == 0
-    expect orders.cages_to_change.has(chute) == is_done
+    if is_done { done.push(chute) }
   }
+
+  expect orders.cages_to_change == done
 
   // This measures laps by distance, and not as the sorter counts them.
   for tray in @belt {
