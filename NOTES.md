@@ -2,13 +2,35 @@
 
 ## Open questions about the spec
 - **What is a lap?** Here a parcel's lap ends each time it reaches the manual chute, wherever it was
-  loaded. That keeps every parcel within the allowed laps, but the first one may be short.
+  loaded. That keeps every parcel within the allowed laps, but the first one may be short. With
+  `max_laps` of 1, a parcel that's loaded after its chute goes to manual handling without passing it.
+  Counting laps from where it was loaded would give it that chance, and up to a lap more on the loop.
 - **What if a tray doesn't tip?** A parcel can then exceed its laps although manual handling has
   room. If its last tip into a cage is still unanswered as it passes the manual chute, it gets one
   extra lap. It gets more if the manual tip fails, or if a tip is never answered. The library could
   instead tip an unanswered tray into manual handling, but that tray may well be empty.
 - **What if the address is corrected after the tip was ordered?** The tip isn't recalled. The caller
   is told that it's too late, and the cage's list has the parcel, marked as misplaced.
+- **Should a cage's list show both barcodes of a tray that had two?** If such a tray falls into a cage,
+  it's listed as misplaced, under the first barcode alone. If there were two parcels, the second is on
+  no list, and a correction to it names no cage. Listing both would instead invent a parcel whenever
+  the second barcode was a misreading or an old label.
+- **Should a parcel that's taken out of a cage come off its list?** There's no call for that, since the
+  spec lists what was dropped. So one that's pulled out after a correction, and sorted again, is on two
+  lists, and neither marks it as misplaced.
+- **Should a correction search closed cages?** They aren't remembered, so a correction for a parcel in
+  one gets the same empty result as one that's in time. Only the tracking service can tell them apart.
+- **Can a tray be loaded before its last tip is answered?** Here `load` is refused, because reports name
+  trays and not parcels. If the new parcel is scanned anyway, the old one is listed as misplaced, and
+  the new one is never tipped until it's loaded. Allowing it would take a number for each tip.
+- **Should lending look at where the parcels are?** It only counts them. A parcel on its last lap can be
+  lent a chute that it has passed, even at the cost of a part-filled cage, or while a free one is ahead.
+  In the simulated shift, no waiting parcel could reach 1 loan in 285, or 22 in 299 with `max_laps` of 1.
+- **Should a destination keep borrowing while nobody changes cages?** It seals another part-filled cage
+  each time that `cage_change_moves` runs out, so three parcels can seal every idle one. It could be
+  limited to one at a time, but one stuck cage would then hold that destination up.
+- **Should a chute whose tips keep failing be taken out of use?** It still gets tips, and counts as room
+  for its destination, until the control program seals or closes its cage and opens no other.
 - **What if a parcel lands in another chute than was ordered?** The drop sensor is believed, so it's
   listed for the cage that it fell into.
 - **Does the state have to survive a restart?** The spec doesn't ask for it, so it's only in memory.
@@ -33,8 +55,7 @@
   whose barcode was read without a destination.
 - A later reading of the same barcode replaces the label's destination, unless it has none.
 - A tray on which two different barcodes were read goes to manual handling at its first chance, and no
-  correction changes that. If it falls into a cage anyway, it's listed as misplaced, under the first
-  barcode alone.
+  correction changes that.
 - A correction outranks every reading of the label, may come before the parcel does, and still applies
   if the parcel is loaded again. It doesn't give the parcel more laps.
 - Two parcels with the same barcode are both sorted and both listed, and a correction applies to both.

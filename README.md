@@ -33,17 +33,19 @@ and a barcode is any bytes. Each name below begins with `sorter_Sorter_`.
 | The staff deal with parcels in manual handling | `clear_manual` |
 
 - **Answer every tip,** with `confirm_drop`, `tip_failed` or `parcel_lost`. Until then the parcel holds
-  a place at its exit, and the cage can't be closed. Keep a cage in place until `close_cage` succeeds.
+  a place at its exit, its tray can't be loaded, and the cage can't be closed. Keep a cage in place until
+  `close_cage` succeeds.
 - **Report every movement.** If you've missed some, `advance` is refused as `out_of_step`. Call it for
   each tray that you missed, and answer those calls' tips with `tip_failed` instead of carrying them out.
+  Their other orders still stand. A movement that's reported twice is refused too, so ignore that one.
 - **A refused call** returns the reason, which `sorter_describe` puts into words.
-- **Free each result that holds a list** with its `sorter_drop_…` function. Corrections take up memory
-  until they're forgotten.
+- **Free each result that holds a list** with its `sorter_drop_…` function. That goes for the sorter too.
+  Corrections take up memory until they're forgotten.
 - **Use a sorter from one thread at a time.** Running out of memory aborts the process, and so does a
   value that its C type doesn't define, such as an unknown `kind` in an exit.
 
 A movement takes about 20 microseconds with 800 trays and 120 chutes, and about 120 with 10,000 trays
-and 1,500 chutes.
+and 1,500 chutes. With every tray full and bound for a different destination, it's about 50 and 700.
 
 ## How chutes are lent
 A chute is either reserved for one destination or lent. With each movement, the destination that's
@@ -78,10 +80,14 @@ they use are in rules.stet.
 - **Loans.** A chute changes destination just when the `loan` in the orders says so. Its cage then changes
   with it if that's unused, and is otherwise sealed. Only a loan or `seal_cage` seals a cage. A reserved
   chute is never lent, and a loan is always to another destination, for which a parcel is riding the loop.
-- **Advice.** `another_lap` has the right tray and reason. `unanswered`, `cages_to_change` and the result
-  of a correction name all the trays, chutes or cages that they should, and no others.
+  That parcel may not have the laps left to reach the chute.
+- **Advice.** `another_lap` has the right tray and reason. `unanswered` and `cages_to_change` name all the
+  trays or chutes that they should, and no others. A correction names just the cages for which it's too
+  late, of those that are still under their chutes.
 - **Refusals.** Each call is accepted just when it makes sense, as its claim on `succeeds` says. A refused
   call changes nothing. No index is out of range.
+
+Lists and corrections know a tray with two barcodes by the first alone.
 
 The released sorter.h lists the claims that begin with `every pub method` under "not proved". **They are
 proved,** and a note above them says so. Stet puts every claim of that form under that heading, whatever

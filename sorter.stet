@@ -414,8 +414,8 @@ export fn Sorter.advance(edit self, tray_at_origin: Int) -> Orders fails Refusal
   // **Signs.** The loan in the orders is the change that was made, and there was no other.
   claim if succeeds { @only_lent_since(old self, result.loan) }
 
-  // The staff never change a cage or a sign for nothing. A loan gives its chute another
-  // destination, and a parcel for that one is still riding the loop.
+  // A loan gives its chute another destination, and a parcel for that one is still riding the loop.
+  // That parcel may not have the laps left to reach the chute.
   claim if succeeds and result.loan is some(loan) {
     (old @chutes)[loan.chute].destination != loan.destination and @is_awaited(loan.destination)
   }
