@@ -23,8 +23,27 @@ pub fn small_hub() -> Settings {
   }
 }
 
+// Ten trays, with manual handling at position 9, and chutes that are all lent. Every exit holds
+// five.
+pub fn ten_trays(chutes_at: [Int], max_laps: Int = 3) -> Settings {
+  Settings {
+    tray_count: 10,
+    chutes: chutes_at.map(position => ChutePlan { position, reserved_for: none, cage_capacity: 5 }),
+    manual: ManualPlan { position: 9, capacity: 5, max_laps, max_unread_laps: 1 },
+    lending: LendingPlan { busy_threshold: 1, cage_change_moves: 2 },
+  }
+}
+
 // Plays the part of the control program.
-pub data Hub { sorter: Sorter, tray_count: Int, at_origin: Int = 0 }
+pub data Hub {
+  sorter: Sorter,
+  tray_count: Int,
+  at_origin: Int = 0,
+  moves: Int = 0,
+
+  // As the last orders had it.
+  cages_to_change: List<Int> = [],
+}
 
 // Starts with cage 100 under chute 0, cage 101 under chute 1, and so on.
 pub fn Hub.new(settings: Settings) -> Hub {
@@ -41,7 +60,10 @@ pub fn Hub.put(edit self, tray: Int, barcode: Str, destination: Int) {
 
 pub fn Hub.step(edit self) -> Orders {
   @at_origin = (@at_origin + 1) % @tray_count
-  @sorter.advance(@at_origin)
+  @moves += 1
+  orders = @sorter.advance(@at_origin)
+  @cages_to_change = orders.cages_to_change
+  orders
 }
 
 // Moves the loop, and returns the tips that were ordered, without answering them.
@@ -49,6 +71,26 @@ pub fn Hub.run(edit self, moves: Int) -> List<Tip> {
   var tips = List<Tip>()
   for _ in 0..moves { tips += @step().tips }
   tips
+}
+
+// Moves the loop until it has made that many moves, and confirms every tip. Returns a line for each
+// tip and loan, which begins with the number of its move.
+pub fn Hub.run_to(edit self, last_move: Int) -> List<Text> {
+  var lines = List<Text>()
+  while @moves < last_move {
+    orders = @step()
+    for tip in orders.tips {
+      _ = @sorter.confirm_drop(tip.tray, tip.exit)
+      place = if tip.exit is :chute(chute) { "chute {chute}" } else { "manual" }
+      lines.push("{@moves}: tray {tip.tray} into {place}")
+    }
+
+    if orders.loan is some(loan) {
+      lines.push("{@moves}: chute {loan.chute} lent to {loan.destination}")
+    }
+  }
+
+  lines
 }
 
 pub fn into(chute: Int, tray: Int) -> Tip { Tip { tray, exit: :chute(chute) } }
