@@ -183,6 +183,14 @@ spec fn was_lent(before: Chute, after: Chute, destination: Destination) -> Bool 
     and after.destination == destination
     and cage.destination == (if is_unused { some(destination) } else { was.destination })
     and cage.is_sealed == not is_unused
+    and sealed_for(after) == (if is_unused { none } else { some(destination) })
+}
+
+// The destination whose loan sealed the chute's cage, if a loan did. Only that leaves a cage under
+// a chute that has another destination.
+spec fn sealed_for(chute: Chute) -> Destination? {
+  cage = try chute.cage
+  if cage.is_sealed and cage.destination != chute.destination { chute.destination } else { none }
 }
 
 spec fn keeps_cage(before: Chute, after: Chute) -> Bool {

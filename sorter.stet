@@ -107,6 +107,13 @@ pub type Sorter {
     chute.cage is not some(cage) or cage.is_sealed or cage.destination == chute.destination
   }
 
+  // **Loans.** At most one cage under the chutes was sealed for any one destination.
+  claim every number, chute in @chutes {
+    every earlier in 0..number {
+      sealed_for(chute) is none or sealed_for(@chutes[earlier]) != sealed_for(chute)
+    }
+  }
+
   // No two cages have the same number.
   claim every number, chute in @chutes {
     every earlier in 0..number {
