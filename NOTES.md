@@ -26,9 +26,6 @@
 - **Should lending look at where the parcels are?** It only counts them. A parcel on its last lap can be
   lent a chute that it has passed, even at the cost of a part-filled cage, or while a free one is ahead.
   In the simulated shift, no waiting parcel could reach 1 loan in 285, or 22 in 299 with `max_laps` of 1.
-- **Should a destination keep borrowing while nobody changes cages?** It seals another part-filled cage
-  each time that `cage_change_moves` runs out, so three parcels can seal every idle one. It could be
-  limited to one at a time, but one stuck cage would then hold that destination up.
 - **Should a chute whose tips keep failing be taken out of use?** It still gets tips, and counts as room
   for its destination, until the control program seals or closes its cage and opens no other.
 - **What if a parcel lands in another chute than was ordered?** The drop sensor is believed, so it's
@@ -47,6 +44,7 @@
 7. A report that makes sense is accepted.
 8. A chute changes destination only by the loan in the orders, since the staff label cages by those. A
    reserved chute never does.
+9. At most one cage that was sealed for a destination's loans is under the chutes at any time.
 
 ## Other rules
 - A parcel is tipped into the first cage that it reaches that may take it. Of chutes that share a
@@ -70,7 +68,7 @@
 - At most one chute changes destination with each movement. One whose cage is missing, full or sealed
   isn't lent until it has a new cage.
 - A chute that has had no room for more than `cage_change_moves` stops counting as room for its
-  destination, which may then borrow another.
+  destination, which may then borrow another. Rule 9 still applies.
 - A chute would be missed by the parcels that it would leave without room, and by its tips since it was
   last lent. Those tips count for half as much each time that tray 0 reaches the origin.
 - Of destinations that are equally short, the lowest number borrows first. Of chutes that would be

@@ -49,9 +49,13 @@ and 1,500 chutes. With every tray full and bound for a different destination, it
 
 ## How chutes are lent
 A chute is either reserved for one destination or lent. With each movement, the destination that's
-shortest of room may take the chute that would be missed least. A chute counts as room for one cageful,
-so a very busy destination can have several. An empty cage just changes destination. A part-filled one
-is sealed and changed first, and only if the borrower's need is greater by `busy_threshold` parcels.
+shortest of room may take the chute that would be missed least, of those that it may have. If that isn't
+worth its cost, the next shortest gets its turn. A chute counts as room for one cageful, so a very busy
+destination can have several. An empty cage just changes destination. A part-filled one is sealed and
+changed first, and only if the borrower's need is greater by `busy_threshold` parcels.
+
+- **A destination seals one cage at a time.** Until the cage that its loan sealed is closed, it may only
+  borrow a chute whose cage is unused. A cage that's full, or was sealed by hand, holds nothing back.
 
 ## What's proved
 These hold for any settings and any sequence of calls. The claims are in sorter.stet, and the terms that
@@ -80,7 +84,8 @@ they use are in rules.stet.
 - **Loans.** A chute changes destination just when the `loan` in the orders says so. Its cage then changes
   with it if that's unused, and is otherwise sealed. Only a loan or `seal_cage` seals a cage. A reserved
   chute is never lent, and a loan is always to another destination, for which a parcel is riding the loop.
-  That parcel may not have the laps left to reach the chute.
+  That parcel may not have the laps left to reach the chute. At most one cage that a destination's loans
+  have sealed is under the chutes at a time.
 - **Advice.** `another_lap` has the right tray and reason. `unanswered` and `cages_to_change` name all the
   trays or chutes that they should, and no others. A correction names just the cages for which it's too
   late, of those that are still under their chutes.

@@ -93,6 +93,12 @@ pub fn Chute.lend(edit self, destination: Destination) {
   @recent_tips = 0
 }
 
+// Returns whether a loan has sealed the cage, so that the chute's destination is waiting for it to
+// be changed.
+pub fn Chute.is_sealed_by_loan(self) -> Bool {
+  @cage is some(cage) and cage.destination != @destination
+}
+
 pub fn Chute.note_movement(edit self, is_new_lap: Bool) {
   if @room() > 0 { @moves_blocked = 0 } else { @moves_blocked += 1 }
   if is_new_lap { @recent_tips /= 2 }

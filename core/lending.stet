@@ -11,7 +11,7 @@ pub data LendingPlan {
   busy_threshold: Int,
 
   // How many tray movements a cage change may take. After that the chute isn't counted on, and its
-  // destination can borrow another.
+  // destination can borrow another. It seals no second cage while one that it sealed is there.
   cage_change_moves: Int,
 }
 
@@ -22,34 +22,97 @@ pub fn LendingPlan.check(self) fails Refusal {
 // A chute's change of destination.
 pub data Loan { chute: Int, destination: Destination }
 
-// Returns the loan that helps the neediest destination at the least cost, if it's worth that cost.
+// Each destination would take the cheapest chute that it may have. Returns that loan for the
+// neediest destination for which it's worth the cost.
 // `waiting` has the number of parcels that are riding the loop for each destination.
 pub fn LendingPlan.choose(self, chutes: [Chute], waiting: Map<Destination, Size>) -> Loan? {
   proved require @busy_threshold >= 1 and every chute in chutes { chute.plan.cage_capacity >= 1 }
 
-  claim if result is some(loan) {
-    0 <= loan.chute < chutes.size and chutes[loan.chute].can_be_lent()
-  }
-
-  claim if result is some(loan) {
-    waiting.has(loan.destination) and chutes[loan.chute].destination != loan.destination
-  }
+  claim if result is some(loan) { is_allowed(loan, chutes, waiting) }
 
   shortfalls = @shortfalls(chutes, waiting)
-
-  // A tie goes to the lowest number.
-  neediest = try shortfalls.entry_list().max_by(entry => (entry.value, -i128(entry.key)))
-
-  var best: (Cost, Int)? = none
+  var cheapest: Offer? = none, cheapest_unused: Offer? = none
   for number, chute in chutes {
+    invariant if cheapest is some(least) { is_sound(least, chutes, shortfalls) }
+    invariant if cheapest_unused is some(least) {
+      is_sound(least, chutes, shortfalls) and chutes[least.chute].is_unused()
+    }
+
     if not chute.can_be_lent() { continue }
-    cost = @cost(chute, shortfalls)
-    if best is not some((least, _)) or cost < least { best = (cost, number) }
+    offer = Offer { cost: @cost(chute, shortfalls), chute: number }
+    if cheapest is not some(least) or offer < least { cheapest = offer }
+    if chute.is_unused() and (cheapest_unused is not some(least) or offer < least) {
+      cheapest_unused = offer
+    }
   }
 
-  (cost, chute) = try best
-  if neediest.value < cost.parcels { return none }
-  Loan { chute, destination: neediest.key }
+  lowest_cost = (try cheapest).cost.parcels
+  held_back = held_back_destinations(chutes)
+  var best: (i128, Loan)? = none
+  for destination, shortfall in shortfalls {
+    invariant if best is some((_, loan)) { is_allowed(loan, chutes, waiting) }
+
+    if shortfall < lowest_cost { continue }
+
+    // A tie goes to the lowest number.
+    if best is some((most, loan)) and (shortfall, loan.destination) < (most, destination) {
+      continue
+    }
+
+    offer = (if held_back.has(destination) { cheapest_unused } else { cheapest }) else continue
+    if shortfall >= offer.cost.parcels {
+      best = (shortfall, Loan { chute: offer.chute, destination })
+    }
+  }
+
+  (try best).1
+}
+
+// The chute can be lent, and to a new destination that has a parcel waiting. If that seals its
+// cage, no other is sealed for the destination.
+spec fn is_allowed(loan: Loan, chutes: [Chute], waiting: Map<Destination, Size>) -> Bool {
+  chute = chutes.get(loan.chute) else return false
+  chute.can_be_lent()
+    and chute.destination != loan.destination
+    and waiting.has(loan.destination)
+    and (chute.is_unused() or not is_held_back(loan.destination, chutes))
+}
+
+spec fn is_held_back(destination: Destination, chutes: [Chute]) -> Bool {
+  any chute in chutes {
+    chute.is_sealed_by_loan() and chute.destination == destination
+  }
+}
+
+// Returns the destinations that may seal no cage, because one that they sealed is still there.
+// Otherwise one parcel could seal every cage while the staff are away.
+fn held_back_destinations(chutes: [Chute]) -> Set<Destination> {
+  claim every destination: Destination {
+    result.has(destination) == is_held_back(destination, chutes)
+  }
+
+  var destinations = Set<Destination>()
+  for chute in chutes {
+    if chute.is_sealed_by_loan() and chute.destination is some(borrower) {
+      destinations.add(borrower)
+    }
+  }
+
+  destinations
+}
+
+// A chute that can be lent. The fields are compared in order, and the least offer is the cheapest.
+type Offer { cost: Cost, chute: Int }
+
+Offer is Ordered
+
+// The chute can be lent, and costs too much for its own destination, or for one that isn't short.
+spec fn is_sound(offer: Offer, chutes: [Chute], shortfalls: Shortfalls) -> Bool {
+  chute = chutes.get(offer.chute) else return false
+  chute.can_be_lent()
+    and offer.cost.parcels > 0
+    and (chute.destination is not some(lender)
+      or offer.cost.parcels > (shortfalls.get(lender) else 0))
 }
 
 // For each destination, the parcels that are waiting, less a cageful for each chute that it can

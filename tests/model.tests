@@ -25,7 +25,16 @@ data Item {
 }
 
 data Tray { number: Int, item: Item? = none }
-data Bin { id: Int, destination: Int?, entries: List<Entry> = [], is_open: Bool = true }
+
+data Bin {
+  id: Int,
+  destination: Int?,
+  entries: List<Entry> = [],
+  is_open: Bool = true,
+
+  // The destination whose loan sealed it.
+  sealed_for: Int? = none,
+}
 
 // What lending remembers about a chute.
 data History { fading_tips: Int = 0, moves_without_room: Int = 0 }
@@ -47,7 +56,7 @@ fn random_world(edit rng: random.Rng) -> World {
   tray_count = 1 + rng.below(9)
   max_laps = 1 + rng.below(3)
   var chutes = List<ChutePlan>()
-  for _ in 0..rng.below(4) {
+  for _ in 0..rng.below(6) {
     chutes.push(ChutePlan {
       position: rng.below(tray_count),
       reserved_for: if rng.below(4) == 0 { rng.below(destination_count) } else { none },
@@ -183,6 +192,7 @@ fn World.best_loan(self) -> Loan? {
     price = stranded + @histories[chute].fading_tips + margin
     wasted = if taken == 0 { 0 } else { plan.cage_capacity - taken }
     for destination in 0..destination_count {
+      if taken > 0 and @bins.any(bin => bin?.sealed_for == destination) { continue }
       need = @shortfall(destination)
       if need >= price {
         offers.push(((-need, destination, price, wasted, chute), Loan { chute, destination }))
@@ -222,6 +232,7 @@ fn World.move(edit self) {
     edit bin = @bins[loan.chute] else panic("a chute with no cage was lent")
     if is_falling or bin.entries.size > 0 {
       bin.is_open = false
+      bin.sealed_for = loan.destination
     } else {
       bin.destination = loan.destination
     }

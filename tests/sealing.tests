@@ -53,3 +53,24 @@ test "a destination that's held back may still borrow an unused cage" {
   expect hub.run_to(26) == ["25: chute 2 lent to 7", "26: tray 0 into chute 2"]
   expect hub.cages_to_change == [0]
 }
+
+test "sealing a loan's cage again by hand doesn't free its destination" {
+  var hub = with_sealed_cage()
+  hub.sorter.seal_cage(0)
+  expect hub.run_to(30) == []
+}
+
+test "a cage that was sealed by hand, or is full, holds nothing back" {
+  var settings = ten_trays([2, 4])
+  is_full = each(false, true)
+  if is_full { settings.chutes[0].cage_capacity = 1 }
+  var hub = Hub(settings)
+  hub.put(0, "A", 7)
+  hub.put(1, "B", 8)
+  _ = hub.run_to(20)
+  if not is_full { hub.sorter.seal_cage(0) }
+  expect hub.run_to(30) == [] and hub.cages_to_change == [0]
+
+  hub.put(0, "C", 7)
+  expect hub.run_to(31) == ["31: chute 1 lent to 7"] and hub.cages_to_change == [0, 1]
+}
