@@ -163,13 +163,28 @@ spec fn Sorter.only_lent_since(self, before: Sorter, loan: Loan?) -> Bool {
     }
 }
 
-// Some parcel that isn't falling, or bound for manual handling, is for the destination.
-spec fn Sorter.is_awaited(self, destination: Destination) -> Bool {
-  any _, parcel in @parcels {
+// Some parcel that isn't falling, or bound for manual handling, is for the destination, and can
+// still reach the position.
+spec fn Sorter.is_awaited(self, destination: Destination, position: Int) -> Bool {
+  any tray, parcel in @parcels {
     parcel.tip is none
       and not @is_bound_for_manual(parcel)
       and @current_destination(parcel) == destination
+      and @can_reach(tray, parcel, position)
   }
+}
+
+// The parcel will go around again, or else it gets to the position no later than to manual
+// handling.
+spec fn Sorter.can_reach(self, tray: Int, parcel: Parcel, position: Int) -> Bool {
+  parcel.laps + 1 < @manual.plan.max_laps
+    or @manual.held + tipping_toward(@parcels, :manual) >= @manual.plan.capacity
+    or @next_arrival(tray, position) <= @next_arrival(tray, @manual.plan.position)
+}
+
+// In how many moves the tray will be at the position. That's a whole lap if it's there now.
+spec fn Sorter.next_arrival(self, tray: Int, position: Int) -> Int {
+  (tray + position - @track.at_origin - 1).floor_mod(@track.tray_count) + 1
 }
 
 // The chute isn't reserved, and had an unsealed cage. That takes the new destination if no parcel

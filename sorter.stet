@@ -421,10 +421,11 @@ export fn Sorter.advance(edit self, tray_at_origin: Int) -> Orders fails Refusal
   // **Signs.** The loan in the orders is the change that was made, and there was no other.
   claim if succeeds { @only_lent_since(old self, result.loan) }
 
-  // A loan gives its chute another destination, and a parcel for that one is still riding the loop.
-  // That parcel may not have the laps left to reach the chute.
+  // **Loans.** A loan gives its chute another destination, and a parcel that's waiting for that one
+  // can still reach the chute.
   claim if succeeds and result.loan is some(loan) {
-    (old @chutes)[loan.chute].destination != loan.destination and @is_awaited(loan.destination)
+    (old @chutes)[loan.chute].destination != loan.destination
+      and @is_awaited(loan.destination, @chutes[loan.chute].plan.position)
   }
 
   // A tip that's still unanswered is pointed out each time that its tray is back at that exit.
@@ -580,7 +581,8 @@ fn Sorter.lend_chute(edit self) -> Loan? {
 
   claim @only_lent_since(old self, result)
   claim if result is some(loan) {
-    (old @chutes)[loan.chute].destination != loan.destination and @is_awaited(loan.destination)
+    (old @chutes)[loan.chute].destination != loan.destination
+      and @is_awaited(loan.destination, @chutes[loan.chute].plan.position)
   }
 
   loan = try @lending.choose(@chutes, @waiting())
@@ -590,7 +592,7 @@ fn Sorter.lend_chute(edit self) -> Loan? {
 
 // Counts the parcels that are waiting for a cage, for each destination.
 fn Sorter.waiting(self) -> Map<Destination, Size> {
-  claim every destination, _ in result { @is_awaited(destination) }
+  claim every destination, _ in result { @is_awaited(destination, @manual.plan.position) }
 
   var counts = Map<Destination, Size>()
   for _, parcel in @parcels {
