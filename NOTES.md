@@ -23,9 +23,6 @@
 - **Can a tray be loaded before its last tip is answered?** Here `load` is refused, because reports name
   trays and not parcels. If the new parcel is scanned anyway, the old one is listed as misplaced, and
   the new one is never tipped until it's loaded. Allowing it would take a number for each tip.
-- **Should lending look at where the parcels are?** It only counts them. A parcel on its last lap can be
-  lent a chute that it has passed, even at the cost of a part-filled cage, or while a free one is ahead.
-  In the simulated shift, no waiting parcel could reach 1 loan in 285, or 22 in 299 with `max_laps` of 1.
 - **Should a chute whose tips keep failing be taken out of use?** It still gets tips, and counts as room
   for its destination, until the control program seals or closes its cage and opens no other.
 - **What if a parcel lands in another chute than was ordered?** The drop sensor is believed, so it's
@@ -45,6 +42,7 @@
 8. A chute changes destination only by the loan in the orders, since the staff label cages by those. A
    reserved chute never does.
 9. At most one cage that was sealed for a destination's loans is under the chutes at any time.
+10. A chute is lent only for a parcel that can still reach it.
 
 ## Other rules
 - A parcel is tipped into the first cage that it reaches that may take it. Of chutes that share a
@@ -65,6 +63,7 @@
 - A cage's number can't be under two chutes at once, but may be used again after it's closed.
 - `unanswered`, `cages_to_change` and the result of a correction are in the order of the chutes'
   numbers, with manual handling last.
+- A destination's shortfall counts all its waiting parcels, even those that can't reach the chute.
 - At most one chute changes destination with each movement. One whose cage is missing, full or sealed
   isn't lent until it has a new cage.
 - A chute that has had no room for more than `cage_change_moves` stops counting as room for its

@@ -56,6 +56,12 @@ changed first, and only if the borrower's need is greater by `busy_threshold` pa
 
 - **A destination seals one cage at a time.** Until the cage that its loan sealed is closed, it may only
   borrow a chute whose cage is unused. A cage that's full, or was sealed by hand, holds nothing back.
+- **A chute is lent only if one of the destination's waiting parcels can still reach it.** A parcel whose
+  next arrival at the manual chute ends its last lap, or a later one, can only reach the chutes ahead of
+  it, up to and including the manual chute's position. Any other parcel can reach them all, and so can
+  every parcel while manual handling has no room. This is judged after the movement's tips.
+- **The time that a cage change takes is ignored** in that, so the parcel may still pass the chute before
+  its new cage is there.
 
 ## What's proved
 These hold for any settings and any sequence of calls. The claims are in sorter.stet, and the terms that
@@ -83,9 +89,8 @@ they use are in rules.stet.
   the same number at once.
 - **Loans.** A chute changes destination just when the `loan` in the orders says so. Its cage then changes
   with it if that's unused, and is otherwise sealed. Only a loan or `seal_cage` seals a cage. A reserved
-  chute is never lent, and a loan is always to another destination, for which a parcel is riding the loop.
-  That parcel may not have the laps left to reach the chute. At most one cage that a destination's loans
-  have sealed is under the chutes at a time.
+  chute is never lent, and a loan is always to another destination, with a waiting parcel that can still
+  reach the chute. At most one cage that a destination's loans have sealed is under the chutes at a time.
 - **Advice.** `another_lap` has the right tray and reason. `unanswered` and `cages_to_change` name all the
   trays or chutes that they should, and no others. A correction names just the cages for which it's too
   late, of those that are still under their chutes.

@@ -8,7 +8,7 @@ must only panic explicitly
 must be proved
 
 import ./core/chute { Cage, Chute, ChutePlan, Contents, Entry }
-import ./core/lending { LendingPlan, Loan }
+import ./core/lending { Demand, Demands, LendingPlan, Loan }
 import ./core/manual { Manual, ManualPlan }
 import ./core/parcel { Barcode, Corrections, Destination, Exit, Parcel }
 import ./core/refusal { Refusal }
@@ -585,24 +585,36 @@ fn Sorter.lend_chute(edit self) -> Loan? {
       and @is_awaited(loan.destination, @chutes[loan.chute].plan.position)
   }
 
-  loan = try @lending.choose(@chutes, @waiting())
+  loan = try @lending.choose(@chutes, @waiting(), @track, @manual.plan.position)
   @chutes[loan.chute].lend(loan.destination)
   loan
 }
 
-// Counts the parcels that are waiting for a cage, for each destination.
-fn Sorter.waiting(self) -> Map<Destination, Size> {
-  claim every destination, _ in result { @is_awaited(destination, @manual.plan.position) }
-
-  var counts = Map<Destination, Size>()
-  for _, parcel in @parcels {
-    if parcel.tip is not none or @manual.is_expecting(parcel) { continue }
-    if parcel.destination(@corrections) is some(destination) {
-      counts.get_or_insert(destination, 0) += 1
+// Finds the parcels that are waiting for a cage, for each destination.
+fn Sorter.waiting(self) -> Demands {
+  claim every destination, demand in result {
+    every position in 0..@track.tray_count {
+      if (@manual.plan.position - position).floor_mod(@track.tray_count) <= demand.reach {
+        @is_awaited(destination, position)
+      }
     }
   }
 
-  counts
+  at_manual = @track.tray_at(@manual.plan.position)
+  var demands = Demands()
+  for tray, parcel in @parcels {
+    if parcel.tip is not none or @manual.is_expecting(parcel) { continue }
+    destination = parcel.destination(@corrections) else continue
+
+    // On its last lap, a parcel has lost the positions that it has been at since the manual chute.
+    lost = if @manual.will_take(parcel) { @track.distance(tray, at_manual) } else { 0 }
+    reach = @track.tray_count - 1 - lost
+    edit demand = demands.get_or_insert(destination, Demand { count: 0, reach })
+    demand.count += 1
+    demand.reach = max(demand.reach, reach)
+  }
+
+  demands
 }
 
 fn Sorter.cages_to_change(self) -> List<Int> {

@@ -4,6 +4,7 @@
 import ./chute { Chute }
 import ./parcel { Destination }
 import ./refusal { Refusal }
+import ./track { Track }
 
 pub data LendingPlan {
   // A part-filled cage is closed early only for a destination that needs its chute more, by at
@@ -22,44 +23,70 @@ pub fn LendingPlan.check(self) fails Refusal {
 // A chute's change of destination.
 pub data Loan { chute: Int, destination: Destination }
 
+// The parcels that are riding the loop for one destination.
+pub data Demand {
+  count: Size,
+
+  // Some of them can still reach a chute that's this far before the manual one, or any nearer.
+  reach: Int,
+}
+
+pub type Demands = Map<Destination, Demand>
+
 // Each destination would take the cheapest chute that it may have. Returns that loan for the
-// neediest destination for which it's worth the cost.
-// `waiting` has the number of parcels that are riding the loop for each destination.
-pub fn LendingPlan.choose(self, chutes: [Chute], waiting: Map<Destination, Size>) -> Loan? {
-  proved require @busy_threshold >= 1 and every chute in chutes { chute.plan.cage_capacity >= 1 }
-
-  claim if result is some(loan) { is_allowed(loan, chutes, waiting) }
-
-  shortfalls = @shortfalls(chutes, waiting)
-  var cheapest: Offer? = none, cheapest_unused: Offer? = none
-  for number, chute in chutes {
-    invariant if cheapest is some(least) { is_sound(least, chutes, shortfalls) }
-    invariant if cheapest_unused is some(least) {
-      is_sound(least, chutes, shortfalls) and chutes[least.chute].is_unused()
-    }
-
-    if not chute.can_be_lent() { continue }
-    offer = Offer { cost: @cost(chute, shortfalls), chute: number }
-    if cheapest is not some(least) or offer < least { cheapest = offer }
-    if chute.is_unused() and (cheapest_unused is not some(least) or offer < least) {
-      cheapest_unused = offer
-    }
+// neediest destination for which it's worth the cost. `lap_end` is the manual chute's position.
+pub fn LendingPlan.choose(
+  self,
+  chutes: [Chute],
+  waiting: Demands,
+  track: Track,
+  lap_end: Int,
+) -> Loan? {
+  proved require @busy_threshold >= 1 and track.has(lap_end)
+  proved require every chute in chutes {
+    chute.plan.cage_capacity >= 1 and track.has(chute.plan.position)
   }
 
-  lowest_cost = (try cheapest).cost.parcels
+  claim if result is some(loan) { is_allowed(loan, chutes, waiting, track, lap_end) }
+
+  shortfalls = @shortfalls(chutes, waiting)
+  var greatest: i128 = 0
+  for _, shortfall in shortfalls { greatest = max(greatest, shortfall) }
+
+  // A chute that's too dear for everyone is left out, so most movements have nothing to sort.
+  var offers = List<Offer>()
+  for number, chute in chutes {
+    invariant every offer in offers { is_sound(offer, chutes, shortfalls, track, lap_end) }
+
+    if not chute.can_be_lent() { continue }
+    cost = @cost(chute, shortfalls)
+    if cost.parcels > greatest { continue }
+    offers.push(Offer {
+      cost,
+      chute: number,
+      distance: track.distance(chute.plan.position, lap_end),
+    })
+  }
+
+  offers.sort_by_int(offer => offer.distance)
+  any_cage = Shortlist(offers)
+  unused_cage = Shortlist(offers.filter(offer => chutes[offer.chute].is_unused()))
+  cheapest = try any_cage.cheapest_within(track.tray_count)
   held_back = held_back_destinations(chutes)
+
   var best: (i128, Loan)? = none
   for destination, shortfall in shortfalls {
-    invariant if best is some((_, loan)) { is_allowed(loan, chutes, waiting) }
+    invariant if best is some((_, loan)) { is_allowed(loan, chutes, waiting, track, lap_end) }
 
-    if shortfall < lowest_cost { continue }
+    if shortfall < cheapest.cost.parcels { continue }
 
     // A tie goes to the lowest number.
     if best is some((most, loan)) and (shortfall, loan.destination) < (most, destination) {
       continue
     }
 
-    offer = (if held_back.has(destination) { cheapest_unused } else { cheapest }) else continue
+    shortlist = if held_back.has(destination) { unused_cage } else { any_cage }
+    offer = shortlist.cheapest_within(waiting[destination].reach) else continue
     if shortfall >= offer.cost.parcels {
       best = (shortfall, Loan { chute: offer.chute, destination })
     }
@@ -68,13 +95,20 @@ pub fn LendingPlan.choose(self, chutes: [Chute], waiting: Map<Destination, Size>
   (try best).1
 }
 
-// The chute can be lent, and to a new destination that has a parcel waiting. If that seals its
-// cage, no other is sealed for the destination.
-spec fn is_allowed(loan: Loan, chutes: [Chute], waiting: Map<Destination, Size>) -> Bool {
+// The chute can be lent, and to a new destination that has a parcel within reach of it. If that
+// seals its cage, no other is sealed for the destination.
+spec fn is_allowed(
+  loan: Loan,
+  chutes: [Chute],
+  waiting: Demands,
+  track: Track,
+  lap_end: Int,
+) -> Bool {
   chute = chutes.get(loan.chute) else return false
+  demand = waiting.get(loan.destination) else return false
   chute.can_be_lent()
     and chute.destination != loan.destination
-    and waiting.has(loan.destination)
+    and (lap_end - chute.plan.position).floor_mod(track.tray_count) <= demand.reach
     and (chute.is_unused() or not is_held_back(loan.destination, chutes))
 }
 
@@ -102,14 +136,47 @@ fn held_back_destinations(chutes: [Chute]) -> Set<Destination> {
 }
 
 // A chute that can be lent. The fields are compared in order, and the least offer is the cheapest.
-type Offer { cost: Cost, chute: Int }
+type Offer {
+  cost: Cost,
+  chute: Int,
+
+  // How far it is before the manual chute.
+  distance: Int,
+}
 
 Offer is Ordered
 
+// The offers that are cheaper than all that are nearer to the manual chute, nearest first. It saves
+// each destination from searching all the chutes.
+type Shortlist { offers: List<Offer> }
+
+fn Shortlist.new(nearest_first: [Offer]) -> Shortlist {
+  claim every offer in result.offers { nearest_first.has(offer) }
+
+  var offers = List<Offer>()
+  for offer in nearest_first {
+    if offers.last() is not some(cheapest) or offer < cheapest { offers.push(offer) }
+  }
+
+  Shortlist { offers }
+}
+
+// Returns the cheapest offer that's at most this far before the manual chute, if there is one.
+fn Shortlist.cheapest_within(self, reach: Int) -> Offer? {
+  @offers.get(@offers.partition_point(offer => offer.distance <= reach) - 1)
+}
+
 // The chute can be lent, and costs too much for its own destination, or for one that isn't short.
-spec fn is_sound(offer: Offer, chutes: [Chute], shortfalls: Shortfalls) -> Bool {
+spec fn is_sound(
+  offer: Offer,
+  chutes: [Chute],
+  shortfalls: Shortfalls,
+  track: Track,
+  lap_end: Int,
+) -> Bool {
   chute = chutes.get(offer.chute) else return false
   chute.can_be_lent()
+    and offer.distance == (lap_end - chute.plan.position).floor_mod(track.tray_count)
     and offer.cost.parcels > 0
     and (chute.destination is not some(lender)
       or offer.cost.parcels > (shortfalls.get(lender) else 0))
@@ -119,13 +186,13 @@ spec fn is_sound(offer: Offer, chutes: [Chute], shortfalls: Shortfalls) -> Bool 
 // count on. That's negative if it has room to spare.
 type Shortfalls = Map<Destination, i128>
 
-fn LendingPlan.shortfalls(self, chutes: [Chute], waiting: Map<Destination, Size>) -> Shortfalls {
+fn LendingPlan.shortfalls(self, chutes: [Chute], waiting: Demands) -> Shortfalls {
   proved require every chute in chutes { chute.plan.cage_capacity >= 1 }
 
   claim every destination, shortfall in result { shortfall <= 0 or waiting.has(destination) }
 
   var shortfalls = Shortfalls()
-  for destination, count in waiting { shortfalls[destination] = count }
+  for destination, demand in waiting { shortfalls[destination] = demand.count }
   for chute in chutes {
     if chute.destination is some(destination) and chute.moves_blocked <= @cage_change_moves {
       shortfalls.get_or_insert(destination, 0) -= chute.plan.cage_capacity

@@ -45,6 +45,11 @@ pub fn Manual.is_due(self, parcel: Parcel, has_destination: Bool) -> Bool {
 // chute again, it could count as falling each time that it came by, and never leave the loop.
 pub fn Manual.is_expecting(self, parcel: Parcel) -> Bool { parcel.is_out_of_tries and @has_room() }
 
+// Returns whether a parcel that has a destination would be tipped here when it next arrives.
+pub fn Manual.will_take(self, parcel: Parcel) -> Bool {
+  parcel.laps + 1 >= @plan.max_laps and @has_room()
+}
+
 pub fn Manual.clear(edit self, count: Int) fails Refusal {
   if not 0 <= count <= @held { fail :bad_count }
   @held -= count

@@ -41,3 +41,13 @@ pub fn Track.tray_at(self, position: Int) -> Int {
 
   if position <= @at_origin { @at_origin - position } else { @at_origin - position + @tray_count }
 }
+
+// Returns how far downstream one position is from another, which is less than a lap. For two trays,
+// it's how many moves the second is behind the first.
+pub fn Track.distance(self, from: Int, to: Int) -> Int {
+  require @has(from) and @has(to)
+
+  claim result == (to - from).floor_mod(@tray_count)
+
+  if from <= to { to - from } else { to - from + @tray_count }
+}

@@ -181,6 +181,22 @@ fn World.shortfall(self, destination: Int, without: Int? = none) -> Int {
   short
 }
 
+// Follows each of a destination's riding parcels for a lap, or until manual handling would take it.
+fn World.comes_to(self, destination: Int, position: Int) -> Bool {
+  for start, tray in @belt {
+    item = tray.item else continue
+    if not @wants_cage(item) or @address(item) != destination { continue }
+    is_last_lap = item.manual_passes + 1 >= @settings.manual.max_laps
+    for moves in 1..=@belt.size {
+      at = (start + moves) % @belt.size
+      if at == position { return true }
+      if at == @settings.manual.position and is_last_lap and @has_room(:manual) { break }
+    }
+  }
+
+  false
+}
+
 // Tries every destination at every chute, and returns the best of the loans that are worth making.
 fn World.best_loan(self) -> Loan? {
   var offers = List<((Int, Int, Int, Int, Int), Loan)>()
@@ -193,6 +209,7 @@ fn World.best_loan(self) -> Loan? {
     wasted = if taken == 0 { 0 } else { plan.cage_capacity - taken }
     for destination in 0..destination_count {
       if taken > 0 and @bins.any(bin => bin?.sealed_for == destination) { continue }
+      if not @comes_to(destination, plan.position) { continue }
       need = @shortfall(destination)
       if need >= price {
         offers.push(((-need, destination, price, wasted, chute), Loan { chute, destination }))

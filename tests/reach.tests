@@ -30,3 +30,38 @@ test "a parcel can reach every chute while manual handling has no room" {
   var hub = with_chute_behind(manual_capacity: 0)
   expect hub.run_to(11) == ["11: chute 0 lent to 8"] and hub.cages_to_change == [0]
 }
+
+test "a parcel can reach a chute behind it only if it has another lap" {
+  max_laps = each(1, 2, 3)
+  laps = each(0..max_laps)
+  var hub = Hub(ten_trays([2], max_laps))
+  _ = hub.sorter.close_cage(0)
+  hub.put(0, "A", 7)
+  expect hub.run_to(10 * laps + 4) == []
+  hub.sorter.open_cage(0, 100)
+  expect (hub.step().loan is not none) == (laps + 1 < max_laps)
+}
+
+test "a last lap reaches from the next position to the manual chute's own" {
+  position = each(0..10)
+  var hub = Hub(ten_trays([position], max_laps: 1))
+  expect hub.run_to(4) == []
+  hub.put(0, "A", 7)
+
+  // This move brings the parcel to position 5.
+  expect (hub.step().loan is not none) == (position > 5)
+}
+
+test "a destination that can reach no chute lets the next one borrow" {
+  var hub = Hub(ten_trays([2], max_laps: 1))
+  for tray in [5, 6] { hub.put(tray, "P{tray}", 7) }
+  hub.put(0, "A", 8)
+  expect hub.run_to(1) == ["1: chute 0 lent to 8"]
+}
+
+test "parcels that can't reach a chute still count toward the shortfall" {
+  var hub = Hub(ten_trays([4], max_laps: 1))
+  for tray in [0, 4] { hub.put(tray, "P{tray}", 8) }
+  hub.put(1, "A", 7)
+  expect hub.run_to(1) == ["1: chute 0 lent to 8"]
+}
