@@ -1,6 +1,6 @@
 // A small hub that the tests share.
 
-import /core/chute { ChutePlan }
+import /core/chute { ChutePlan, Entry }
 import /core/lending { LendingPlan }
 import /core/manual { ManualPlan }
 import /sorter { Orders, Settings, Sorter, Tip }
@@ -96,3 +96,7 @@ pub fn Hub.run_to(edit self, last_move: Int) -> List<Text> {
 pub fn into(chute: Int, tray: Int) -> Tip { Tip { tray, exit: :chute(chute) } }
 
 pub fn into_manual(tray: Int) -> Tip { Tip { tray, exit: :manual } }
+
+pub fn entry(barcode: Str, is_misplaced: Bool = false) -> Entry {
+  Entry { barcode: copy barcode.bytes, is_misplaced }
+}

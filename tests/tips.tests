@@ -1,9 +1,5 @@
-import /core/chute { Contents, Entry }
-import ./hub { Hub, hull, into, leeds, small_hub, york }
-
-fn entry(barcode: Str, is_misplaced: Bool = false) -> Entry {
-  Entry { barcode: copy barcode.bytes, is_misplaced }
-}
+import /core/chute { Contents }
+import ./hub { Hub, entry, hull, into, leeds, small_hub, york }
 
 // Returns a hub that has just ordered parcel A, on tray 0, into York's cage.
 fn with_falling_parcel() -> Hub {

@@ -1,0 +1,34 @@
+// What a cage's list tells tracking, when a correction or a scan comes late.
+
+import ./hub { Hub, entry, ten_trays }
+
+// Chute 0 is reserved for 7, and chute 1 for 8. Tray 0 has A, for 7.
+fn with_two_cages() -> Hub {
+  var settings = ten_trays([2, 4])
+  settings.chutes[0].reserved_for = 7
+  settings.chutes[1].reserved_for = 8
+  var hub = Hub(settings)
+  hub.put(0, "A", 7)
+  hub
+}
+
+test "a parcel that's corrected after it lands, and sorted again, is vouched for once" {
+  var hub = with_two_cages()
+  expect hub.run_to(2) == ["2: tray 0 into chute 0"]
+  expect hub.sorter.correct_address("A", 8) == [100]
+  hub.put(2, "A", 7)
+  expect hub.run_to(6) == ["6: tray 2 into chute 1"]
+  expect hub.sorter.forget_correction("A")
+  expect hub.sorter.close_cage(0).parcels == [entry("A", is_misplaced: true)]
+  expect hub.sorter.close_cage(1).parcels == [entry("A")]
+}
+
+test "only a correction that names the cage marks an entry, and the mark stays" {
+  var hub = with_two_cages()
+  hub.put(1, "B", 7)
+  expect hub.run_to(3) == ["2: tray 0 into chute 0", "3: tray 1 into chute 0"]
+  expect hub.sorter.correct_address("A", 7) == []
+  expect hub.sorter.correct_address("B", 8) == [100]
+  expect hub.sorter.correct_address("B", 7) == []
+  expect hub.sorter.close_cage(0).parcels == [entry("A"), entry("B", is_misplaced: true)]
+}
