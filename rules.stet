@@ -90,6 +90,11 @@ spec fn Sorter.listed(self, chute: Int) -> [Entry] {
   if @chutes.get(chute)?.cage is some(cage) { cage.parcels } else { [] }
 }
 
+// The list says that a parcel with the barcode was rightly sorted.
+spec fn vouches_for(list: [Entry], barcode: [u8]) -> Bool {
+  any entry in list { entry.barcode == barcode and not entry.is_misplaced }
+}
+
 // A parcel is sorted only if it's known to be for the cage that it lands in.
 spec fn Sorter.landing(self, parcel: Parcel, exit: Exit) -> Landing {
   :chute(number) = exit else return :manual

@@ -295,6 +295,13 @@ export fn Sorter.correct_address(edit self, barcode: [u8], destination: Destinat
     @names_late_cages(result, @chutes.size, barcode, destination)
   }
 
+  // **Lists.** No cage for another destination is left vouching for the parcel.
+  claim if succeeds {
+    every number, chute in @chutes {
+      chute.cage?.destination == destination or not vouches_for(@listed(number), barcode)
+    }
+  }
+
   if barcode.is_empty() { fail :empty_barcode }
   @corrections[barcode] = destination
   @wrong_cages(barcode, destination)
