@@ -15,9 +15,6 @@
   it's listed as misplaced, under the first barcode alone. If there were two parcels, the second is on
   no list, and a correction to it names no cage. Listing both would instead invent a parcel whenever
   the second barcode was a misreading or an old label.
-- **Should a parcel that's taken out of a cage come off its list?** There's no call for that, since the
-  spec lists what was dropped. So one that's pulled out after a correction, and sorted again, is on two
-  lists, and neither marks it as misplaced.
 - **Should a correction search closed cages?** They aren't remembered, so a correction for a parcel in
   one gets the same empty result as one that's in time. Only the tracking service can tell them apart.
 - **Can a tray be loaded before its last tip is answered?** Here `load` is refused, because reports name
@@ -33,7 +30,8 @@
 1. A parcel is tipped only into an open cage for its current destination, or into manual handling.
 2. No parcel circles more than the allowed laps while manual handling has room. Tips into cages that
    fail, however often, add one lap at most if each is answered within a lap.
-3. Each cage's list holds exactly the parcels that were confirmed dropped there.
+3. Each cage's list has one entry for each drop that was confirmed there, and no other. No misplaced
+   mark is ever taken off.
 4. No tip is ordered into a cage, or into manual handling, that has no room left for it, counting the
    parcels that are still falling.
 5. A cage never changes destination once a parcel is in it or falling toward it.
@@ -55,8 +53,7 @@
 - A correction outranks every reading of the label, may come before the parcel does, and still applies
   if the parcel is loaded again. It doesn't give the parcel more laps.
 - Two parcels with the same barcode are both sorted and both listed, and a correction applies to both.
-- The misplaced mark is set when the drop is confirmed. A correction that comes after that doesn't
-  change the list, but its result names the cage, if that's still under its chute.
+- A parcel that's pulled out of a cage stays on its list.
 - A confirmed drop is accepted even into a sealed or full cage, or from a tray that wasn't tipped. It's
   refused at a chute with no cage, and the parcel then has to be reported lost.
 - Places in manual handling go to parcels in the order in which they arrive.

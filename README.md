@@ -63,6 +63,12 @@ changed first, and only if the borrower's need is greater by `busy_threshold` pa
 - **The time that a cage change takes is ignored** in that, so the parcel may still pass the chute before
   its new cage is there.
 
+## Misplaced parcels
+An entry on a cage's list is marked as misplaced if the parcel isn't known to be for that cage when its drop
+is confirmed. When a correction names a cage, every entry for that barcode in it is marked too, and stays
+in its place. The mark stays even if the correction is forgotten or replaced, since the staff may have
+pulled the parcel out by then. A parcel that's still falling is judged when its drop is confirmed.
+
 ## What's proved
 These hold for any settings and any sequence of calls. The claims are in sorter.stet, and the terms that
 they use are in rules.stet.
@@ -81,9 +87,10 @@ they use are in rules.stet.
 - **Failed tips.** If a tip into a cage is reported as failed once the parcel has had `max_laps`, the parcel
   rides past its cages whenever manual handling has room. That ends if its tip there fails too.
 - **Lists.** A confirmed drop takes the parcel off its tray, and adds its barcode to the list of that cage
-  alone. It's marked as misplaced just when it isn't known to be for that cage's destination. Nothing else
-  changes a list. Closing a cage returns its number, destination and list, and is refused while a parcel
-  is falling toward it.
+  alone. It's marked as misplaced just when it isn't known to be for that cage's destination. A correction
+  marks its barcode's entries in the cages for other destinations. Nothing else changes a list, and no mark
+  is taken off. Closing a cage returns its number, destination and list, and is refused while a parcel is
+  falling toward it.
 - **Cages.** A new cage is for its chute's reserved destination, or for that of the chute's last loan, if
   it has had one. It keeps that destination once a parcel is in it or falling toward it. No two cages have
   the same number at once.

@@ -95,6 +95,31 @@ spec fn vouches_for(list: [Entry], barcode: [u8]) -> Bool {
   any entry in list { entry.barcode == barcode and not entry.is_misplaced }
 }
 
+// Each entry is still in its place, and at most has gained a mark.
+spec fn keeps_entries(before: [Entry], after: [Entry]) -> Bool {
+  before.size <= after.size and every at, entry in before {
+    after[at] == entry or after[at] == Entry { ..entry, is_misplaced: true }
+  }
+}
+
+// If the chute's cage is for another destination, its entries for the barcode have been marked.
+// Nothing else has changed.
+spec fn was_corrected(
+  before: Chute,
+  after: Chute,
+  barcode: [u8],
+  destination: Destination,
+) -> Bool {
+  was = before.cage else return after == before
+  cage = after.cage else return false
+  after == Chute { ..before, cage: Cage { ..was, parcels: cage.parcels } }
+    and cage.parcels.size == was.parcels.size
+    and every at, entry in was.parcels {
+      is_wrong = was.destination != destination and entry.barcode == barcode
+      cage.parcels[at] == Entry { ..entry, is_misplaced: entry.is_misplaced or is_wrong }
+    }
+}
+
 // A parcel is sorted only if it's known to be for the cage that it lands in.
 spec fn Sorter.landing(self, parcel: Parcel, exit: Exit) -> Landing {
   :chute(number) = exit else return :manual

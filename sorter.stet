@@ -182,9 +182,14 @@ pub type Sorter {
     }
   }
 
-  // **Lists.** Nothing but a confirmed drop changes a list before its cage is closed.
-  claim every pub method except [confirm_drop, close_cage] {
+  // **Lists.** Only a confirmed drop or a correction changes a list before its cage is closed.
+  claim every pub method except [confirm_drop, correct_address, close_cage] {
     every number in 0..@chutes.size { @listed(number) == (old self).listed(number) }
+  }
+
+  // **Lists.** An entry stays in its place, and no misplaced mark is ever taken off.
+  claim every pub method except [close_cage] {
+    every number in 0..@chutes.size { keeps_entries((old self).listed(number), @listed(number)) }
   }
 
   claim every pub method except [confirm_drop, clear_manual] { @manual.held == old @manual.held }
@@ -281,7 +286,8 @@ export fn Sorter.read_label(edit self, tray: Int, barcode: [u8], destination: De
 
 // Gives a barcode a destination that outranks its label, until `forget_correction`. The parcel
 // needn't have been loaded yet. Returns the cages for which this comes too late: those for another
-// destination that the parcel is in or falling toward. Closed cages aren't searched.
+// destination that the parcel is in or falling toward. Its entries on their lists become misplaced,
+// for good. Closed cages aren't searched.
 export fn Sorter.correct_address(edit self, barcode: [u8], destination: Destination) -> List<Int>
     fails Refusal {
   claim succeeds == (barcode.size > 0)
@@ -292,7 +298,14 @@ export fn Sorter.correct_address(edit self, barcode: [u8], destination: Destinat
 
   // Every cage for which it's too late is named, and no other.
   claim if succeeds {
-    @names_late_cages(result, @chutes.size, barcode, destination)
+    (old self).names_late_cages(result, @chutes.size, barcode, destination)
+  }
+
+  // **Lists.** The barcode's entries in those cages are marked, and no list changes otherwise.
+  claim if succeeds {
+    every number, chute in @chutes {
+      was_corrected((old @chutes)[number], chute, barcode, destination)
+    }
   }
 
   // **Lists.** No cage for another destination is left vouching for the parcel.
@@ -304,11 +317,17 @@ export fn Sorter.correct_address(edit self, barcode: [u8], destination: Destinat
 
   if barcode.is_empty() { fail :empty_barcode }
   @corrections[barcode] = destination
-  @wrong_cages(barcode, destination)
+  @mark_wrong_cages(barcode, destination)
 }
 
-fn Sorter.wrong_cages(self, barcode: [u8], destination: Destination) -> List<Int> {
-  claim @names_late_cages(result, @chutes.size, barcode, destination)
+// Marks the barcode's entries in the cages for other destinations. Returns the cages that have one,
+// or that it's falling toward.
+fn Sorter.mark_wrong_cages(edit self, barcode: [u8], destination: Destination) -> List<Int> {
+  claim (old self).names_late_cages(result, @chutes.size, barcode, destination)
+  claim identical(self, Sorter { ..old self, chutes: @chutes }) and @chutes.size == old @chutes.size
+  claim every number, chute in @chutes {
+    was_corrected((old @chutes)[number], chute, barcode, destination)
+  }
 
   var falling_toward = List<Exit>()
   for _, parcel in @parcels {
@@ -321,15 +340,21 @@ fn Sorter.wrong_cages(self, barcode: [u8], destination: Destination) -> List<Int
   }
 
   var cages = List<Int>()
-  for number, chute in @chutes {
+  for number, edit chute in @chutes {
     // The list is right for the chutes that have been searched.
-    invariant @names_late_cages(cages, number, barcode, destination)
-
-    cage = chute.cage else continue
-    if cage.destination == destination { continue }
-    if falling_toward.has(:chute(number)) or cage.parcels.any(entry => entry.barcode == barcode) {
-      cages.push(cage.id)
+    invariant (old self).names_late_cages(cages, number, barcode, destination)
+    invariant every at, was in old @chutes {
+      if at < number {
+        was_corrected(was, @chutes[at], barcode, destination)
+      } else {
+        @chutes[at] == was
+      }
     }
+
+    edit cage = chute.cage else continue
+    if cage.destination == destination { continue }
+    has_landed = cage.mark_misplaced(barcode)
+    if has_landed or falling_toward.has(:chute(number)) { cages.push(cage.id) }
   }
 
   cages

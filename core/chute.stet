@@ -19,7 +19,8 @@ pub data Entry {
   // This is none only for an unread parcel that fell in by accident.
   barcode: Barcode?,
 
-  // When its drop was confirmed, the parcel wasn't known to be for this cage's destination.
+  // When its drop was confirmed, the parcel wasn't known to be for this cage's destination. Or else
+  // a correction has named this cage for it since, so it may have been pulled out.
   is_misplaced: Bool,
 }
 
@@ -39,6 +40,25 @@ pub data Cage {
 
   // No more tips are ordered into a sealed cage.
   is_sealed: Bool = false,
+}
+
+// Marks every entry for the barcode as misplaced, and returns whether there is one.
+pub fn Cage.mark_misplaced(edit self, barcode: [u8]) -> Bool {
+  claim result == any entry in old @parcels { entry.barcode == barcode }
+  claim self == Cage { ..old self, parcels: @parcels } and @parcels.size == old @parcels.size
+  claim every at, entry in old @parcels {
+    @parcels[at] == Entry { ..entry, is_misplaced: entry.is_misplaced or entry.barcode == barcode }
+  }
+
+  var is_listed = false
+  for edit entry in @parcels {
+    if entry.barcode == barcode {
+      entry.is_misplaced = true
+      is_listed = true
+    }
+  }
+
+  is_listed
 }
 
 pub data Chute {

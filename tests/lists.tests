@@ -1,6 +1,6 @@
 // What a cage's list tells tracking, when a correction or a scan comes late.
 
-import ./hub { Hub, entry, ten_trays }
+import ./hub { Hub, entry, into, ten_trays }
 
 // Chute 0 is reserved for 7, and chute 1 for 8. Tray 0 has A, for 7.
 fn with_two_cages() -> Hub {
@@ -31,4 +31,24 @@ test "only a correction that names the cage marks an entry, and the mark stays" 
   expect hub.sorter.correct_address("B", 8) == [100]
   expect hub.sorter.correct_address("B", 7) == []
   expect hub.sorter.close_cage(0).parcels == [entry("A"), entry("B", is_misplaced: true)]
+}
+
+test "a correction marks every entry for its barcode, in each cage that it names" {
+  var hub = with_two_cages()
+  hub.put(1, "A", 7)
+  hub.put(2, "A", 8)
+  _ = hub.run_to(6)
+  destination = each(8, 9)
+  expect hub.sorter.correct_address("A", destination).has(101) == (destination == 9)
+  expect hub.sorter.close_cage(0).parcels == List.filled(2, entry("A", is_misplaced: true))
+  expect hub.sorter.close_cage(1).parcels == [entry("A", is_misplaced: destination == 9)]
+}
+
+test "a correction that's forgotten while its parcel is falling leaves no mark" {
+  var hub = with_two_cages()
+  expect hub.run(2) == [into(0, tray: 0)]
+  expect hub.sorter.correct_address("A", 8) == [100]
+  expect hub.sorter.forget_correction("A")
+  expect hub.sorter.confirm_drop(0, :chute(0)) == :sorted
+  expect hub.sorter.close_cage(0).parcels == [entry("A")]
 }

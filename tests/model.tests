@@ -358,14 +358,21 @@ fn World.cage_event(edit self, edit rng: random.Rng, time: Int) {
   }
 }
 
+fn World.correct(edit self, barcode: Str, destination: Int) {
+  @corrections[barcode] = destination
+  named = @sorter.correct_address(barcode, destination)
+  for edit slot in @bins {
+    edit bin = slot else continue
+    for edit entry in bin.entries {
+      if named.has(bin.id) and entry.barcode == barcode.bytes { entry.is_misplaced = true }
+    }
+  }
+}
+
 fn World.office_event(edit self, edit rng: random.Rng) {
   barcode = "B{rng.below(8)}"
   match rng.below(4) {
-    0 => {
-      destination = rng.below(destination_count)
-      _ = @sorter.correct_address(barcode, destination)
-      @corrections[barcode] = destination
-    }
+    0 => @correct(barcode, rng.below(destination_count))
     1 => expect @sorter.forget_correction(barcode)
       == (@corrections.swap_remove(barcode) is not none)
     else => {
