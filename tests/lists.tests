@@ -52,3 +52,14 @@ test "a correction that's forgotten while its parcel is falling leaves no mark" 
   expect hub.sorter.confirm_drop(0, :chute(0)) == :sorted
   expect hub.sorter.close_cage(0).parcels == [entry("A")]
 }
+
+test "a tray with two barcodes is one entry, and a correction to either names its cage" {
+  var hub = with_two_cages()
+  expect hub.run(2) == [into(0, tray: 0)]
+  for barcode in ["B", "C"] { hub.sorter.read_label(0, barcode, 8) }
+  expect hub.sorter.correct_address("B", 9) == [100]
+  expect hub.sorter.confirm_drop(0, :chute(0)) == :misplaced
+  expect hub.sorter.correct_address("B", 9) == [100]
+  expect hub.sorter.correct_address("C", 9) == []
+  expect hub.sorter.close_cage(0).parcels.size == 1
+}
