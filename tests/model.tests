@@ -26,10 +26,13 @@ data Item {
 
 data Tray { number: Int, item: Item? = none }
 
+// What fell into a cage from one tray.
+data Drop { barcodes: List<Text>, is_misplaced: Bool }
+
 data Bin {
   id: Int,
   destination: Int?,
-  entries: List<Entry> = [],
+  drops: List<Drop> = [],
   is_open: Bool = true,
 
   // The destination whose loan sealed it.
@@ -94,7 +97,7 @@ fn World.falling(self, exit: Exit) -> Int { @belt.count(tray => tray.item?.order
 fn World.has_room(self, exit: Exit) -> Bool {
   :chute(chute) = exit else return @in_manual + @falling(exit) < @settings.manual.capacity
   bin = @bins[chute] else return false
-  bin.is_open and bin.entries.size + @falling(exit) < @settings.chutes[chute].cage_capacity
+  bin.is_open and bin.drops.size + @falling(exit) < @settings.chutes[chute].cage_capacity
 }
 
 fn World.wants_cage(self, item: Item) -> Bool {
@@ -202,7 +205,7 @@ fn World.best_loan(self) -> Loan? {
   var offers = List<((Int, Int, Int, Int, Int), Loan)>()
   for chute, plan in @settings.chutes {
     if plan.reserved_for is not none or not @has_room(:chute(chute)) { continue }
-    taken = (@bins[chute]?.entries.size else 0) + @falling(:chute(chute))
+    taken = (@bins[chute]?.drops.size else 0) + @falling(:chute(chute))
     stranded = @signs[chute].map(lender => max(@shortfall(lender, without: chute), 0)) else 0
     margin = if taken == 0 { 1 } else { @settings.lending.busy_threshold }
     price = stranded + @histories[chute].fading_tips + margin
@@ -247,7 +250,7 @@ fn World.move(edit self) {
     @histories[loan.chute].fading_tips = 0
     is_falling = @falling(:chute(loan.chute)) > 0
     edit bin = @bins[loan.chute] else panic("a chute with no cage was lent")
-    if is_falling or bin.entries.size > 0 {
+    if is_falling or bin.drops.size > 0 {
       bin.is_open = false
       bin.sealed_for = loan.destination
     } else {
@@ -286,7 +289,7 @@ fn World.land(edit self, position: Int, exit: Exit) {
     }
 
     is_misplaced = address is none or address != bin.destination
-    bin.entries.push(Entry { barcode: item.barcodes.first().map(b => copy b.bytes), is_misplaced })
+    bin.drops.push(Drop { barcodes: item.barcodes, is_misplaced })
     expect @sorter.confirm_drop(tray, exit) == if is_misplaced { :misplaced } else { :sorted }
   } else {
     @in_manual += 1
@@ -294,6 +297,10 @@ fn World.land(edit self, position: Int, exit: Exit) {
   }
 
   @belt[position].item = none
+}
+
+fn Drop.entry(self) -> Entry {
+  Entry { barcode: @barcodes.first().map(b => copy b.bytes), is_misplaced: @is_misplaced }
 }
 
 fn World.change_cage(edit self, chute: Int, new_id: Int) {
@@ -310,7 +317,7 @@ fn World.change_cage(edit self, chute: Int, new_id: Int) {
 
   contents = @sorter.close_cage(chute)
   expect contents.cage == bin.id and contents.destination == bin.destination
-  expect contents.parcels == bin.entries
+  expect contents.parcels == bin.drops.map(drop => drop.entry())
   @bins[chute] = none
 }
 
@@ -358,15 +365,31 @@ fn World.cage_event(edit self, edit rng: random.Rng, time: Int) {
   }
 }
 
+// A tray is known by the first two barcodes that were read on it.
+fn is_known_by(barcodes: [Text], barcode: Str) -> Bool {
+  barcodes.first_items(2).any(known => known == barcode)
+}
+
 fn World.correct(edit self, barcode: Str, destination: Int) {
   @corrections[barcode] = destination
-  named = @sorter.correct_address(barcode, destination)
-  for edit slot in @bins {
-    edit bin = slot else continue
-    for edit entry in bin.entries {
-      if named.has(bin.id) and entry.barcode == barcode.bytes { entry.is_misplaced = true }
+  var too_late = List<Int>()
+  for chute in 0..@bins.size {
+    is_falling = @belt.any(
+      tray => tray.item is some(item)
+        and item.ordered_to == :chute(chute)
+        and is_known_by(item.barcodes, barcode)
+    )
+
+    edit bin = @bins[chute] else continue
+    has_landed = bin.drops.any(drop => is_known_by(drop.barcodes, barcode))
+    if bin.destination == destination or not (is_falling or has_landed) { continue }
+    too_late.push(bin.id)
+    for edit drop in bin.drops {
+      if is_known_by(drop.barcodes, barcode) { drop.is_misplaced = true }
     }
   }
+
+  expect @sorter.correct_address(barcode, destination) == too_late
 }
 
 fn World.office_event(edit self, edit rng: random.Rng) {
