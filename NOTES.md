@@ -11,10 +11,6 @@
   instead tip an unanswered tray into manual handling, but that tray may well be empty.
 - **What if the address is corrected after the tip was ordered?** The tip isn't recalled. The caller
   is told that it's too late, and the cage's list has the parcel, marked as misplaced.
-- **Should a cage's list show both barcodes of a tray that had two?** If such a tray falls into a cage,
-  it's listed as misplaced, under the first barcode alone. If there were two parcels, the second is on
-  no list, and a correction to it names no cage. Listing both would instead invent a parcel whenever
-  the second barcode was a misreading or an old label.
 - **Should a correction search closed cages?** They aren't remembered, so a correction for a parcel in
   one gets the same empty result as one that's in time. Only the tracking service can tell them apart.
 - **Can a tray be loaded before its last tip is answered?** Here `load` is refused, because reports name

@@ -69,12 +69,17 @@ is confirmed. When a correction names a cage, every entry for that barcode in it
 in its place. The mark stays even if the correction is forgotten or replaced, since the staff may have
 pulled the parcel out by then. A parcel that's still falling is judged when its drop is confirmed.
 
+If a tray with two barcodes falls into a cage, that's one entry, which takes one place and is misplaced.
+Its `second_barcode` is the second different one that was read on the tray, and other entries have none.
+A correction to either barcode names the cage, whether the parcel is falling or has landed. **A third
+barcode isn't kept,** so it's on no list, and a correction to it names no cage.
+
 ## What's proved
 These hold for any settings and any sequence of calls. The claims are in sorter.stet, and the terms that
 they use are in rules.stet.
 - **Destinations.** A parcel keeps the first barcode that was read on its tray, and the last destination
   that was read with that barcode. A correction outranks the label until it's forgotten. Once another
-  barcode is read on the tray, the parcel has no destination.
+  barcode is read on the tray, the parcel has no destination, and keeps that barcode as its second.
 - **Tips.** A tip is ordered only for the tray that has just reached the exit, and never for one that's
   already falling. That exit is manual handling, or an unsealed cage for the parcel's destination. It has
   room for the parcel, counting those that are still falling. A parcel that reaches such a cage is tipped
@@ -86,7 +91,7 @@ they use are in rules.stet.
   `max_unread_laps` with no destination, or the first with two barcodes. No parcel goes there sooner.
 - **Failed tips.** If a tip into a cage is reported as failed once the parcel has had `max_laps`, the parcel
   rides past its cages whenever manual handling has room. That ends if its tip there fails too.
-- **Lists.** A confirmed drop takes the parcel off its tray, and adds its barcode to the list of that cage
+- **Lists.** A confirmed drop takes the parcel off its tray, and adds its barcodes to the list of that cage
   alone. It's marked as misplaced just when it isn't known to be for that cage's destination. A correction
   marks its barcode's entries in the cages for other destinations. Nothing else changes a list, and no mark
   is taken off. Closing a cage returns its number, destination and list, and is refused while a parcel is
@@ -103,8 +108,6 @@ they use are in rules.stet.
   late, of those that are still under their chutes.
 - **Refusals.** Each call is accepted just when it makes sense, as its claim on `succeeds` says. A refused
   call changes nothing. No index is out of range.
-
-Lists and corrections know a tray with two barcodes by the first alone.
 
 The released sorter.h lists the claims that begin with `every pub method` under "not proved". **They are
 proved,** and a note above them says so. Stet puts every claim of that form under that heading, whatever

@@ -31,7 +31,7 @@ spec fn Sorter.tray_over(self, exit: Exit) -> Int {
 // The corrected address if there is one, and otherwise the label's.
 spec fn Sorter.current_destination(self, parcel: Parcel) -> Destination? {
   barcode = try parcel.barcode
-  if parcel.is_disputed { return none }
+  if parcel.second_barcode is not none { return none }
   if @corrections.has(barcode) { @corrections.get(barcode) } else { parcel.label_destination }
 }
 
@@ -64,7 +64,7 @@ spec fn Sorter.is_bound_for_manual(self, parcel: Parcel) -> Bool {
 spec fn Sorter.has_had_its_laps(self, parcel: Parcel) -> Bool {
   parcel.laps >= @manual.plan.max_laps
     or (@current_destination(parcel) is none and parcel.laps >= @manual.plan.max_unread_laps)
-    or parcel.is_disputed
+    or parcel.second_barcode is not none
 }
 
 // Why a tray's parcel is still riding once it has passed the manual chute, if it is.
@@ -90,9 +90,18 @@ spec fn Sorter.listed(self, chute: Int) -> [Entry] {
   if @chutes.get(chute)?.cage is some(cage) { cage.parcels } else { [] }
 }
 
+// The barcode is either of those that are kept for a tray.
+spec fn was_read_on(parcel: Parcel, barcode: [u8]) -> Bool {
+  parcel.barcode == barcode or parcel.second_barcode == barcode
+}
+
+spec fn is_entry_for(entry: Entry, barcode: [u8]) -> Bool {
+  entry.barcode == barcode or entry.second_barcode == barcode
+}
+
 // The list says that a parcel with the barcode was rightly sorted.
 spec fn vouches_for(list: [Entry], barcode: [u8]) -> Bool {
-  any entry in list { entry.barcode == barcode and not entry.is_misplaced }
+  any entry in list { is_entry_for(entry, barcode) and not entry.is_misplaced }
 }
 
 // Each entry is still in its place, and at most has gained a mark.
@@ -115,7 +124,7 @@ spec fn was_corrected(
   after == Chute { ..before, cage: Cage { ..was, parcels: cage.parcels } }
     and cage.parcels.size == was.parcels.size
     and every at, entry in was.parcels {
-      is_wrong = was.destination != destination and entry.barcode == barcode
+      is_wrong = was.destination != destination and is_entry_for(entry, barcode)
       cage.parcels[at] == Entry { ..entry, is_misplaced: entry.is_misplaced or is_wrong }
     }
 }
@@ -140,8 +149,9 @@ spec fn Sorter.is_finished(self, number: Int) -> Bool {
 spec fn Sorter.is_too_late(self, number: Int, barcode: [u8], destination: Destination) -> Bool {
   cage = @chutes.get(number)?.cage else return false
   cage.destination != destination
-    and ((any entry in cage.parcels { entry.barcode == barcode })
-      or any _, parcel in @parcels { parcel.barcode == barcode and parcel.tip == :chute(number) })
+    and ((any entry in cage.parcels { is_entry_for(entry, barcode) }) or any _, parcel in @parcels {
+      was_read_on(parcel, barcode) and parcel.tip == :chute(number)
+    })
 }
 
 // These are the numbers of the cages, under the first few chutes, for which a correction is too
@@ -164,7 +174,7 @@ spec fn has_same_label(before: Parcel, after: Parcel?) -> Bool {
   after is some(parcel)
     and parcel.barcode == before.barcode
     and parcel.label_destination == before.label_destination
-    and parcel.is_disputed == before.is_disputed
+    and parcel.second_barcode == before.second_barcode
 }
 
 spec fn Sorter.only_changed_tray(self, before: Sorter, tray: Int) -> Bool {

@@ -239,7 +239,7 @@ export fn Sorter.load(edit self, tray: Int) fails Refusal {
     @parcels.get(tray) == Parcel {
       barcode: none,
       label_destination: none,
-      is_disputed: false,
+      second_barcode: none,
       laps: 0,
       tip: none,
       is_out_of_tries: false,
@@ -260,14 +260,14 @@ export fn Sorter.read_label(edit self, tray: Int, barcode: [u8], destination: De
   claim succeeds == (old @parcels.has(tray) and barcode.size > 0)
 
   // **Right cage.** The first barcode is kept, with the last destination that was read with it. Any
-  // other barcode disputes the tray, for good.
+  // other barcode disputes the tray, for good, and the first such one is kept too.
   claim if succeeds {
     (old @parcels).get(tray) is some(was)
       and if was.barcode is none or was.barcode == barcode {
         @parcels.get(tray)
           == Parcel { ..was, barcode, label_destination: destination else was.label_destination }
       } else {
-        @parcels.get(tray) == Parcel { ..was, is_disputed: true }
+        @parcels.get(tray) == Parcel { ..was, second_barcode: was.second_barcode else barcode }
       }
   }
 
@@ -287,7 +287,7 @@ export fn Sorter.read_label(edit self, tray: Int, barcode: [u8], destination: De
 // Gives a barcode a destination that outranks its label, until `forget_correction`. The parcel
 // needn't have been loaded yet. Returns the cages for which this comes too late: those for another
 // destination that the parcel is in or falling toward. Its entries on their lists become misplaced,
-// for good. Closed cages aren't searched.
+// for good. A tray with two barcodes is found by either. Closed cages aren't searched.
 export fn Sorter.correct_address(edit self, barcode: [u8], destination: Destination) -> List<Int>
     fails Refusal {
   claim succeeds == (barcode.size > 0)
@@ -331,12 +331,12 @@ fn Sorter.mark_wrong_cages(edit self, barcode: [u8], destination: Destination) -
 
   var falling_toward = List<Exit>()
   for _, parcel in @parcels {
-    if parcel.tip is some(exit) and parcel.barcode == barcode { falling_toward.push(exit) }
+    if parcel.tip is some(exit) and parcel.has_barcode(barcode) { falling_toward.push(exit) }
   }
 
   prove every exit: Exit {
     falling_toward.has(exit)
-      == any _, parcel in @parcels { parcel.barcode == barcode and parcel.tip == exit }
+      == any _, parcel in @parcels { was_read_on(parcel, barcode) and parcel.tip == exit }
   }
 
   var cages = List<Int>()
@@ -673,6 +673,7 @@ export fn Sorter.confirm_drop(edit self, tray: Int, exit: Exit) -> Landing fails
       if exit == :chute(number) {
         @listed(number).last() is some(entry)
           and entry.barcode == (old @parcels)[tray].barcode
+          and entry.second_barcode == (old @parcels)[tray].second_barcode
           and entry.is_misplaced == (result is :misplaced)
           and @listed(number) == (old self).listed(number) + [entry]
       } else {
@@ -691,7 +692,7 @@ export fn Sorter.confirm_drop(edit self, tray: Int, exit: Exit) -> Landing fails
   landing: Landing = match exit {
     :chute(chute) => {
       if not 0 <= chute < @chutes.size { fail :no_such_chute }
-      belongs = @chutes[chute].receive(parcel.barcode, parcel.destination(@corrections))
+      belongs = @chutes[chute].receive(parcel, parcel.destination(@corrections))
       if belongs { :sorted } else { :misplaced }
     }
     :manual => {

@@ -1,6 +1,6 @@
 // A chute, and the cage that stands under it.
 
-import ./parcel { Barcode, Destination }
+import ./parcel { Barcode, Destination, Parcel }
 import ./refusal { Refusal }
 
 pub data ChutePlan {
@@ -19,9 +19,16 @@ pub data Entry {
   // This is none only for an unread parcel that fell in by accident.
   barcode: Barcode?,
 
+  // The second different barcode that was read on its tray, which may have held two parcels.
+  second_barcode: Barcode?,
+
   // When its drop was confirmed, the parcel wasn't known to be for this cage's destination. Or else
   // a correction has named this cage for it since, so it may have been pulled out.
   is_misplaced: Bool,
+}
+
+fn Entry.has_barcode(self, barcode: [u8]) -> Bool {
+  @barcode == barcode or @second_barcode == barcode
 }
 
 // A cage's contents list, in the order in which the drops were confirmed.
@@ -44,15 +51,16 @@ pub data Cage {
 
 // Marks every entry for the barcode as misplaced, and returns whether there is one.
 pub fn Cage.mark_misplaced(edit self, barcode: [u8]) -> Bool {
-  claim result == any entry in old @parcels { entry.barcode == barcode }
+  claim result == any entry in old @parcels { entry.has_barcode(barcode) }
   claim self == Cage { ..old self, parcels: @parcels } and @parcels.size == old @parcels.size
   claim every at, entry in old @parcels {
-    @parcels[at] == Entry { ..entry, is_misplaced: entry.is_misplaced or entry.barcode == barcode }
+    @parcels[at]
+      == Entry { ..entry, is_misplaced: entry.is_misplaced or entry.has_barcode(barcode) }
   }
 
   var is_listed = false
   for edit entry in @parcels {
-    if entry.barcode == barcode {
+    if entry.has_barcode(barcode) {
       entry.is_misplaced = true
       is_listed = true
     }
@@ -125,11 +133,15 @@ pub fn Chute.note_movement(edit self, is_new_lap: Bool) {
 }
 
 // Lists a parcel that has landed in the cage, and returns whether it belongs there.
-pub fn Chute.receive(edit self, take barcode: Barcode?, destination: Destination?) -> Bool
-    fails Refusal {
+pub fn Chute.receive(edit self, parcel: Parcel, destination: Destination?) -> Bool fails Refusal {
   edit cage = @cage else fail :no_cage
   belongs = destination is not none and destination == cage.destination
-  cage.parcels.push(Entry { barcode, is_misplaced: not belongs })
+  cage.parcels.push(Entry {
+    barcode: parcel.barcode,
+    second_barcode: parcel.second_barcode,
+    is_misplaced: not belongs,
+  })
+
   belongs
 }
 

@@ -38,7 +38,7 @@ pub fn Manual.has_room(self) -> Bool { @held + @falling < @plan.capacity }
 // Returns whether a parcel has had all its laps. More scans can't help a tray with two barcodes.
 pub fn Manual.is_due(self, parcel: Parcel, has_destination: Bool) -> Bool {
   allowed = if has_destination { @plan.max_laps } else { @plan.max_unread_laps }
-  parcel.is_disputed or parcel.laps >= allowed
+  parcel.is_disputed() or parcel.laps >= allowed
 }
 
 // Returns whether a parcel has to ride past its cages to come here. If it were tipped at a blocked

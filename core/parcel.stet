@@ -16,8 +16,8 @@ pub data Parcel {
   barcode: Barcode? = none,
   label_destination: Destination? = none,
 
-  // Two different barcodes were read, so the tray may hold two parcels.
-  is_disputed: Bool = false,
+  // The second different barcode that was read on the tray. A third isn't kept.
+  second_barcode: Barcode? = none,
 
   // How many times it has reached the manual chute.
   laps: Size = 0,
@@ -31,7 +31,7 @@ pub data Parcel {
 
 pub fn Parcel.read_label(edit self, barcode: [u8], destination: Destination?) {
   if @barcode is some(first) and first != barcode {
-    @is_disputed = true
+    if @second_barcode is none { @second_barcode = copy barcode }
     return
   }
 
@@ -39,10 +39,17 @@ pub fn Parcel.read_label(edit self, barcode: [u8], destination: Destination?) {
   if destination is not none { @label_destination = destination }
 }
 
+// Returns whether two different barcodes were read, so that the tray may hold two parcels.
+pub fn Parcel.is_disputed(self) -> Bool { @second_barcode is not none }
+
+pub fn Parcel.has_barcode(self, barcode: [u8]) -> Bool {
+  @barcode == barcode or @second_barcode == barcode
+}
+
 // Returns where the parcel should go now, or none if that isn't known. A correction outranks the
 // label, which still shows the old address each time it passes a scanner.
 pub fn Parcel.destination(self, corrections: Corrections) -> Destination? {
-  if @is_disputed { return none }
+  if @is_disputed() { return none }
   barcode = try @barcode
   corrections.get(barcode) else @label_destination
 }

@@ -97,6 +97,10 @@ pub fn into(chute: Int, tray: Int) -> Tip { Tip { tray, exit: :chute(chute) } }
 
 pub fn into_manual(tray: Int) -> Tip { Tip { tray, exit: :manual } }
 
-pub fn entry(barcode: Str, is_misplaced: Bool = false) -> Entry {
-  Entry { barcode: copy barcode.bytes, is_misplaced }
+pub fn entry(barcode: Str, is_misplaced: Bool = false, second: Str? = none) -> Entry {
+  Entry {
+    barcode: copy barcode.bytes,
+    second_barcode: second.map(text => copy text.bytes),
+    is_misplaced,
+  }
 }

@@ -61,5 +61,14 @@ test "a tray with two barcodes is one entry, and a correction to either names it
   expect hub.sorter.confirm_drop(0, :chute(0)) == :misplaced
   expect hub.sorter.correct_address("B", 9) == [100]
   expect hub.sorter.correct_address("C", 9) == []
-  expect hub.sorter.close_cage(0).parcels.size == 1
+  expect hub.sorter.close_cage(0).parcels == [entry("A", is_misplaced: true, second: "B")]
+}
+
+test "reading a barcode again doesn't make it the second" {
+  var hub = with_two_cages()
+  expect hub.run(2) == [into(0, tray: 0)]
+  for barcode in ["A", "B", "A", "B"] { hub.sorter.read_label(0, barcode, 7) }
+  expect hub.sorter.confirm_drop(0, :chute(0)) == :misplaced
+  expect hub.sorter.correct_address("B", 7) == []
+  expect hub.sorter.close_cage(0).parcels == [entry("A", is_misplaced: true, second: "B")]
 }

@@ -300,7 +300,8 @@ fn World.land(edit self, position: Int, exit: Exit) {
 }
 
 fn Drop.entry(self) -> Entry {
-  Entry { barcode: @barcodes.first().map(b => copy b.bytes), is_misplaced: @is_misplaced }
+  barcodes = @barcodes.map(barcode => copy barcode.bytes)
+  Entry { barcode: barcodes.get(0), second_barcode: barcodes.get(1), is_misplaced: @is_misplaced }
 }
 
 fn World.change_cage(edit self, chute: Int, new_id: Int) {

@@ -99,13 +99,13 @@ test "a late correction names every cage that has a parcel with the barcode" {
   expect hub.sorter.correct_address("A", york) == [101]
 }
 
-test "a tray with two barcodes is known by the first, if it falls into a cage" {
+test "a tray with two barcodes is known by both, if it falls into a cage" {
   var hub = with_falling_parcel()
   hub.sorter.read_label(0, "B", york)
-  expect hub.sorter.correct_address("B", leeds) == []
+  expect hub.sorter.correct_address("B", leeds) == [100]
   expect hub.sorter.correct_address("A", leeds) == [100]
   expect hub.sorter.confirm_drop(0, :chute(0)) == :misplaced
-  expect hub.sorter.close_cage(0).parcels == [entry("A", is_misplaced: true)]
+  expect hub.sorter.close_cage(0).parcels == [entry("A", is_misplaced: true, second: "B")]
 }
 
 test "a parcel that's corrected as it falls is listed as misplaced" {

@@ -50,6 +50,7 @@ static void close_cage(int64_t chute) {
     const sorter_Entry *entry = &list->parcels.data[i];
     if (entry->barcode.is_some) printf(" %.*s", (int)entry->barcode.value.size, entry->barcode.value.data);
     else printf(" (unread)");
+    if (entry->second_barcode.is_some) printf("+%.*s", (int)entry->second_barcode.value.size, entry->second_barcode.value.data);
     if (entry->is_misplaced) printf(" (misplaced)");
   }
   puts(list->parcels.size ? "" : " empty");
