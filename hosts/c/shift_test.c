@@ -1,6 +1,7 @@
 // Runs a whole shift at a full-size hub, with unread labels, corrections, jams, missed movement
 // reports and slow cage changes. It keeps its own record of every parcel, and checks the library's
-// orders and lists against that. The busy destinations change four times during the shift.
+// orders and lists against that. The busy destinations change four times during the shift, and at
+// one of those times the staff take a break from changing cages.
 #include <inttypes.h>
 #include <stdio.h>
 #include <stdlib.h>
@@ -12,6 +13,7 @@ enum {
   TRAYS = 800, CHUTES = 120, RESERVED = 10, DESTINATIONS = 200, CAGE_SIZE = 60, MANUAL_SIZE = 40,
   MAX_LAPS = 3, SCANNER_AT = 5, MANUAL_AT = TRAYS - 5,
   SHIFT = 120000,  // This is eight hours at 15,000 trays an hour.
+  BREAK_AT = SHIFT / 5 * 2, BREAK_MOVES = 1800,
   FALL_MOVES = 4, CAGE_CHANGE_MOVES = 250, NONE = -1, MANUAL = CHUTES,
 };
 
@@ -21,9 +23,9 @@ enum {
 // Every result's `ok` is its first case.
 #define OK(result) EXPECT((result).kind == 0)
 
-typedef struct { int label, address, loaded_at, laps; bool is_read, is_torn, was_held_up, is_misplaced; } Parcel;
+typedef struct { int label, address, loaded_at, laps; bool is_read, is_torn, was_held_up, is_misplaced, has_second; } Parcel;
 typedef struct { int parcel, exit, lands_at; } Tray;
-typedef struct { int sign, destination, id, count, falling, change_at, parcels[CAGE_SIZE]; bool is_open; } Chute;
+typedef struct { int sign, destination, id, count, falling, change_at, parcels[CAGE_SIZE]; bool is_open, is_sealed_by_loan; } Chute;
 
 static sorter_Sorter sorter;
 static sorter_ChutePlan plans[CHUTES];
@@ -31,7 +33,7 @@ static Parcel parcels[SHIFT];
 static Tray trays[TRAYS];
 static Chute chutes[CHUTES];
 static int now, loaded, in_manual, falling_to_manual, cages_opened;
-static int listed, handled, lost, cages_closed, loans, extra_laps, late_corrections;
+static int listed, handled, lost, cages_closed, loans, extra_laps, late_corrections, landed_corrections, seconds;
 
 static int below(int limit) {
   static uint64_t state = 1;
@@ -85,6 +87,22 @@ static void correct_an_address(void) {
   sorter_drop_IntList(&late.ok);
 }
 
+// Corrects a parcel that has landed. If it has a second barcode, that's the complement of the first.
+static void correct_a_landed_parcel(void) {
+  const Chute *chute = &chutes[below(CHUTES)];
+  if (chute->count == 0) return;
+  int number = chute->parcels[below(chute->count)], code = parcels[number].has_second ? ~number : number;
+  int address = below(2) ? chute->destination : random_destination();
+  sorter_IntListOrRefusal late = sorter_Sorter_correct_address(&sorter, barcode(&code), address);
+  OK(late);
+
+  bool is_late = address != chute->destination;
+  EXPECT(is_late ? late.ok.size == 1 && late.ok.data[0] == chute->id : late.ok.size == 0);
+  parcels[number].is_misplaced |= is_late;
+  landed_corrections += is_late;
+  sorter_drop_IntList(&late.ok);
+}
+
 static void open_cage(int number) {
   Chute *chute = &chutes[number];
   *chute = (Chute){.sign = chute->sign, .destination = chute->sign, .id = ++cages_opened, .change_at = NONE, .is_open = true};
@@ -101,6 +119,13 @@ static void close_cage(int number) {
     const sorter_Entry *entry = &closed.ok.parcels.data[i];
     EXPECT(entry->barcode.is_some && entry->barcode.value.size == sizeof(int));
     EXPECT(memcmp(entry->barcode.value.data, &chute->parcels[i], sizeof(int)) == 0);
+    int second = ~chute->parcels[i];
+    EXPECT(entry->second_barcode.is_some == parcels[chute->parcels[i]].has_second);
+    if (entry->second_barcode.is_some) {
+      EXPECT(entry->second_barcode.value.size == sizeof second);
+      EXPECT(memcmp(entry->second_barcode.value.data, &second, sizeof second) == 0);
+      seconds++;
+    }
     EXPECT(entry->is_misplaced == parcels[chute->parcels[i]].is_misplaced);
     sorter_Sorter_forget_correction(&sorter, barcode(&chute->parcels[i]));
   }
@@ -156,11 +181,20 @@ static void answer_tip(int number, bool has_failed) {
   } else {
     Chute *chute = &chutes[exit_number];
     chute->parcels[chute->count++] = tray->parcel;
-    parcel->is_misplaced = parcel->address != chute->destination;
+    parcel->has_second = below(100) == 0;
+    int second = ~tray->parcel;
+    if (parcel->has_second) OK(sorter_Sorter_read_label(&sorter, number, barcode(&second), (sorter_IntOrNone){false, 0}));
+    parcel->is_misplaced = parcel->has_second || parcel->address != chute->destination;
     sorter_Landing landing = parcel->is_misplaced ? sorter_Landing_misplaced : sorter_Landing_sorted;
     confirm_drop(number, (sorter_Exit){.kind = sorter_Exit_chute, .chute = exit_number}, landing);
   }
   tray->parcel = NONE;
+}
+
+static void seal_by_loan(Chute *chute) {
+  for (int other = 0; other < CHUTES; other++) EXPECT(!chutes[other].is_sealed_by_loan || chutes[other].sign != chute->sign);
+  chute->is_open = false;
+  chute->is_sealed_by_loan = true;
 }
 
 // Reports one movement. If the report is late, its tips are past their chutes, and are answered as failed.
@@ -186,7 +220,7 @@ static void move(bool is_late) {
     EXPECT(!plans[orders->loan.value.chute].reserved_for.is_some);
     chute->sign = (int)orders->loan.value.destination;
     if (chute->count + chute->falling == 0) chute->destination = chute->sign;
-    else chute->is_open = false;
+    else seal_by_loan(chute);
     loans++;
   }
 
@@ -209,13 +243,15 @@ static void run_one_move(void) {
   for (int tray = 0; tray < TRAYS; tray++) {
     if (trays[tray].exit != NONE && trays[tray].lands_at <= now) answer_tip(tray, below(500) == 0);
   }
-  for (int chute = 0; chute < CHUTES; chute++) {
+  bool is_break = BREAK_AT <= now && now < BREAK_AT + BREAK_MOVES;
+  for (int chute = 0; chute < CHUTES && !is_break; chute++) {
     if (chutes[chute].change_at == NONE || chutes[chute].change_at > now) continue;
     close_cage(chute);
     open_cage(chute);
   }
   load_and_scan();
   if (below(100) == 0) correct_an_address();
+  if (below(100) == 0) correct_a_landed_parcel();
   if (in_manual > 0 && below(25) == 0) {
     in_manual--;
     OK(sorter_Sorter_clear_manual(&sorter, 1));
@@ -253,7 +289,7 @@ int main(void) {
 
   printf("%d parcels: %d in %d cages, %d handled by hand, %d lost. %d extra laps, %d loans, %.0f us a move.\n",
          loaded, listed, cages_closed, handled, lost, extra_laps, loans, 1e6 * (double)clock() / CLOCKS_PER_SEC / now);
-  EXPECT(listed + handled + lost == loaded && late_corrections > 0);
+  EXPECT(listed + handled + lost == loaded && late_corrections > 0 && landed_corrections > 0 && seconds > 0);
 
   // Lending has to earn its keep: little goes to manual handling, and the cages leave fairly full.
   EXPECT(handled < loaded / 25 && listed > cages_closed * CAGE_SIZE * 2 / 3);
