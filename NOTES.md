@@ -1,26 +1,7 @@
 # Notes
 
 ## Open questions about the spec
-- **What is a lap?** Here a parcel's lap ends each time it reaches the manual chute, wherever it was
-  loaded. That keeps every parcel within the allowed laps, but the first one may be short. With
-  `max_laps` of 1, a parcel that's loaded after its chute goes to manual handling without passing it.
-  Counting laps from where it was loaded would give it that chance, and up to a lap more on the loop.
-- **What if a tray doesn't tip?** A parcel can then exceed its laps although manual handling has
-  room. If its last tip into a cage is still unanswered as it passes the manual chute, it gets one
-  extra lap. It gets more if the manual tip fails, or if a tip is never answered. The library could
-  instead tip an unanswered tray into manual handling, but that tray may well be empty.
-- **What if the address is corrected after the tip was ordered?** The tip isn't recalled. The caller
-  is told that it's too late, and the cage's list has the parcel, marked as misplaced.
-- **Should a correction search closed cages?** They aren't remembered, so a correction for a parcel in
-  one gets the same empty result as one that's in time. Only the tracking service can tell them apart.
-- **Can a tray be loaded before its last tip is answered?** Here `load` is refused, because reports name
-  trays and not parcels. If the new parcel is scanned anyway, the old one is listed as misplaced, and
-  the new one is never tipped until it's loaded. Allowing it would take a number for each tip.
-- **Should a chute whose tips keep failing be taken out of use?** It still gets tips, and counts as room
-  for its destination, until the control program seals or closes its cage and opens no other.
-- **What if a parcel lands in another chute than was ordered?** The drop sensor is believed, so it's
-  listed for the cage that it fell into.
-- **Does the state have to survive a restart?** The spec doesn't ask for it, so it's only in memory.
+None.
 
 ## Rules that must always hold
 1. A parcel is tipped only into an open cage for its current destination, or into manual handling.
@@ -41,6 +22,15 @@
 ## Other rules
 - A parcel is tipped into the first cage that it reaches that may take it. Of chutes that share a
   position, the lowest number comes first, and manual handling comes last.
+- A parcel's lap ends each time that it reaches the manual chute, wherever it was loaded, so the first
+  may be short.
+- A tray whose tip is unanswered isn't tipped again, even into manual handling. If that's so as it passes
+  the manual chute on its last lap, it gets an extra one. It gets more if the manual tip fails, or if a
+  tip is never answered.
+- A tray can't be loaded until its last tip is answered. If a new parcel on it is scanned anyway, that
+  counts as the old one's second barcode, and the new one isn't tipped until it's loaded.
+- A chute whose tips keep failing still gets tips, and counts as room for its destination, until the
+  control program seals or closes its cage and opens no other.
 - A parcel with no known destination goes to manual handling after `max_unread_laps`. That includes one
   whose barcode was read without a destination.
 - A later reading of the same barcode replaces the label's destination, unless it has none.
@@ -48,8 +38,13 @@
   correction changes that.
 - A correction outranks every reading of the label, may come before the parcel does, and still applies
   if the parcel is loaded again. It doesn't give the parcel more laps.
+- A correction doesn't recall a tip that was ordered. It names the cage instead.
+- Closed cages aren't remembered, so a correction for a parcel in one gets the same empty result as one
+  that's in time.
 - Two parcels with the same barcode are both sorted and both listed, and a correction applies to both.
 - A parcel that's pulled out of a cage stays on its list.
+- The drop sensor is believed, so a parcel that lands in another chute than was ordered is listed for the
+  cage that it fell into.
 - A confirmed drop is accepted even into a sealed or full cage, or from a tray that wasn't tipped. It's
   refused at a chute with no cage, and the parcel then has to be reported lost.
 - Places in manual handling go to parcels in the order in which they arrive.
@@ -66,3 +61,4 @@
 - Of destinations that are equally short, the lowest number borrows first. Of chutes that would be
   missed equally, one with an empty cage goes first, then the one with the least room left, and then the
   lowest number.
+- The state is only in memory, and doesn't survive a restart.

@@ -60,8 +60,8 @@ changed first, and only if the borrower's need is greater by `busy_threshold` pa
   next arrival at the manual chute ends its last lap, or a later one, can only reach the chutes ahead of
   it, up to and including the manual chute's position. Any other parcel can reach them all, and so can
   every parcel while manual handling has no room. This is judged after the movement's tips.
-- **The time that a cage change takes is ignored** in that, so the parcel may still pass the chute before
-  its new cage is there.
+  **The time that a cage change takes is ignored,** so the parcel may still pass the chute before its new
+  cage is there.
 
 ## Misplaced parcels
 An entry on a cage's list is marked as misplaced if the parcel isn't known to be for that cage when its drop
@@ -79,7 +79,8 @@ These hold for any settings and any sequence of calls. The claims are in sorter.
 they use are in rules.stet.
 - **Destinations.** A parcel keeps the first barcode that was read on its tray, and the last destination
   that was read with that barcode. A correction outranks the label until it's forgotten. Once another
-  barcode is read on the tray, the parcel has no destination, and keeps that barcode as its second.
+  barcode is read on the tray, the parcel has no destination, and keeps that barcode as its second. A
+  third changes nothing.
 - **Tips.** A tip is ordered only for the tray that has just reached the exit, and never for one that's
   already falling. That exit is manual handling, or an unsealed cage for the parcel's destination. It has
   room for the parcel, counting those that are still falling. A parcel that reaches such a cage is tipped
@@ -105,7 +106,7 @@ they use are in rules.stet.
   reach the chute. At most one cage that a destination's loans have sealed is under the chutes at a time.
 - **Advice.** `another_lap` has the right tray and reason. `unanswered` and `cages_to_change` name all the
   trays or chutes that they should, and no others. A correction names just the cages for which it's too
-  late, of those that are still under their chutes.
+  late, of those that are still under their chutes. It finds a tray or an entry by either barcode.
 - **Refusals.** Each call is accepted just when it makes sense, as its claim on `succeeds` says. A refused
   call changes nothing. No index is out of range.
 
@@ -122,6 +123,8 @@ too wide to fill in practice.
 - That failed tips into cages cost a parcel one extra lap at most, while manual handling has room and each
   tip is answered within a lap.
 - That a chute is lent at all, and which one, when and to whom. The proofs would hold if none ever were.
+  So it's only tested that a destination can borrow again once its sealed cage is closed, and that the
+  next one gets a turn.
 - Which reason a refusal gives.
 - The order of the lists in the advice, and that they name nothing twice.
 - The C interface and the C programs. The proofs are about the Stet source, and hold while the caller
