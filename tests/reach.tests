@@ -65,3 +65,17 @@ test "parcels that can't reach a chute still count toward the shortfall" {
   hub.put(1, "A", 7)
   expect hub.run_to(1) == ["1: chute 0 lent to 8"]
 }
+
+test "a chute within reach has to be worth its own cost, however cheap one behind is" {
+  var settings = ten_trays([2, 6], max_laps: 1)
+  settings.lending.busy_threshold = 2
+  var hub = Hub(settings)
+  hub.put(6, "A", 8)
+  expect hub.run_to(20) == ["1: chute 1 lent to 8", "2: tray 6 into chute 1"]
+  hub.put(6, "B", 7)
+
+  // These two could afford chute 1, but are past it.
+  for tray in [3, 4] { hub.put(tray, "P{tray}", 9) }
+  expect hub.run_to(25)
+    == ["22: tray 3 into manual", "23: tray 4 into manual", "25: tray 6 into manual"]
+}
