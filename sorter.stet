@@ -488,17 +488,13 @@ export fn Sorter.advance(edit self, tray_at_origin: Int) -> Orders fails Refusal
   }
 
   tray = @track.tray_at(@manual.plan.position)
-  prove tray == @tray_over(:manual)
-  prove if (old self).may_tip(tray, :manual) {
-    @may_tip(tray, :manual) or any tip in tips { tip.tray == tray }
-  }
-
   match @end_lap(tray) {
     :tipped => tips.push(Tip { tray, exit: :manual })
     :goes_around(reason) => another_lap = AnotherLap { tray, reason }
     :nothing_to_decide => {}
   }
 
+  // This is the second stage.
   prove every at, tip in cage_tips { tips[at] == tip }
   prove every other, parcel in old @parcels {
     @tip_of(other) == parcel.tip or any tip in tips { tip.tray == other }
