@@ -18,6 +18,10 @@ None.
    reserved chute never does.
 9. At most one cage that was sealed for a destination's loans is under the chutes at any time.
 10. A chute is lent only for a parcel that can still reach it.
+11. After a truck's cut-off, no tip is ordered into a cage that it took.
+12. A manifest is given once, only when all its cages are closed, and agrees with their lists. No closed
+    cage's list counts on two manifests.
+13. A chute is never lent away from a rushed destination.
 
 ## Other rules
 - A parcel is tipped into the first cage that it reaches that may take it. Of chutes that share a
@@ -39,8 +43,8 @@ None.
 - A correction outranks every reading of the label, may come before the parcel does, and still applies
   if the parcel is loaded again. It doesn't give the parcel more laps.
 - A correction doesn't recall a tip that was ordered. It names the cage instead.
-- Closed cages aren't remembered, so a correction for a parcel in one gets the same empty result as one
-  that's in time.
+- Closed cages' lists aren't remembered, so a correction for a parcel in one gets the same empty result
+  as one that's in time. That's so even if the cage is on a manifest that hasn't been collected.
 - Two parcels with the same barcode are both sorted and both listed, and a correction applies to both.
 - A parcel that's pulled out of a cage stays on its list.
 - The drop sensor is believed, so a parcel that lands in another chute than was ordered is listed for the
@@ -58,7 +62,17 @@ None.
   destination, which may then borrow another. Rule 9 still applies.
 - A chute would be missed by the parcels that it would leave without room, and by its tips since it was
   last lent. Those tips count for half as much each time that tray 0 reaches the origin.
-- Of destinations that are equally short, the lowest number borrows first. Of chutes that would be
-  missed equally, one with an empty cage goes first, then the one with the least room left, and then the
-  lowest number.
+- Of destinations that are equally short, the lowest number borrows first, though on the rushed turns a
+  nearer cut-off outranks both. Of chutes that would be missed equally, one with an empty cage goes
+  first, then the one with the least room left, and then the lowest number.
+- A booking with bad counts is refused for those, whatever its number. A truck's number is free again as
+  soon as its booking is replaced or canceled.
+- A truck that's past its cut-off has no booking, so canceling or booking its destination leaves it alone.
+- A cut-off goes by the cage's destination, and not its chute's. So it takes a cage that a loan has sealed,
+  which still holds that loan's destination back until it's closed. It takes full and hand-sealed ones too.
+- A cut-off's trays include a parcel that has to ride on to manual handling, although that one isn't
+  waiting and rushes nobody. They leave out one that's falling, wherever to, even if its tip then fails.
+- A cage that no cut-off took is on no manifest if it's closed while its destination has no booking.
+- A manifest's counts include misplaced entries. A cage's number that was used again may be on it twice.
+- A chute serves the destination on its sign, which is the one that it's reserved for or was last lent to.
 - The state is only in memory, and doesn't survive a restart.
