@@ -8,6 +8,7 @@ must only panic explicitly
 must be proved
 
 import ./core/chute { Cage, Chute, ChutePlan, Contents, Entry }
+import ./core/dock { CutOff, Dock }
 import ./core/lending { Demand, Demands, LendingPlan, Loan }
 import ./core/manual { Manual, ManualPlan }
 import ./core/parcel { Barcode, Corrections, Destination, Exit, Parcel }
@@ -51,6 +52,10 @@ pub data Orders {
   // The chutes whose cages are full or sealed, with nothing falling. Each is repeated until its
   // cage is closed.
   cages_to_change: List<Int>,
+
+  // The trucks whose cut-offs have come, lowest destination first. They came after this movement's
+  // tips, and before its loan.
+  cut_offs: List<CutOff>,
 }
 
 // A parcel is misplaced if it has landed in a cage that isn't for its current destination.
@@ -72,6 +77,7 @@ pub type Sorter {
   // The parcel on each tray that has one.
   parcels: Map<Int, Parcel> = Map(),
   corrections: Corrections = Map(),
+  dock: Dock = Dock(),
 }
   claim 1 <= @manual.plan.max_unread_laps <= @manual.plan.max_laps
   claim @lending.busy_threshold >= 1 and every chute in @chutes { chute.plan.cage_capacity >= 1 }
@@ -500,8 +506,9 @@ export fn Sorter.advance(edit self, tray_at_origin: Int) -> Orders fails Refusal
     @tip_of(other) == parcel.tip or any tip in tips { tip.tray == other }
   }
 
+  cut_offs = @cut_off_trucks()
   loan = @lend_chute()
-  Orders { tips, another_lap, unanswered, loan, cages_to_change: @cages_to_change() }
+  Orders { tips, another_lap, unanswered, loan, cages_to_change: @cages_to_change(), cut_offs }
 }
 
 // Returns the trays that are back at the exit where their tips were ordered.
@@ -596,6 +603,44 @@ fn Sorter.end_lap(edit self, tray: Int) -> LapEnd {
   parcel.tip = :manual
   @manual.falling += 1
   :tipped
+}
+
+fn Sorter.cut_off_trucks(edit self) -> List<CutOff> {
+  trucks = @dock.advance()
+  if trucks.is_empty() { return [] }
+
+  taken = take_cages(edit @chutes, trucks)
+  left = @left_behind(trucks)
+  trucks.keys().sorted().map(destination => CutOff {
+    truck: trucks[destination],
+    destination,
+    chutes: taken.get(destination) else [],
+    trays: (left.get(destination) else []).sorted(),
+  })
+}
+
+// Gives each destination's truck its cages, and returns their chutes.
+fn take_cages(edit chutes: [Chute], trucks: Map<Destination, Int>) -> Map<Destination, List<Int>> {
+  var taken = Map<Destination, List<Int>>()
+  for number, edit chute in chutes {
+    if chute.cut_off(trucks) is some(destination) {
+      taken.get_or_insert(destination, []).push(number)
+    }
+  }
+
+  taken
+}
+
+// Returns the trays that are still riding for each of the trucks' destinations.
+fn Sorter.left_behind(self, trucks: Map<Destination, Int>) -> Map<Destination, List<Int>> {
+  var left = Map<Destination, List<Int>>()
+  for tray, parcel in @parcels {
+    if parcel.tip is not none { continue }
+    destination = parcel.destination(@corrections) else continue
+    if trucks.has(destination) { left.get_or_insert(destination, []).push(tray) }
+  }
+
+  left
 }
 
 fn Sorter.lend_chute(edit self) -> Loan? {
@@ -814,4 +859,23 @@ export fn Sorter.clear_manual(edit self, count: Int) fails Refusal {
   claim if succeeds { @manual.held == old @manual.held - count }
 
   @manual.clear(count)
+}
+
+// Books a truck, whose cut-off comes with the last of the next `moves` movements. Its destination
+// is rushed while at most `rush_length` of those are left. This replaces any booking that the
+// destination has, and keeps the cages that were gathered for it. The number is the caller's own.
+export fn Sorter.book_truck(
+  edit self,
+  truck: Int,
+  destination: Destination,
+  moves: Int,
+  rush_length: Int,
+) fails Refusal {
+  @dock.book(truck, destination, moves, rush_length)
+}
+
+// Forgets a destination's booking, and the cages that were gathered for it. Returns whether there
+// was one. A truck that's past its cut-off has none.
+export fn Sorter.cancel_booking(edit self, destination: Destination) -> Bool {
+  @dock.end_booking(destination) is not none
 }

@@ -47,6 +47,9 @@ pub data Cage {
 
   // No more tips are ordered into a sealed cage.
   is_sealed: Bool = false,
+
+  // The truck whose cut-off took it.
+  truck: Int? = none,
 }
 
 // Marks every entry for the barcode as misplaced, and returns whether there is one.
@@ -125,6 +128,17 @@ pub fn Chute.lend(edit self, destination: Destination) {
 // be changed.
 pub fn Chute.is_sealed_by_loan(self) -> Bool {
   @cage is some(cage) and cage.destination != @destination
+}
+
+// Takes and seals the cage for its destination's truck, if that's one of these. It leaves an unused
+// cage, and one that an earlier truck took. Returns the destination if it took the cage.
+pub fn Chute.cut_off(edit self, trucks: Map<Destination, Int>) -> Destination? {
+  if @is_unused() { return none }
+  edit cage = @cage else return none
+  if cage.truck is not none { return none }
+  cage.truck = try trucks.get(try cage.destination)
+  cage.is_sealed = true
+  cage.destination
 }
 
 pub fn Chute.note_movement(edit self, is_new_lap: Bool) {

@@ -18,6 +18,9 @@ pub table Refusal  | message: Str {
   bad_laps         | "max_unread_laps has to be from 1 to max_laps"
   bad_count        | "manual handling doesn't hold that many parcels"
   bad_lending      | "busy_threshold and cage_change_moves have to be at least 1"
+  bad_booking      | "a cut-off has to be at least 1 movement away, and a rush length at least 0"
+  truck_booked     | "that truck is booked for another destination"
+  truck_cut_off    | "that truck is past its cut-off, and its manifest hasn't been collected"
 }
 
 Refusal is Shown {

@@ -34,6 +34,14 @@ pub fn ten_trays(chutes_at: [Int], max_laps: Int = 3) -> Settings {
   }
 }
 
+// The same, but it takes three parcels to close a part-filled cage, and the chutes may be reserved.
+pub fn truck_hub(chutes_at: [Int], reserved_for: Int? = none) -> Settings {
+  var settings = ten_trays(chutes_at)
+  settings.lending.busy_threshold = 3
+  for edit chute in settings.chutes { chute.reserved_for = reserved_for }
+  settings
+}
+
 // Plays the part of the control program.
 pub data Hub {
   sorter: Sorter,
@@ -58,6 +66,17 @@ pub fn Hub.put(edit self, tray: Int, barcode: Str, destination: Int) {
   @sorter.read_label(tray, barcode, destination)
 }
 
+// Books a truck whose cut-off comes with the move of that number.
+pub fn Hub.book(edit self, truck: Int, destination: Int, for_move: Int, rush_length: Int = 0) {
+  @sorter.book_truck(truck, destination, for_move - @moves, rush_length)
+}
+
+// Closes a chute's cage, and opens another.
+pub fn Hub.change_cage(edit self, chute: Int, next_cage: Int) {
+  _ = @sorter.close_cage(chute)
+  @sorter.open_cage(chute, next_cage)
+}
+
 pub fn Hub.step(edit self) -> Orders {
   @at_origin = (@at_origin + 1) % @tray_count
   @moves += 1
@@ -74,7 +93,7 @@ pub fn Hub.run(edit self, moves: Int) -> List<Tip> {
 }
 
 // Moves the loop until it has made that many moves, and confirms every tip. Returns a line for each
-// tip and loan, which begins with the number of its move.
+// tip, cut-off and loan, which begins with the number of its move.
 pub fn Hub.run_to(edit self, last_move: Int) -> List<Text> {
   var lines = List<Text>()
   while @moves < last_move {
@@ -83,6 +102,12 @@ pub fn Hub.run_to(edit self, last_move: Int) -> List<Text> {
       _ = @sorter.confirm_drop(tip.tray, tip.exit)
       place = if tip.exit is :chute(chute) { "chute {chute}" } else { "manual" }
       lines.push("{@moves}: tray {tip.tray} into {place}")
+    }
+
+    for cut_off in orders.cut_offs {
+      lines.push(
+        "{@moves}: truck {cut_off.truck} to {cut_off.destination} takes {cut_off.chutes}, leaves {cut_off.trays}"
+      )
     }
 
     if orders.loan is some(loan) {

@@ -3,6 +3,7 @@
 
 import random
 import /core/chute { ChutePlan, Entry }
+import /core/dock { CutOff }
 import /core/lending { LendingPlan, Loan }
 import /core/manual { ManualPlan }
 import /core/parcel { Exit }
@@ -37,7 +38,11 @@ data Bin {
 
   // The destination whose loan sealed it.
   sealed_for: Int? = none,
+  is_taken: Bool = false,
 }
+
+// Its cut-off has come once it has no moves left.
+data Truck { number: Int, destination: Int, moves_left: Int, rush_length: Int }
 
 // What lending remembers about a chute.
 data History { fading_tips: Int = 0, moves_without_room: Int = 0 }
@@ -53,6 +58,7 @@ data World {
   histories: List<History>,
   corrections: Map<Text, Int> = Map(),
   in_manual: Int = 0,
+  trucks: List<Truck> = [],
 }
 
 fn random_world(edit rng: random.Rng) -> World {
@@ -168,6 +174,42 @@ fn World.overdue(self) -> List<Int> {
   found.sorted().map(((_, tray)) => tray)
 }
 
+// Returns where the truck that's booked for a destination is among the trucks.
+fn World.booked(self, destination: Int?) -> Int? {
+  @trucks.find_where(truck => truck.destination == destination and truck.moves_left > 0)
+}
+
+fn World.cut_off_trucks(edit self) -> List<CutOff> {
+  var cut_offs = List<CutOff>()
+  for destination in 0..destination_count {
+    at = @booked(destination) else continue
+    @trucks[at].moves_left -= 1
+    if @trucks[at].moves_left > 0 { continue }
+
+    var chutes = List<Int>()
+    for chute in 0..@bins.size {
+      is_falling = @falling(:chute(chute)) > 0
+      edit bin = @bins[chute] else continue
+      if bin.destination == destination
+          and (is_falling or bin.drops.size > 0)
+          and not bin.is_taken {
+        bin.is_open = false
+        bin.is_taken = true
+        chutes.push(chute)
+      }
+    }
+
+    left = @belt.filter(
+      tray => tray.item is some(item) and item.ordered_to is none and @address(item) == destination
+    )
+
+    trays = left.map(tray => tray.number).sorted()
+    cut_offs.push(CutOff { truck: @trucks[at].number, destination, chutes, trays })
+  }
+
+  cut_offs
+}
+
 // How many of a destination's riding parcels are beyond the cagefuls that it can count on, if it
 // had to do without one chute.
 fn World.shortfall(self, destination: Int, without: Int? = none) -> Int {
@@ -240,6 +282,7 @@ fn World.move(edit self) {
   expect orders.unanswered == @overdue()
   expect orders.tips == @tip_at_chutes() + @tip_at_manual()
   expect orders.another_lap == @another_lap()
+  expect orders.cut_offs == @cut_off_trucks()
   expect orders.loan == @best_loan()
 
   if orders.loan is some(loan) {
@@ -407,11 +450,39 @@ fn World.office_event(edit self, edit rng: random.Rng) {
   }
 }
 
-test "the sorter agrees with a model of the hub" (seed: u32) {
+fn World.book(edit self, truck: Truck) {
+  Truck { number, destination, moves_left: moves, rush_length } = truck
+  namesake = @trucks.first_where(other => other.number == number)
+  if moves < 1 or rush_length < 0 {
+    expect @sorter.book_truck(number, destination, moves, rush_length) fails :bad_booking
+  } else if namesake?.moves_left == 0 {
+    expect @sorter.book_truck(number, destination, moves, rush_length) fails :truck_cut_off
+  } else if namesake is some(other) and other.destination != destination {
+    expect @sorter.book_truck(number, destination, moves, rush_length) fails :truck_booked
+  } else {
+    @sorter.book_truck(number, destination, moves, rush_length)
+    if @booked(destination) is some(at) { _ = @trucks.remove(at) }
+    @trucks.push(truck)
+  }
+}
+
+fn World.dock_event(edit self, edit rng: random.Rng) {
+  number = rng.below(8)
+  destination = rng.below(destination_count)
+  if rng.below(12) == 0 {
+    expect @sorter.cancel_booking(destination) == (@booked(destination) is not none)
+    if @booked(destination) is some(at) { _ = @trucks.remove(at) }
+  } else {
+    @book(Truck { number, destination, moves_left: rng.below(14), rush_length: rng.below(16) - 1 })
+  }
+}
+
+fn run_shifts(seed: u32, has_trucks: Bool) {
   var rng = random.new(seed)
   for _ in 0..4 {
     var world = random_world(edit rng)
     for time in 0..600 {
+      if has_trucks and rng.below(5) == 0 { world.dock_event(edit rng) }
       match rng.below(16) {
         0..=3 => world.move()
         4..=5 => world.cage_event(edit rng, time)
@@ -421,3 +492,7 @@ test "the sorter agrees with a model of the hub" (seed: u32) {
     }
   }
 }
+
+test "the sorter agrees with a model of the hub" (seed: u32) { run_shifts(seed, has_trucks: false) }
+
+test "it agrees when trucks come and go" (seed: u32) { run_shifts(seed, has_trucks: true) }
