@@ -8,7 +8,7 @@ must only panic explicitly
 must be proved
 
 import ./core/chute { Cage, Chute, ChutePlan, Contents, Entry }
-import ./core/dock { CutOff, Dock }
+import ./core/dock { CutOff, Dock, Manifest }
 import ./core/lending { Demand, Demands, LendingPlan, Loan }
 import ./core/manual { Manual, ManualPlan }
 import ./core/parcel { Barcode, Corrections, Destination, Exit, Parcel }
@@ -56,6 +56,10 @@ pub data Orders {
   // The trucks whose cut-offs have come, lowest destination first. They came after this movement's
   // tips, and before its loan.
   cut_offs: List<CutOff>,
+
+  // The trucks that are past their cut-offs, with all their cages closed, in ascending order. Each
+  // is repeated until its manifest is collected.
+  ready_trucks: List<Int>,
 }
 
 // A parcel is misplaced if it has landed in a cage that isn't for its current destination.
@@ -508,7 +512,15 @@ export fn Sorter.advance(edit self, tray_at_origin: Int) -> Orders fails Refusal
 
   cut_offs = @cut_off_trucks()
   loan = @lend_chute()
-  Orders { tips, another_lap, unanswered, loan, cages_to_change: @cages_to_change(), cut_offs }
+  Orders {
+    tips,
+    another_lap,
+    unanswered,
+    loan,
+    cages_to_change: @cages_to_change(),
+    cut_offs,
+    ready_trucks: @ready_trucks(),
+  }
 }
 
 // Returns the trays that are back at the exit where their tips were ordered.
@@ -701,6 +713,12 @@ fn Sorter.cages_to_change(self) -> List<Int> {
   numbers
 }
 
+fn Sorter.ready_trucks(self) -> List<Int> {
+  if @dock.manifests.is_empty() { return [] }
+  loading = Set.of(@chutes.filter_map(chute => chute.cage?.truck))
+  @dock.manifests.keys().filter(truck => not loading.has(truck))
+}
+
 // Reports that a tray's parcel has landed. `exit` is where the drop sensor saw it, which is
 // believed even if no tip was ordered there.
 export fn Sorter.confirm_drop(edit self, tray: Int, exit: Exit) -> Landing fails Refusal {
@@ -836,7 +854,8 @@ export fn Sorter.seal_cage(edit self, chute: Int) fails Refusal {
 
 // Reports that a chute's cage is being taken away, and returns its contents list. It's refused
 // while a parcel is falling toward the cage, so seal the cage first, and wait for
-// `cages_to_change`.
+// `cages_to_change`. Unless it's empty, the cage joins the truck that took it, or else the one
+// that's booked for its destination.
 export fn Sorter.close_cage(edit self, chute: Int) -> Contents fails Refusal {
   // **Lists.** A cage can be closed just when nothing is falling toward it, and gives up its list.
   claim succeeds
@@ -850,7 +869,10 @@ export fn Sorter.close_cage(edit self, chute: Int) -> Contents fails Refusal {
   claim @only_changed_chute(old self, chute)
 
   if not 0 <= chute < @chutes.size { fail :no_such_chute }
-  @chutes[chute].close_cage()
+  taken_by = @chutes[chute].cage?.truck
+  contents = @chutes[chute].close_cage()
+  @dock.gather(contents, taken_by)
+  contents
 }
 
 // Reports that the staff have taken some parcels out of manual handling, which makes room for more.
@@ -878,4 +900,11 @@ export fn Sorter.book_truck(
 // was one. A truck that's past its cut-off has none.
 export fn Sorter.cancel_booking(edit self, destination: Destination) -> Bool {
   @dock.end_booking(destination) is not none
+}
+
+// Returns a truck's manifest, and frees its number. It's refused until the cut-off has come and
+// every cage that the truck took is closed, but then needn't wait for a movement.
+export fn Sorter.collect_manifest(edit self, truck: Int) -> Manifest fails Refusal {
+  if @chutes.any(chute => chute.cage?.truck == truck) { fail :truck_not_ready }
+  @dock.collect(truck)
 }

@@ -1,6 +1,7 @@
 // The trucks, from their bookings until their manifests are collected.
 
 import sorted { SortedMap }
+import ./chute { Contents }
 import ./parcel { Destination }
 import ./refusal { Refusal }
 
@@ -17,7 +18,11 @@ pub data CutOff {
   trays: List<Int>,
 }
 
-pub data Manifest { truck: Int, destination: Destination }
+// A cage on a manifest, with the count of the entries on its list, misplaced or not.
+pub data ClosedCage { cage: Int, entries: Int }
+
+// What a truck carries. Its cages are in the order in which they were closed, and none is empty.
+pub data Manifest { truck: Int, destination: Destination, cages: List<ClosedCage> }
 
 pub data Booking {
   truck: Int,
@@ -25,6 +30,9 @@ pub data Booking {
   // The number of the cut-off's movement. It's wide enough for any count that's booked.
   cut_off: i128,
   rush_length: Int,
+
+  // The cages that have been gathered so far.
+  cages: List<ClosedCage>,
 }
 
 pub type Dock {
@@ -32,7 +40,7 @@ pub type Dock {
   pub readonly now: Size = 0,
   pub readonly bookings: Map<Destination, Booking> = Map(),
 
-  // The trucks that are past their cut-offs, by number.
+  // The trucks that are past their cut-offs, by number, with the cages that are closed so far.
   pub readonly manifests: SortedMap<Int, Manifest> = SortedMap(),
 
   // The bookings by truck and by cut-off, so that no call has to search them all.
@@ -48,9 +56,9 @@ pub fn Dock.book(edit self, truck: Int, destination: Destination, moves: Int, ru
   if @booked_for.get(truck) is some(other) and other != destination { fail :truck_booked }
   if @manifests.has(truck) { fail :truck_cut_off }
 
-  _ = @end_booking(destination)
+  cages = @end_booking(destination)?.cages else []
   cut_off = i128(@now) + moves
-  @bookings[destination] = Booking { truck, cut_off, rush_length }
+  @bookings[destination] = Booking { truck, cut_off, rush_length, cages }
   @booked_for[truck] = destination
   _ = @timetable.put((cut_off, destination), ())
 }
@@ -68,10 +76,27 @@ pub fn Dock.advance(edit self) -> Map<Destination, Int> {
   var trucks = Map<Destination, Int>()
   while @timetable.first()?.key is some((cut_off, destination)) and cut_off == @now + 1 {
     booking = @end_booking(destination) else panic("the timetable only has bookings")
-    _ = @manifests.put(booking.truck, Manifest { truck: booking.truck, destination })
-    trucks[destination] = booking.truck
+    Booking { truck, cages, .. } = take booking
+    _ = @manifests.put(truck, Manifest { truck, destination, cages })
+    trucks[destination] = truck
   }
 
   @now += 1
   trucks
+}
+
+// Gives a closed cage to the truck that took it, or else to the one that's booked for it, if any.
+pub fn Dock.gather(edit self, contents: Contents, taken_by: Int?) {
+  if contents.parcels.is_empty() { return }
+  closed = ClosedCage { cage: contents.cage, entries: contents.parcels.size }
+  if taken_by is some(truck) {
+    edit manifest = @manifests.get(truck) else panic("a truck waits for the cages that it took")
+    manifest.cages.push(closed)
+  } else if contents.destination is some(destination) {
+    if edit @bookings.get(destination) is some(booking) { booking.cages.push(closed) }
+  }
+}
+
+pub fn Dock.collect(edit self, truck: Int) -> Manifest fails Refusal {
+  @manifests.remove(truck) else fail :no_manifest
 }

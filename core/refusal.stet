@@ -21,6 +21,8 @@ pub table Refusal  | message: Str {
   bad_booking      | "a cut-off has to be at least 1 movement away, and a rush length at least 0"
   truck_booked     | "that truck is booked for another destination"
   truck_cut_off    | "that truck is past its cut-off, and its manifest hasn't been collected"
+  no_manifest      | "no truck with that number is past its cut-off with a manifest to collect"
+  truck_not_ready  | "a cage that the truck took hasn't been closed"
 }
 
 Refusal is Shown {

@@ -51,6 +51,7 @@ pub data Hub {
 
   // As the last orders had it.
   cages_to_change: List<Int> = [],
+  ready_trucks: List<Int> = [],
 }
 
 // Starts with cage 100 under chute 0, cage 101 under chute 1, and so on.
@@ -82,6 +83,7 @@ pub fn Hub.step(edit self) -> Orders {
   @moves += 1
   orders = @sorter.advance(@at_origin)
   @cages_to_change = orders.cages_to_change
+  @ready_trucks = orders.ready_trucks
   orders
 }
 

@@ -3,7 +3,7 @@
 
 import random
 import /core/chute { ChutePlan, Entry }
-import /core/dock { CutOff }
+import /core/dock { ClosedCage, CutOff, Manifest }
 import /core/lending { LendingPlan, Loan }
 import /core/manual { ManualPlan }
 import /core/parcel { Exit }
@@ -38,7 +38,9 @@ data Bin {
 
   // The destination whose loan sealed it.
   sealed_for: Int? = none,
-  is_taken: Bool = false,
+
+  // The number of the truck that took it, or that it has joined since it was closed.
+  truck: Int? = none,
 }
 
 // Its cut-off has come once it has no moves left.
@@ -59,6 +61,9 @@ data World {
   corrections: Map<Text, Int> = Map(),
   in_manual: Int = 0,
   trucks: List<Truck> = [],
+
+  // Each cage that was closed with something in it, until it leaves with a manifest.
+  closed: List<Bin> = [],
 }
 
 fn random_world(edit rng: random.Rng) -> World {
@@ -192,9 +197,9 @@ fn World.cut_off_trucks(edit self) -> List<CutOff> {
       edit bin = @bins[chute] else continue
       if bin.destination == destination
           and (is_falling or bin.drops.size > 0)
-          and not bin.is_taken {
+          and bin.truck is none {
         bin.is_open = false
-        bin.is_taken = true
+        bin.truck = @trucks[at].number
         chutes.push(chute)
       }
     }
@@ -208,6 +213,10 @@ fn World.cut_off_trucks(edit self) -> List<CutOff> {
   }
 
   cut_offs
+}
+
+fn World.is_ready(self, truck: Truck) -> Bool {
+  truck.moves_left == 0 and not @bins.any(bin => bin?.truck == truck.number)
 }
 
 // How many of a destination's riding parcels are beyond the cagefuls that it can count on, if it
@@ -308,6 +317,8 @@ fn World.move(edit self) {
   }
 
   expect orders.cages_to_change == done
+  expect orders.ready_trucks
+    == @trucks.filter(truck => @is_ready(truck)).map(truck => truck.number).sorted()
 
   // This measures laps by distance, and not as the sorter counts them.
   for tray in @belt {
@@ -362,6 +373,8 @@ fn World.change_cage(edit self, chute: Int, new_id: Int) {
   contents = @sorter.close_cage(chute)
   expect contents.cage == bin.id and contents.destination == bin.destination
   expect contents.parcels == bin.drops.map(drop => drop.entry())
+  truck = bin.truck else @booked(bin.destination).map(at => @trucks[at].number)
+  if bin.drops.size > 0 { @closed.push(Bin { ..bin, truck }) }
   @bins[chute] = none
 }
 
@@ -461,17 +474,47 @@ fn World.book(edit self, truck: Truck) {
     expect @sorter.book_truck(number, destination, moves, rush_length) fails :truck_booked
   } else {
     @sorter.book_truck(number, destination, moves, rush_length)
-    if @booked(destination) is some(at) { _ = @trucks.remove(at) }
+    @unbook(destination, heir: number)
     @trucks.push(truck)
   }
+}
+
+// Ends a destination's booking, if it has one, and leaves its cages to another truck or to none.
+fn World.unbook(edit self, destination: Int, heir: Int?) {
+  truck = @trucks.remove(@booked(destination) else return)
+  for edit bin in @closed {
+    if bin.truck == truck.number { bin.truck = heir }
+  }
+}
+
+fn World.collect(edit self, number: Int) {
+  at = @trucks.find_where(truck => truck.number == number and truck.moves_left == 0) else {
+    expect @sorter.collect_manifest(number) fails :no_manifest
+    return
+  }
+
+  if not @is_ready(@trucks[at]) {
+    expect @sorter.collect_manifest(number) fails :truck_not_ready
+    return
+  }
+
+  destination = @trucks.remove(at).destination
+  bins = @closed.filter(bin => bin.truck == number)
+  expect bins.all(bin => bin.destination == destination)
+  cages = bins.map(bin => ClosedCage { cage: bin.id, entries: bin.drops.size })
+  expect @sorter.collect_manifest(number) == Manifest { truck: number, destination, cages }
+  @closed.retain(bin => bin.truck != number)
 }
 
 fn World.dock_event(edit self, edit rng: random.Rng) {
   number = rng.below(8)
   destination = rng.below(destination_count)
-  if rng.below(12) == 0 {
+  luck = rng.below(24)
+  if luck == 0 {
     expect @sorter.cancel_booking(destination) == (@booked(destination) is not none)
-    if @booked(destination) is some(at) { _ = @trucks.remove(at) }
+    @unbook(destination, heir: none)
+  } else if luck < 14 {
+    @collect(number)
   } else {
     @book(Truck { number, destination, moves_left: rng.below(14), rush_length: rng.below(16) - 1 })
   }
