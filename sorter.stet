@@ -9,7 +9,7 @@ must be proved
 
 import ./core/chute { Cage, Chute, ChutePlan, Contents, Entry }
 import ./core/dock { CutOff, Dock, Manifest }
-import ./core/lending { Demand, Demands, LendingPlan, Loan }
+import ./core/lending { Demand, Demands, LendingPlan, Loan, Stretch }
 import ./core/manual { Manual, ManualPlan }
 import ./core/parcel { Barcode, Corrections, Destination, Exit, Parcel }
 import ./core/refusal { Refusal }
@@ -670,14 +670,16 @@ fn Sorter.lend_chute(edit self) -> Loan? {
       and @is_awaited(loan.destination, @chutes[loan.chute].plan.position)
   }
 
-  loan = try @lending.choose(@chutes, @waiting(), @track, @manual.plan.position)
+  (demands, stretches) = @waiting()
+  loan = try @lending.choose(@chutes, demands, stretches, @track, @manual.plan.position)
   @chutes[loan.chute].lend(loan.destination)
   loan
 }
 
-// Finds the parcels that are waiting for a cage, for each destination.
-fn Sorter.waiting(self) -> Demands {
-  claim every destination, demand in result {
+// Finds the parcels that are waiting for a cage, for each destination. For the rushed ones, it also
+// finds where those parcels can get to by the cut-off.
+fn Sorter.waiting(self) -> (Demands, List<Stretch>) {
+  claim every destination, demand in result.0 {
     every position in 0..@track.tray_count {
       if (@manual.plan.position - position).floor_mod(@track.tray_count) <= demand.reach {
         @is_awaited(destination, position)
@@ -686,20 +688,39 @@ fn Sorter.waiting(self) -> Demands {
   }
 
   at_manual = @track.tray_at(@manual.plan.position)
-  var demands = Demands()
+  var demands = Demands(), stretches = List<Stretch>()
   for tray, parcel in @parcels {
     if parcel.tip is not none or @manual.is_expecting(parcel) { continue }
     destination = parcel.destination(@corrections) else continue
 
     // On its last lap, a parcel has lost the positions that it has been at since the manual chute.
-    lost = if @manual.will_take(parcel) { @track.distance(tray, at_manual) } else { 0 }
-    reach = @track.tray_count - 1 - lost
-    edit demand = demands.get_or_insert(destination, Demand { count: 0, reach })
+    ahead = @track.tray_count - 1 - @track.distance(tray, at_manual)
+    is_last_lap = @manual.will_take(parcel)
+    reach = if is_last_lap { ahead } else { @track.tray_count - 1 }
+    edit demand = demands.get_or_insert_by(destination, () => Demand {
+      count: 0,
+      reach,
+      rush: @dock.rush(destination),
+    })
+
     demand.count += 1
     demand.reach = max(demand.reach, reach)
+
+    // It has the rest of this lap, and then any next one, until the movements run out.
+    moves_left = demand.rush else continue
+    near = ahead + 1 - moves_left
+    stretches.push(Stretch { destination, moves_left, near, far: ahead })
+    if near < 0 and not is_last_lap {
+      stretches.push(Stretch {
+        destination,
+        moves_left,
+        near: near + @track.tray_count,
+        far: reach,
+      })
+    }
   }
 
-  demands
+  (demands, stretches)
 }
 
 fn Sorter.cages_to_change(self) -> List<Int> {

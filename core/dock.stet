@@ -85,6 +85,13 @@ pub fn Dock.advance(edit self) -> Map<Destination, Int> {
   trucks
 }
 
+// Returns the movements that are left until a destination's cut-off, if its rush has begun.
+pub fn Dock.rush(self, destination: Destination) -> Int? {
+  booking = try @bookings.get(destination)
+  moves_left = booking.cut_off - @now
+  if moves_left <= booking.rush_length { Int(moves_left) } else { none }
+}
+
 // Gives a closed cage to the truck that took it, or else to the one that's booked for it, if any.
 pub fn Dock.gather(edit self, contents: Contents, taken_by: Int?) {
   if contents.parcels.is_empty() { return }

@@ -6,6 +6,8 @@ import ./parcel { Destination }
 import ./refusal { Refusal }
 import ./track { Track }
 
+part rush
+
 pub data LendingPlan {
   // A part-filled cage is closed early only for a destination that needs its chute more, by at
   // least this many parcels. Raise it for fuller cages, and lower it for less manual handling.
@@ -29,16 +31,21 @@ pub data Demand {
 
   // Some of them can still reach a chute that's this far before the manual one, or any nearer.
   reach: Int,
+
+  // If the destination is rushed, the movements that are left until its cut-off.
+  rush: Int?,
 }
 
 pub type Demands = Map<Destination, Demand>
 
-// Each destination would take the cheapest chute that it may have. Returns that loan for the
-// neediest destination for which it's worth the cost. `lap_end` is the manual chute's position.
+// Each destination would take the cheapest chute that it may have. Returns that loan for the first
+// rushed destination that's short, or else for the neediest one for which it's worth the cost.
+// `lap_end` is the manual chute's position.
 pub fn LendingPlan.choose(
   self,
   chutes: [Chute],
   waiting: Demands,
+  stretches: [Stretch],
   track: Track,
   lap_end: Int,
 ) -> Loan? {
@@ -52,6 +59,7 @@ pub fn LendingPlan.choose(
   shortfalls = @shortfalls(chutes, waiting)
   var greatest: i128 = 0
   for _, shortfall in shortfalls { greatest = max(greatest, shortfall) }
+  has_rushed_turns = stretches.any(stretch => shortfalls[stretch.destination] > 0)
 
   // A chute that's too dear for everyone is left out, so most movements have nothing to sort.
   var offers = List<Offer>()
@@ -60,7 +68,8 @@ pub fn LendingPlan.choose(
 
     if not chute.can_be_lent() { continue }
     cost = @cost(chute, shortfalls)
-    if cost.parcels > greatest { continue }
+    if cost.parcels > greatest and not has_rushed_turns { continue }
+    if chute.destination is some(lender) and waiting.get(lender)?.rush is not none { continue }
     offers.push(Offer {
       cost,
       chute: number,
@@ -69,10 +78,15 @@ pub fn LendingPlan.choose(
   }
 
   offers.sort_by_int(offer => offer.distance)
+  unused_offers = offers.filter(offer => chutes[offer.chute].is_unused())
   any_cage = Shortlist(offers)
-  unused_cage = Shortlist(offers.filter(offer => chutes[offer.chute].is_unused()))
+  unused_cage = Shortlist(unused_offers)
   cheapest = try any_cage.cheapest_within(track.tray_count)
   held_back = held_back_destinations(chutes)
+  if has_rushed_turns {
+    loan = @rushed_loan(stretches, shortfalls, held_back, offers, unused_offers)
+    if loan is not none { return loan }
+  }
 
   var best: (i128, Loan)? = none
   for destination, shortfall in shortfalls {

@@ -235,13 +235,14 @@ fn World.shortfall(self, destination: Int, without: Int? = none) -> Int {
   short
 }
 
-// Follows each of a destination's riding parcels for a lap, or until manual handling would take it.
-fn World.comes_to(self, destination: Int, position: Int) -> Bool {
+// Follows each of a destination's riding parcels for that many moves, or until manual handling
+// would take it.
+fn World.comes_to(self, destination: Int, position: Int, most_moves: Int) -> Bool {
   for start, tray in @belt {
     item = tray.item else continue
     if not @wants_cage(item) or @address(item) != destination { continue }
     is_last_lap = item.manual_passes + 1 >= @settings.manual.max_laps
-    for moves in 1..=@belt.size {
+    for moves in 1..=most_moves {
       at = (start + moves) % @belt.size
       if at == position { return true }
       if at == @settings.manual.position and is_last_lap and @has_room(:manual) { break }
@@ -251,11 +252,24 @@ fn World.comes_to(self, destination: Int, position: Int) -> Bool {
   false
 }
 
-// Tries every destination at every chute, and returns the best of the loans that are worth making.
+// Returns the moves that are left until a destination's cut-off, if it's rushed.
+fn World.rush(self, destination: Int?) -> Int? {
+  truck = @trucks[try @booked(destination)]
+  is_waiting = @belt.any(
+    tray => tray.item is some(item) and @wants_cage(item) and @address(item) == destination
+  )
+
+  if is_waiting and truck.moves_left <= truck.rush_length { truck.moves_left } else { none }
+}
+
+// Tries every destination at every chute. Returns the best of the loans for a rush, or else of
+// those that are worth making.
 fn World.best_loan(self) -> Loan? {
   var offers = List<((Int, Int, Int, Int, Int), Loan)>()
+  var rushed_offers = List<((Int, (Int, Int, Int, Int, Int)), Loan)>()
   for chute, plan in @settings.chutes {
     if plan.reserved_for is not none or not @has_room(:chute(chute)) { continue }
+    if @rush(@signs[chute]) is not none { continue }
     taken = (@bins[chute]?.drops.size else 0) + @falling(:chute(chute))
     stranded = @signs[chute].map(lender => max(@shortfall(lender, without: chute), 0)) else 0
     margin = if taken == 0 { 1 } else { @settings.lending.busy_threshold }
@@ -263,14 +277,20 @@ fn World.best_loan(self) -> Loan? {
     wasted = if taken == 0 { 0 } else { plan.cage_capacity - taken }
     for destination in 0..destination_count {
       if taken > 0 and @bins.any(bin => bin?.sealed_for == destination) { continue }
-      if not @comes_to(destination, plan.position) { continue }
+      if not @comes_to(destination, plan.position, @belt.size) { continue }
       need = @shortfall(destination)
-      if need >= price {
-        offers.push(((-need, destination, price, wasted, chute), Loan { chute, destination }))
+      rank = (-need, destination, price, wasted, chute)
+      if need >= price { offers.push((rank, Loan { chute, destination })) }
+
+      moves_left = @rush(destination) else continue
+      if taken > 0 and moves_left <= @settings.lending.cage_change_moves { continue }
+      if need > 0 and @comes_to(destination, plan.position, moves_left) {
+        rushed_offers.push(((moves_left, rank), Loan { chute, destination }))
       }
     }
   }
 
+  if rushed_offers.min_by(offer => offer.0) is some((_, loan)) { return loan }
   (try offers.min_by(offer => offer.0)).1
 }
 

@@ -1,0 +1,124 @@
+// How chutes are lent as a cut-off nears.
+
+import ./hub { Hub, truck_hub }
+
+// Returns a hub after move 10. Each of its two cages has one parcel, and D is waiting for 7.
+fn with_part_filled_cages() -> Hub {
+  var hub = Hub(truck_hub([2, 4]))
+  hub.put(0, "A", 1)
+  hub.put(1, "B", 2)
+  expect hub.run_to(10) == [
+    "1: chute 0 lent to 1",
+    "2: tray 0 into chute 0",
+    "2: chute 1 lent to 2",
+    "5: tray 1 into chute 1",
+  ]
+
+  hub.put(2, "D", 7)
+  hub
+}
+
+test "once its rush begins, one parcel gets a chute whatever that costs" {
+  var hub = with_part_filled_cages()
+  hub.book(50, 7, for_move: 30, rush_length: 18)
+  expect hub.run_to(12) == ["12: chute 0 lent to 7"] and hub.cages_to_change == [0]
+  hub.change_cage(0, 110)
+  expect hub.run_to(30) == ["14: tray 2 into chute 0", "30: truck 50 to 7 takes [0], leaves []"]
+}
+
+test "a rushed destination seals no second cage while its first is still there" {
+  var hub = with_part_filled_cages()
+  hub.book(50, 7, for_move: 30, rush_length: 18)
+  expect hub.run_to(30) == ["12: chute 0 lent to 7", "30: truck 50 to 7 takes [], leaves [2]"]
+}
+
+test "a rush length of 0 rushes nothing" {
+  var hub = with_part_filled_cages()
+  hub.book(50, 7, for_move: 30)
+  expect hub.run_to(30) == ["30: truck 50 to 7 takes [], leaves [2]"]
+}
+
+test "a rush seals a cage while more moves are left than a cage change may take" {
+  var hub = with_part_filled_cages()
+  hub.book(50, 7, for_move: 14, rush_length: 18)
+  expect hub.run_to(14) == ["11: chute 0 lent to 7", "14: truck 50 to 7 takes [], leaves [2]"]
+  expect hub.cages_to_change == [0]
+}
+
+test "a rush seals no cage later than that, even for a parcel that would arrive in time" {
+  var hub = with_part_filled_cages()
+  has_near_parcel = each(false, true)
+  if has_near_parcel { hub.put(0, "E", 7) }
+  hub.book(50, 7, for_move: 13, rush_length: 18)
+  left = if has_near_parcel { "[0, 2]" } else { "[2]" }
+  expect hub.run_to(13) == ["13: truck 50 to 7 takes [], leaves {left}"]
+}
+
+test "the nearest cut-off borrows first, and keeps the chute while it has a parcel waiting" {
+  var hub = Hub(truck_hub([5]))
+  hub.put(0, "A", 1)
+  hub.put(1, "B", 1)
+  hub.put(2, "C", 7)
+  hub.put(3, "D", 8)
+  hub.book(50, 7, for_move: 20, rush_length: 20)
+  hub.book(51, 8, for_move: 10, rush_length: 20)
+  expect hub.run_to(8) == ["1: chute 0 lent to 8", "8: tray 3 into chute 0", "8: chute 0 lent to 7"]
+  expect hub.run_to(9) == [] and hub.cages_to_change == [0]
+  expect hub.run_to(10) == ["10: truck 51 to 8 takes [0], leaves []"]
+}
+
+test "with equal cut-offs, the greatest shortfall borrows first, and then the lowest number" {
+  var hub = Hub(truck_hub([7, 7, 7]))
+  for tray, destination in [8, 9, 9, 7] { hub.put(tray, "P{tray}", destination) }
+  for destination in 7..=9 {
+    hub.book(destination, destination, for_move: 20, rush_length: 20)
+  }
+
+  expect hub.run_to(3) == ["1: chute 0 lent to 9", "2: chute 1 lent to 7", "3: chute 2 lent to 8"]
+}
+
+test "a rush takes a chute that its parcel arrives at by the cut-off" {
+  var hub = Hub(truck_hub([8, 3]))
+  hub.put(0, "A", 7)
+  hub.book(50, 7, for_move: 3, rush_length: 5)
+  expect hub.run_to(3)
+    == ["1: chute 1 lent to 7", "3: tray 0 into chute 1", "3: truck 50 to 7 takes [1], leaves []"]
+}
+
+test "if there's no such chute, the destination gets its usual turn" {
+  var hub = Hub(truck_hub([8, 3]))
+  hub.put(0, "A", 7)
+  hub.book(50, 7, for_move: 2, rush_length: 5)
+  expect hub.run_to(8)
+    == ["1: chute 0 lent to 7", "2: truck 50 to 7 takes [], leaves [0]", "8: tray 0 into chute 0"]
+}
+
+test "one parcel has to both reach the chute and arrive in time" {
+  // After move 11, E is at 8 on its last lap, and would arrive in 4 moves. F is at 7 with a lap to
+  // spare, and arrives in 5.
+  var settings = truck_hub([2])
+  settings.manual.max_laps = 2
+  var hub = Hub(settings)
+  hub.put(0, "A", 1)
+  hub.put(3, "E", 7)
+  _ = hub.run_to(10)
+  hub.put(4, "F", 7)
+  for_move = each(15, 16)
+  hub.book(50, 7, for_move, rush_length: 18)
+  expect hub.run_to(11) == if for_move == 15 { [] } else { ["11: chute 0 lent to 7"] }
+}
+
+test "a rushed destination's chute can be lent from the movement of its cut-off" {
+  var hub = Hub(truck_hub([8]))
+  hub.put(0, "A", 7)
+  hub.book(50, 7, for_move: 4, rush_length: 4)
+  expect hub.run_to(1) == ["1: chute 0 lent to 7"]
+  for tray in 1..=4 { hub.put(tray, "P{tray}", 8) }
+  expect hub.run_to(4) == ["4: truck 50 to 7 takes [], leaves [0]", "4: chute 0 lent to 8"]
+}
+
+test "the longest booking may be rushed all the way" {
+  var hub = with_part_filled_cages()
+  hub.sorter.book_truck(60, 7, Int.max_value(), Int.max_value())
+  expect hub.run_to(11) == ["11: chute 0 lent to 7"]
+}
