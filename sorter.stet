@@ -9,7 +9,7 @@ must be proved
 
 import ./core/chute { Cage, Chute, ChutePlan, Contents, Entry }
 import ./core/dock { CutOff, Dock, Manifest }
-import ./core/lending { Demand, Demands, LendingPlan, Loan, Stretch }
+import ./core/lending { Demand, Demands, LendingPlan, Loan, Rider }
 import ./core/manual { Manual, ManualPlan }
 import ./core/parcel { Barcode, Corrections, Destination, Exit, Parcel }
 import ./core/refusal { Refusal }
@@ -670,16 +670,15 @@ fn Sorter.lend_chute(edit self) -> Loan? {
       and @is_awaited(loan.destination, @chutes[loan.chute].plan.position)
   }
 
-  (demands, stretches) = @waiting()
-  loan = try @lending.choose(@chutes, demands, stretches, @track, @manual.plan.position)
+  loan =
+    try @lending.choose(@chutes, @waiting(), @track, @manual.plan.position, @dock, () => @riders())
   @chutes[loan.chute].lend(loan.destination)
   loan
 }
 
-// Finds the parcels that are waiting for a cage, for each destination. For the rushed ones, it also
-// finds where those parcels can get to by the cut-off.
-fn Sorter.waiting(self) -> (Demands, List<Stretch>) {
-  claim every destination, demand in result.0 {
+// Finds the parcels that are waiting for a cage, for each destination.
+fn Sorter.waiting(self) -> Demands {
+  claim every destination, demand in result {
     every position in 0..@track.tray_count {
       if (@manual.plan.position - position).floor_mod(@track.tray_count) <= demand.reach {
         @is_awaited(destination, position)
@@ -688,39 +687,36 @@ fn Sorter.waiting(self) -> (Demands, List<Stretch>) {
   }
 
   at_manual = @track.tray_at(@manual.plan.position)
-  var demands = Demands(), stretches = List<Stretch>()
+  var demands = Demands()
   for tray, parcel in @parcels {
     if parcel.tip is not none or @manual.is_expecting(parcel) { continue }
     destination = parcel.destination(@corrections) else continue
 
     // On its last lap, a parcel has lost the positions that it has been at since the manual chute.
-    ahead = @track.tray_count - 1 - @track.distance(tray, at_manual)
-    is_last_lap = @manual.will_take(parcel)
-    reach = if is_last_lap { ahead } else { @track.tray_count - 1 }
-    edit demand = demands.get_or_insert_by(destination, () => Demand {
-      count: 0,
-      reach,
-      rush: @dock.rush(destination),
-    })
-
+    lost = if @manual.will_take(parcel) { @track.distance(tray, at_manual) } else { 0 }
+    reach = @track.tray_count - 1 - lost
+    edit demand = demands.get_or_insert(destination, Demand { count: 0, reach })
     demand.count += 1
     demand.reach = max(demand.reach, reach)
-
-    // It has the rest of this lap, and then any next one, until the movements run out.
-    moves_left = demand.rush else continue
-    near = ahead + 1 - moves_left
-    stretches.push(Stretch { destination, moves_left, near, far: ahead })
-    if near < 0 and not is_last_lap {
-      stretches.push(Stretch {
-        destination,
-        moves_left,
-        near: near + @track.tray_count,
-        far: reach,
-      })
-    }
   }
 
-  (demands, stretches)
+  demands
+}
+
+// Lists the parcels that `waiting` counts.
+fn Sorter.riders(self) -> List<Rider> {
+  at_manual = @track.tray_at(@manual.plan.position)
+  var riders = List<Rider>()
+  for tray, parcel in @parcels {
+    if parcel.tip is not none or @manual.is_expecting(parcel) { continue }
+    riders.push(Rider {
+      destination: parcel.destination(@corrections) else continue,
+      ahead: @track.tray_count - 1 - @track.distance(tray, at_manual),
+      is_last_lap: @manual.will_take(parcel),
+    })
+  }
+
+  riders
 }
 
 fn Sorter.cages_to_change(self) -> List<Int> {

@@ -2,6 +2,7 @@
 // parcel is still tipped only into a cage for its own destination.
 
 import ./chute { Chute }
+import ./dock { Dock }
 import ./parcel { Destination }
 import ./refusal { Refusal }
 import ./track { Track }
@@ -31,23 +32,22 @@ pub data Demand {
 
   // Some of them can still reach a chute that's this far before the manual one, or any nearer.
   reach: Int,
-
-  // If the destination is rushed, the movements that are left until its cut-off.
-  rush: Int?,
 }
 
 pub type Demands = Map<Destination, Demand>
 
 // Each destination would take the cheapest chute that it may have. Returns that loan for the first
 // rushed destination that's short, or else for the neediest one for which it's worth the cost.
-// `lap_end` is the manual chute's position.
+// `lap_end` is the manual chute's position. `find_riders` lists the waiting parcels, which most
+// movements can do without.
 pub fn LendingPlan.choose(
   self,
   chutes: [Chute],
   waiting: Demands,
-  stretches: [Stretch],
   track: Track,
   lap_end: Int,
+  dock: Dock,
+  find_riders: pure fn() -> List<Rider>,
 ) -> Loan? {
   proved require @busy_threshold >= 1 and track.has(lap_end)
   proved require every chute in chutes {
@@ -59,7 +59,10 @@ pub fn LendingPlan.choose(
   shortfalls = @shortfalls(chutes, waiting)
   var greatest: i128 = 0
   for _, shortfall in shortfalls { greatest = max(greatest, shortfall) }
-  has_rushed_turns = stretches.any(stretch => shortfalls[stretch.destination] > 0)
+  has_rushed_turns = not dock.bookings.is_empty()
+    and shortfalls.any(
+      (destination, shortfall) => shortfall > 0 and dock.rush(destination) is not none
+    )
 
   // A chute that's too dear for everyone is left out, so most movements have nothing to sort.
   var offers = List<Offer>()
@@ -69,7 +72,7 @@ pub fn LendingPlan.choose(
     if not chute.can_be_lent() { continue }
     cost = @cost(chute, shortfalls)
     if cost.parcels > greatest and not has_rushed_turns { continue }
-    if chute.destination is some(lender) and waiting.get(lender)?.rush is not none { continue }
+    if serves_rush(chute, waiting, dock) { continue }
     offers.push(Offer {
       cost,
       chute: number,
@@ -78,13 +81,14 @@ pub fn LendingPlan.choose(
   }
 
   offers.sort_by_int(offer => offer.distance)
-  unused_offers = offers.filter(offer => chutes[offer.chute].is_unused())
+  unused_cage = Shortlist(offers.filter(offer => chutes[offer.chute].is_unused()))
   any_cage = Shortlist(offers)
-  unused_cage = Shortlist(unused_offers)
   cheapest = try any_cage.cheapest_within(track.tray_count)
   held_back = held_back_destinations(chutes)
   if has_rushed_turns {
-    loan = @rushed_loan(stretches, shortfalls, held_back, offers, unused_offers)
+    lap = track.tray_count
+    loan =
+      @rushed_loan(shortfalls, waiting, dock, held_back, any_cage, unused_cage, lap, find_riders)
     if loan is not none { return loan }
   }
 
@@ -160,19 +164,25 @@ type Offer {
 
 Offer is Ordered
 
-// The offers that are cheaper than all that are nearer to the manual chute, nearest first. It saves
-// each destination from searching all the chutes.
-type Shortlist { offers: List<Offer> }
+type Shortlist {
+  // All the offers, beginning with the nearest to the manual chute.
+  nearest_first: List<Offer>,
 
-fn Shortlist.new(nearest_first: [Offer]) -> Shortlist {
-  claim every offer in result.offers { nearest_first.has(offer) }
+  // Those that are cheaper than all that are nearer. It saves each destination from searching all
+  // the chutes.
+  offers: List<Offer>,
+}
+
+fn Shortlist.new(take nearest_first: List<Offer>) -> Shortlist {
+  claim result.nearest_first == old nearest_first
+  claim every offer in result.offers { result.nearest_first.has(offer) }
 
   var offers = List<Offer>()
   for offer in nearest_first {
     if offers.last() is not some(cheapest) or offer < cheapest { offers.push(offer) }
   }
 
-  Shortlist { offers }
+  Shortlist { nearest_first, offers }
 }
 
 // Returns the cheapest offer that's at most this far before the manual chute, if there is one.

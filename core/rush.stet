@@ -2,71 +2,128 @@
 
 part of lending
 
-// Positions that a rushed destination's waiting parcel can reach, and arrives at by the cut-off.
-pub data Stretch {
+// A parcel that's waiting for a cage.
+pub data Rider {
   destination: Destination,
-  moves_left: Int,
 
-  // How far its ends are before the manual chute. `near` is negative if there's time to spare.
-  near: Int,
-  far: Int,
+  // How far before the manual chute the next movement will bring it.
+  ahead: Int,
+  is_last_lap: Bool,
 }
 
-// A rushed destination's place in the queue. The fields are compared in order, and the least is
-// first.
-type Turn { moves_left: Int, spare_room: i128, destination: Destination }
+fn serves_rush(chute: Chute, waiting: Demands, dock: Dock) -> Bool {
+  chute.destination is some(served) and dock.rush(served) is not none and waiting.has(served)
+}
+
+// A rushed destination's turn. The fields are compared in order, and the least turn is the first.
+type Turn {
+  moves_left: Int,
+
+  // This is its shortfall, negated.
+  spare_room: i128,
+  destination: Destination,
+  may_seal: Bool,
+  reach: Int,
+}
 
 Turn is Ordered
 
-// Returns the cheapest loan for the first destination that may have any. Both lists of offers have
-// the nearest to the manual chute first.
+// Returns the cheapest loan for the first turn on which there's a chute that may be had.
 fn LendingPlan.rushed_loan(
   self,
-  stretches: [Stretch],
   shortfalls: Shortfalls,
+  waiting: Demands,
+  dock: Dock,
   held_back: Set<Destination>,
-  any_cage: [Offer],
-  unused_cage: [Offer],
+  any_cage: Shortlist,
+  unused_cage: Shortlist,
+  lap: Int,
+  find_riders: pure fn() -> List<Rider>,
+) -> Loan? {
+  var best: (Turn, Loan)? = none, pressed = Map<Destination, Turn>()
+  for destination, shortfall in shortfalls {
+    if shortfall <= 0 { continue }
+    moves_left = dock.rush(destination) else continue
+    if best is some((first, _)) and first.moves_left < moves_left { continue }
+
+    may_seal = moves_left > @cage_change_moves and not held_back.has(destination)
+    reach = waiting[destination].reach
+    offer = (if may_seal { any_cage } else { unused_cage }).cheapest_within(reach) else continue
+    turn = Turn { moves_left, spare_room: -shortfall, destination, may_seal, reach }
+
+    // With a lap or more left, a parcel is in time wherever it is.
+    if moves_left < lap {
+      pressed[destination] = turn
+    } else if best is not some((first, _)) or turn < first {
+      best = (turn, Loan { chute: offer.chute, destination })
+    }
+  }
+
+  if not pressed.is_empty() {
+    loan = pressed_loan(pressed, any_cage, unused_cage, lap, find_riders())
+    if loan is not none { return loan }
+  }
+
+  (try best).1
+}
+
+// The same for turns with less than a lap left, where it matters where each parcel is.
+fn pressed_loan(
+  turns: Map<Destination, Turn>,
+  any_cage: Shortlist,
+  unused_cage: Shortlist,
+  lap: Int,
+  riders: [Rider],
 ) -> Loan? {
   var first: Turn? = none
-  for stretch in stretches {
-    Stretch { destination, moves_left, .. } = stretch
-    turn = Turn { moves_left, spare_room: -shortfalls[destination], destination }
-    if turn.spare_room >= 0 or (first is some(earlier) and earlier <= turn) { continue }
-    if stretch.has_any(if @may_seal(turn, held_back) { any_cage } else { unused_cage }) {
+  for rider in riders {
+    turn = turns.get(rider.destination) else continue
+    if first is some(earlier) and earlier <= turn { continue }
+    shortlist = if turn.may_seal { any_cage } else { unused_cage }
+    if rider.stretches(turn.moves_left, lap).any(stretch => shortlist.has_any_on(stretch)) {
       first = turn
     }
   }
 
   turn = try first
-  offer = try cheapest_along(
-    stretches.filter(stretch => stretch.destination == turn.destination),
-    if @may_seal(turn, held_back) { any_cage } else { unused_cage },
-  )
+  var stretches = List<Stretch>()
+  for rider in riders {
+    if rider.destination == turn.destination {
+      stretches.extend(rider.stretches(turn.moves_left, lap))
+    }
+  }
 
+  shortlist = if turn.may_seal { any_cage } else { unused_cage }
+  offer = try shortlist.cheapest_on(stretches, turn.reach)
   Loan { chute: offer.chute, destination: turn.destination }
 }
 
-fn LendingPlan.may_seal(self, turn: Turn, held_back: Set<Destination>) -> Bool {
-  turn.moves_left > @cage_change_moves and not held_back.has(turn.destination)
+// The positions that are from `near` to `far` before the manual chute. There may be none.
+type Stretch { near: Int, far: Int }
+
+// Returns where the parcel can get to in that many movements, on this lap and on the next.
+fn Rider.stretches(self, moves: Int, lap: Int) -> [Stretch; 2] {
+  near = @ahead + 1 - moves
+  next_lap_moves = if @is_last_lap { 0 } else { max(-near, 0) }
+  [Stretch { near, far: @ahead }, Stretch { near: lap - next_lap_moves, far: lap - 1 }]
 }
 
-fn Stretch.has_any(self, nearest_first: [Offer]) -> Bool {
-  at = nearest_first.partition_point(offer => offer.distance < @near)
-  nearest_first.get(at) is some(offer) and offer.distance <= @far
+fn Shortlist.has_any_on(self, stretch: Stretch) -> Bool {
+  at = @nearest_first.partition_point(offer => offer.distance < stretch.near)
+  @nearest_first.get(at) is some(offer) and offer.distance <= stretch.far
 }
 
-// Returns the cheapest offer that's on any of the stretches. It looks at each offer once, however
-// much they overlap.
-fn cheapest_along(stretches: [Stretch], nearest_first: [Offer]) -> Offer? {
+// Returns the cheapest offer within reach that's on any of the stretches. It looks at each offer
+// once, however much they overlap.
+fn Shortlist.cheapest_on(self, take stretches: List<Stretch>, reach: Int) -> Offer? {
+  stretches.sort_by_int(stretch => stretch.near)
   var cheapest: Offer? = none, at = 0
-  for stretch in stretches.sorted_by(stretch => stretch.near) {
-    while nearest_first.get(at) is some(offer) and offer.distance <= stretch.far {
-      if offer.distance >= stretch.near and (cheapest is not some(least) or offer < least) {
-        cheapest = offer
-      }
-
-      at += 1
+  for offer in @nearest_first {
+    if offer.distance > reach { break }
+    while at < stretches.size and stretches[at].far < offer.distance { at += 1 }
+    stretch = stretches.get(at) else break
+    if stretch.near <= offer.distance and (cheapest is not some(least) or offer < least) {
+      cheapest = offer
     }
   }
 
