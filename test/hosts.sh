@@ -14,3 +14,11 @@ diff -u hosts/c/demo.expected dist/demo.out
 
 compile shift_test
 dist/shift_test
+
+# The same shift with trucks. A rush of three laps has to leave fewer parcels behind than none.
+dist/shift_test 0 >dist/calm.out || { cat dist/calm.out; exit 1; }
+dist/shift_test 2400 >dist/rushed.out || { cat dist/rushed.out; exit 1; }
+cat dist/calm.out dist/rushed.out
+
+missed() { sed -n 's/.* \([0-9][0-9]*\) missed theirs.*/\1/p' "dist/$1.out"; }
+[ "$(missed rushed)" -lt "$(missed calm)" ]

@@ -57,6 +57,31 @@ static void close_cage(int64_t chute) {
   sorter_drop_Contents(list);
 }
 
+static void book(int64_t truck, int town, int64_t moves, int64_t rush_length) {
+  check(sorter_Sorter_book_truck(&sorter, truck, town, moves, rush_length));
+  printf("Truck %" PRId64 " is booked to %s\n", truck, towns[town]);
+}
+
+static void cut_off(const sorter_CutOff *order) {
+  printf("Cut-off for truck %" PRId64 " to %s\n", order->truck, towns[order->destination]);
+  for (size_t i = 0; i < order->chutes.size; i++) printf("It takes the cage at chute %" PRId64 "\n", order->chutes.data[i]);
+  for (size_t i = 0; i < order->trays.size; i++) printf("Tray %" PRId64 " has missed it\n", order->trays.data[i]);
+}
+
+// Prints the manifest that would go to the driver.
+static void depart(int64_t truck) {
+  sorter_ManifestOrRefusal collected = sorter_Sorter_collect_manifest(&sorter, truck);
+  if (collected.kind == sorter_ManifestOrRefusal_failed) refused(collected.failed);
+
+  sorter_Manifest *manifest = &collected.ok;
+  printf("Truck %" PRId64 " leaves for %s:", manifest->truck, towns[manifest->destination]);
+  for (size_t i = 0; i < manifest->cages.size; i++) {
+    printf(" cage %" PRId64 " (%" PRId64 " listed)", manifest->cages.data[i].cage, manifest->cages.data[i].entries);
+  }
+  puts(manifest->cages.size ? "" : " empty");
+  sorter_drop_Manifest(manifest);
+}
+
 static void tip(const sorter_Tip *order) {
   if (order->exit.kind == sorter_Exit_manual) printf("Tip tray %" PRId64 " into manual handling\n", order->tray);
   else printf("Tip tray %" PRId64 " into chute %" PRId64 "\n", order->tray, order->exit.chute);
@@ -82,6 +107,7 @@ static void tray_reached_origin(int64_t tray) {
     printf("Tray %" PRId64 " goes around again: %s\n", lap.tray, reasons[lap.reason]);
   }
   for (size_t i = 0; i < orders->unanswered.size; i++) printf("Check tray %" PRId64 "\n", orders->unanswered.data[i]);
+  for (size_t i = 0; i < orders->cut_offs.size; i++) cut_off(&orders->cut_offs.data[i]);
   if (orders->loan.is_some) {
     printf("Chute %" PRId64 " now serves %s\n", orders->loan.value.chute, towns[orders->loan.value.destination]);
   }
@@ -89,6 +115,7 @@ static void tray_reached_origin(int64_t tray) {
     close_cage(orders->cages_to_change.data[i]);
     check(sorter_Sorter_open_cage(&sorter, orders->cages_to_change.data[i], next_cage++));
   }
+  for (size_t i = 0; i < orders->ready_trucks.size; i++) depart(orders->ready_trucks.data[i]);
   sorter_drop_Orders(orders);
 }
 
@@ -107,6 +134,8 @@ int main(void) {
   if (made.kind == sorter_SorterOrRefusal_failed) refused(made.failed);
   sorter = made.ok;
   for (int chute = 0; chute < CHUTES; chute++) check(sorter_Sorter_open_cage(&sorter, chute, next_cage++));
+
+  book(50, YORK, 2 * TRAYS, TRAYS);
 
   // These are loaded at the origin, one to a tray.
   const struct { const char *barcode; int town; } arrivals[] = {

@@ -1,3 +1,4 @@
+Truck 50 is booked to York
 Chute 1 now serves Leeds
 Tip tray 1 into chute 0
 Tip tray 3 into chute 0
@@ -13,5 +14,9 @@ Tip tray 7 into chute 1
 Tray 4 goes around again: it has found no cage
 Tip tray 4 into chute 0
 Tip tray 2 into manual handling
+Cut-off for truck 50 to York
+It takes the cage at chute 0
 Cage 3 for York: JD05
+Truck 50 leaves for York: cage 1 (2 listed) cage 3 (1 listed)
+Cage 5 for York: empty
 Cage 4 for Hull: JD06 JD07 JD08

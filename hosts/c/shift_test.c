@@ -2,6 +2,8 @@
 // reports and slow cage changes. It keeps its own record of every parcel, and checks the library's
 // orders and lists against that. The busy destinations change four times during the shift, and at
 // one of those times the staff take a break from changing cages.
+//
+// Given a rush length as its argument, it also keeps a truck booked for every destination.
 #include <inttypes.h>
 #include <stdio.h>
 #include <stdlib.h>
@@ -14,6 +16,7 @@ enum {
   MAX_LAPS = 3, SCANNER_AT = 5, MANUAL_AT = TRAYS - 5,
   SHIFT = 120000,  // This is eight hours at 15,000 trays an hour.
   BREAK_AT = SHIFT / 5 * 2, BREAK_MOVES = 1800,
+  TRUCK_MOVES = SHIFT / 5,  // Each destination has a truck this often.
   FALL_MOVES = 4, CAGE_CHANGE_MOVES = 250, NONE = -1, MANUAL = CHUTES,
 };
 
@@ -23,9 +26,10 @@ enum {
 // Every result's `ok` is its first case.
 #define OK(result) EXPECT((result).kind == 0)
 
-typedef struct { int label, address, loaded_at, laps; bool is_read, is_torn, was_held_up, is_misplaced, has_second; } Parcel;
+typedef struct { int label, address, loaded_at, laps; bool is_read, is_torn, was_held_up, is_misplaced, has_second, is_caged; } Parcel;
 typedef struct { int parcel, exit, lands_at; } Tray;
-typedef struct { int sign, destination, id, count, falling, change_at, parcels[CAGE_SIZE]; bool is_open, is_sealed_by_loan; } Chute;
+typedef struct { int sign, destination, id, count, falling, change_at, truck, parcels[CAGE_SIZE]; bool is_open, is_sealed_by_loan; } Chute;
+typedef struct { int cut_off_at, open_cages, count; sorter_ClosedCage cages[100]; } Truck;
 
 static sorter_Sorter sorter;
 static sorter_ChutePlan plans[CHUTES];
@@ -34,6 +38,10 @@ static Tray trays[TRAYS];
 static Chute chutes[CHUTES];
 static int now, loaded, in_manual, falling_to_manual, cages_opened;
 static int listed, handled, lost, cages_closed, loans, extra_laps, late_corrections, landed_corrections, seconds;
+
+// A truck's number is its destination, plus DESTINATIONS for each earlier truck that went there.
+static Truck trucks[DESTINATIONS * (SHIFT / TRUCK_MOVES + 2)];
+static int booked[DESTINATIONS], rush_length = NONE, departing, departed, in_good_time, missed;
 
 static int below(int limit) {
   static uint64_t state = 1;
@@ -105,7 +113,7 @@ static void correct_a_landed_parcel(void) {
 
 static void open_cage(int number) {
   Chute *chute = &chutes[number];
-  *chute = (Chute){.sign = chute->sign, .destination = chute->sign, .id = ++cages_opened, .change_at = NONE, .is_open = true};
+  *chute = (Chute){.sign = chute->sign, .destination = chute->sign, .id = ++cages_opened, .change_at = NONE, .truck = NONE, .is_open = true};
   OK(sorter_Sorter_open_cage(&sorter, number, chute->id));
 }
 
@@ -128,6 +136,12 @@ static void close_cage(int number) {
     }
     EXPECT(entry->is_misplaced == parcels[chute->parcels[i]].is_misplaced);
     sorter_Sorter_forget_correction(&sorter, barcode(&chute->parcels[i]));
+  }
+  if (chute->truck != NONE) trucks[chute->truck].open_cages--;
+  if (rush_length != NONE && chute->count > 0) {
+    Truck *truck = &trucks[chute->truck != NONE ? chute->truck : booked[chute->destination]];
+    EXPECT((size_t)truck->count < sizeof truck->cages / sizeof *truck->cages);
+    truck->cages[truck->count++] = (sorter_ClosedCage){.cage = chute->id, .entries = chute->count};
   }
   listed += chute->count;
   cages_closed++;
@@ -181,6 +195,7 @@ static void answer_tip(int number, bool has_failed) {
   } else {
     Chute *chute = &chutes[exit_number];
     chute->parcels[chute->count++] = tray->parcel;
+    parcel->is_caged = true;
     parcel->has_second = below(100) == 0;
     int second = ~tray->parcel;
     if (parcel->has_second) OK(sorter_Sorter_read_label(&sorter, number, barcode(&second), (sorter_IntOrNone){false, 0}));
@@ -195,6 +210,57 @@ static void seal_by_loan(Chute *chute) {
   for (int other = 0; other < CHUTES; other++) EXPECT(!chutes[other].is_sealed_by_loan || chutes[other].sign != chute->sign);
   chute->is_open = false;
   chute->is_sealed_by_loan = true;
+}
+
+static void book(int number, int moves) {
+  booked[number % DESTINATIONS] = number;
+  trucks[number].cut_off_at = now + moves;
+  OK(sorter_Sorter_book_truck(&sorter, number, number % DESTINATIONS, moves, rush_length));
+}
+
+// Checks what a truck takes and leaves, and books the next one.
+static void cut_off(const sorter_CutOff *order) {
+  int destination = (int)order->destination, number = booked[destination];
+  EXPECT(order->truck == number && trucks[number].cut_off_at == now);
+  size_t taken = 0, left = 0;
+  for (int at = 0; at < CHUTES; at++) {
+    Chute *chute = &chutes[at];
+    if (chute->destination != destination || chute->count + chute->falling == 0 || chute->truck != NONE) continue;
+    EXPECT(taken < order->chutes.size && order->chutes.data[taken++] == at);
+    chute->truck = number;
+    chute->is_open = false;
+    trucks[number].open_cages++;
+  }
+  for (int tray = 0; tray < TRAYS; tray++) {
+    if (trays[tray].parcel == NONE || trays[tray].exit != NONE) continue;
+    const Parcel *parcel = &parcels[trays[tray].parcel];
+    if (parcel->is_read && parcel->address == destination) EXPECT(left < order->trays.size && order->trays.data[left++] == tray);
+  }
+  EXPECT(taken == order->chutes.size && left == order->trays.size);
+
+  // A readable parcel that was loaded one to three laps ago should be on the truck.
+  for (int i = loaded - 1; i >= 0 && parcels[i].loaded_at >= now - 3 * TRAYS; i--) {
+    if (parcels[i].address != destination || parcels[i].is_torn || parcels[i].loaded_at > now - TRAYS) continue;
+    in_good_time++;
+    missed += !parcels[i].is_caged;
+  }
+  departing++;
+  book(number + DESTINATIONS, TRUCK_MOVES);
+}
+
+static void depart(int number) {
+  const Truck *truck = &trucks[number];
+  EXPECT(truck->cut_off_at <= now && truck->open_cages == 0);
+  sorter_ManifestOrRefusal manifest = sorter_Sorter_collect_manifest(&sorter, number);
+  OK(manifest);
+  EXPECT(manifest.ok.truck == number && manifest.ok.destination == number % DESTINATIONS);
+  EXPECT(manifest.ok.cages.size == (size_t)truck->count);
+  for (int i = 0; i < truck->count; i++) EXPECT(memcmp(&manifest.ok.cages.data[i], &truck->cages[i], sizeof *truck->cages) == 0);
+  sorter_drop_Manifest(&manifest.ok);
+
+  sorter_ManifestOrRefusal again = sorter_Sorter_collect_manifest(&sorter, number);
+  EXPECT(again.kind == sorter_ManifestOrRefusal_failed && again.failed == sorter_Refusal_no_manifest);
+  departed++;
 }
 
 // Reports one movement. If the report is late, its tips are past their chutes, and are answered as failed.
@@ -214,6 +280,9 @@ static void move(bool is_late) {
     parcel->was_held_up |= ++parcel->laps >= MAX_LAPS && in_manual + falling_to_manual >= MANUAL_SIZE;
     EXPECT(parcel->was_held_up || now - parcel->loaded_at < (MAX_LAPS - 1) * TRAYS);
   }
+
+  for (size_t i = 0; i < orders->cut_offs.size; i++) cut_off(&orders->cut_offs.data[i]);
+  for (size_t i = 0; i < orders->ready_trucks.size; i++) depart((int)orders->ready_trucks.data[i]);
 
   if (orders->loan.is_some) {
     Chute *chute = &chutes[orders->loan.value.chute];
@@ -258,7 +327,8 @@ static void run_one_move(void) {
   }
 }
 
-int main(void) {
+int main(int argc, char **argv) {
+  if (argc > 1) rush_length = atoi(argv[1]);
   for (int chute = 0; chute < CHUTES; chute++) {
     bool is_reserved = chute < RESERVED;
     plans[chute] = (sorter_ChutePlan){.position = 20 + chute / 2 * 12, .reserved_for = {is_reserved, chute}, .cage_capacity = CAGE_SIZE};
@@ -275,6 +345,7 @@ int main(void) {
   sorter = made.ok;
   for (int chute = 0; chute < CHUTES; chute++) open_cage(chute);
   for (int tray = 0; tray < TRAYS; tray++) trays[tray] = (Tray){.parcel = NONE, .exit = NONE};
+  for (int truck = 0; rush_length != NONE && truck < DESTINATIONS; truck++) book(truck, 1 + below(TRUCK_MOVES));
 
   while (now < SHIFT + 10 * TRAYS) run_one_move();
 
@@ -284,13 +355,20 @@ int main(void) {
   for (int chute = 0; chute < CHUTES; chute++) {
     EXPECT(chutes[chute].change_at != NONE);
     close_cage(chute);
+    open_cage(chute);
   }
+  move(false);  // The last trucks leave.
   sorter_drop_Sorter(&sorter);
 
   printf("%d parcels: %d in %d cages, %d handled by hand, %d lost. %d extra laps, %d loans, %.0f us a move.\n",
          loaded, listed, cages_closed, handled, lost, extra_laps, loans, 1e6 * (double)clock() / CLOCKS_PER_SEC / now);
   EXPECT(listed + handled + lost == loaded && late_corrections > 0 && landed_corrections > 0 && seconds > 0);
+  if (rush_length != NONE) {
+    printf("%d trucks with a rush of %d. Of %d parcels loaded in good time, %d missed theirs.\n", departed, rush_length, in_good_time, missed);
+    EXPECT(departed == departing && departed >= SHIFT / TRUCK_MOVES * DESTINATIONS);
+  }
 
   // Lending has to earn its keep: little goes to manual handling, and the cages leave fairly full.
-  EXPECT(handled < loaded / 25 && listed > cages_closed * CAGE_SIZE * 2 / 3);
+  // Trucks take their cages however full they are.
+  EXPECT(handled < loaded / 25 && (rush_length != NONE || listed > cages_closed * CAGE_SIZE * 2 / 3));
 }
