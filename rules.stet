@@ -203,6 +203,116 @@ spec fn Sorter.only_lent_since(self, before: Sorter, loan: Loan?) -> Bool {
     }
 }
 
+// The same, except that a movement's cut-offs have taken their cages. None of those was lent.
+spec fn Sorter.only_cut_off_or_lent_since(self, before: Sorter, loan: Loan?) -> Bool {
+  @chutes.size == before.chutes.size
+    and (loan is not some(made) or 0 <= made.chute < @chutes.size)
+    and every number, chute in @chutes {
+      was = before.chutes[number]
+      truck = before.taker(was.cage, chute.falling)
+      if loan is some(made) and made.chute == number {
+        truck is none and was_lent(was, chute, made.destination)
+      } else {
+        chute.destination == was.destination and chute.cage == taken_by(was.cage, truck)
+      }
+    }
+}
+
+// The truck that takes a cage with the next movement, if that leaves so many parcels falling toward
+// it.
+spec fn Sorter.taker(self, cage: Cage?, falling: Int) -> Int? {
+  was = try cage
+  if was.truck is none and was.parcels.size + falling > 0 {
+    @dock.truck_due(was.destination)
+  } else {
+    none
+  }
+}
+
+spec fn taken_by(cage: Cage?, truck: Int?) -> Cage? {
+  was = try cage
+  if truck is none { was } else { Cage { ..was, truck, is_sealed: true } }
+}
+
+// The cut-off is of a truck that was due. It names the cages that the truck has just taken, and the
+// destination's parcels that aren't falling.
+spec fn Sorter.reports(self, before: Sorter, cut_off: CutOff) -> Bool {
+  before.dock.truck_due(cut_off.destination) == cut_off.truck
+    and (every chute: Int {
+      cut_off.chutes.has(chute) == (@truck_at(chute) == cut_off.truck)
+    })
+    and every tray: Int {
+      cut_off.trays.has(tray) == @is_riding_for(tray, cut_off.destination)
+    }
+}
+
+// The truck that has taken the cage under a chute, if one has.
+spec fn Sorter.truck_at(self, chute: Int) -> Int? { @chutes.get(chute)?.cage?.truck }
+
+spec fn Sorter.is_riding_for(self, tray: Int, destination: Destination) -> Bool {
+  parcel = @parcels.get(tray) else return false
+  parcel.tip is none and @current_destination(parcel) == destination
+}
+
+// The truck is past its cut-off, its manifest is uncollected, and none of its cages is still open.
+spec fn Sorter.is_ready(self, truck: Int) -> Bool {
+  @dock.manifests.has(truck) and every chute in @chutes { chute.cage?.truck != truck }
+}
+
+// The cages that the destination's booking has gathered, if it has one.
+spec fn Sorter.gathered(self, destination: Destination) -> [ClosedCage] {
+  if @dock.bookings.get(destination) is some(booking) { booking.cages } else { [] }
+}
+
+spec fn Sorter.only_changed_booking(self, before: Sorter, destination: Destination) -> Bool {
+  every other: Destination {
+    other == destination or @dock.bookings.get(other) == before.dock.bookings.get(other)
+  }
+}
+
+// Unless it's empty, the cage has joined the truck that took it, or else the one that's booked for
+// its destination. It has joined no other, and nothing else about any truck has changed.
+spec fn Sorter.has_gathered(self, before: Sorter, cage: Cage) -> Bool {
+  (every truck: Int {
+    match (before.dock.manifests.get(truck), @dock.manifests.get(truck)) {
+      (some(was), some(manifest)) => manifest == Manifest { ..was, cages: manifest.cages }
+        and has_added(was.cages, manifest.cages, cage, cage.truck == truck)
+      (none, none) => true
+      else => false
+    }
+  })
+    and every destination: Destination {
+      is_for_it = cage.truck is none and cage.destination == destination
+      match (before.dock.bookings.get(destination), @dock.bookings.get(destination)) {
+        (some(was), some(booking)) => booking == Booking { ..was, cages: booking.cages }
+          and has_added(was.cages, booking.cages, cage, is_for_it)
+        (none, none) => true
+        else => false
+      }
+    }
+}
+
+spec fn has_added(before: [ClosedCage], after: [ClosedCage], cage: Cage, is_its_own: Bool) -> Bool {
+  if not is_its_own or cage.parcels.size == 0 { return after == before }
+  closed = after.last() else return false
+  closed.cage == cage.id and closed.entries == cage.parcels.size and after == before + [closed]
+}
+
+// The destination has a waiting parcel, and at most its rush length is left until its cut-off.
+spec fn Sorter.is_rushed(self, destination: Destination?) -> Bool {
+  served = destination else return false
+  booking = @dock.bookings.get(served) else return false
+  booking.cut_off - @dock.now <= booking.rush_length and @has_waiting(served)
+}
+
+spec fn Sorter.has_waiting(self, destination: Destination) -> Bool {
+  any _, parcel in @parcels {
+    parcel.tip is none
+      and not @is_bound_for_manual(parcel)
+      and @current_destination(parcel) == destination
+  }
+}
+
 // Some parcel that isn't falling, or bound for manual handling, is for the destination, and can
 // still reach the position.
 spec fn Sorter.is_awaited(self, destination: Destination, position: Int) -> Bool {
@@ -238,6 +348,7 @@ spec fn was_lent(before: Chute, after: Chute, destination: Destination) -> Bool 
     and after.destination == destination
     and cage.destination == (if is_unused { some(destination) } else { was.destination })
     and cage.is_sealed == not is_unused
+    and cage.truck == was.truck
     and sealed_for(after) == (if is_unused { none } else { some(destination) })
 }
 
@@ -253,6 +364,7 @@ spec fn keeps_cage(before: Chute, after: Chute) -> Bool {
   cage = after.cage else return false
   cage.id == was.id
     and (cage.is_sealed or not was.is_sealed)
+    and (cage.truck == was.truck or was.truck is none)
     and (cage.destination == was.destination
       or was.parcels.size + before.falling + after.falling == 0)
 }
@@ -272,6 +384,7 @@ spec fn Sorter.only_tipped_since(self, before: Sorter, tips: [Tip]) -> Bool {
   @track == before.track
     and @manual == before.manual
     and identical(@corrections, before.corrections)
+    and identical(@dock, before.dock)
     and @chutes.size == before.chutes.size
     and (every number, chute in @chutes {
       chute.plan == before.chutes[number].plan
@@ -291,4 +404,41 @@ spec fn Sorter.only_tipped_since(self, before: Sorter, tips: [Tip]) -> Bool {
         and before.may_tip(tip.tray, tip.exit)
         and @tip_of(tip.tray) == tip.exit
     })
+}
+
+// These are steps in the proof of `cut_off_trucks`, which has each destination's truck in a map.
+spec fn taker_among(chute: Chute, trucks: Map<Destination, Int>) -> Int? {
+  cage = try chute.cage
+  if cage.truck is not none or cage.parcels.size + chute.falling == 0 { return none }
+  trucks.get(try cage.destination)
+}
+
+spec fn after_cut_offs(chute: Chute, trucks: Map<Destination, Int>) -> Chute {
+  Chute { ..chute, cage: taken_by(chute.cage, taker_among(chute, trucks)) }
+}
+
+// Each of the first few chutes whose cage is taken is listed under the cage's destination.
+spec fn names_taken(
+  taken: Map<Destination, List<Int>>,
+  chutes: [Chute],
+  count: Int,
+  trucks: Map<Destination, Int>,
+) -> Bool {
+  every destination: Destination {
+    every number: Int {
+      is_under(taken, destination, number)
+        == (number < count
+          and chutes.get(number) is some(chute)
+          and chute.cage?.destination == destination
+          and taker_among(chute, trucks) is not none)
+    }
+  }
+}
+
+spec fn is_under(
+  groups: Map<Destination, List<Int>>,
+  destination: Destination,
+  number: Int,
+) -> Bool {
+  groups.get(destination) is some(group) and group.has(number)
 }

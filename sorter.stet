@@ -8,7 +8,7 @@ must only panic explicitly
 must be proved
 
 import ./core/chute { Cage, Chute, ChutePlan, Contents, Entry }
-import ./core/dock { CutOff, Dock, Manifest }
+import ./core/dock { Booking, ClosedCage, CutOff, Dock, Manifest }
 import ./core/lending { Demand, Demands, LendingPlan, Loan, Rider }
 import ./core/manual { Manual, ManualPlan }
 import ./core/parcel { Barcode, Corrections, Destination, Exit, Parcel }
@@ -124,6 +124,15 @@ pub type Sorter {
     }
   }
 
+  // **Trucks.** A cage that a truck took is sealed, and that truck's manifest is still open for it.
+  claim every chute in @chutes {
+    if chute.cage is some(cage) and cage.truck is some(truck) {
+      cage.is_sealed
+        and @dock.manifests.get(truck) is some(manifest)
+        and cage.destination == manifest.destination
+    }
+  }
+
   // No two cages have the same number.
   claim every number, chute in @chutes {
     every earlier in 0..number {
@@ -174,7 +183,7 @@ pub type Sorter {
   }
 
   // **Right cage.** Until it's closed, a cage stays the same cage, and stays sealed once it is. It
-  // keeps its destination once a parcel is in it or falling toward it.
+  // keeps its destination once a parcel is in it or falling toward it, and any truck that took it.
   claim every pub method except [close_cage] {
     every number, chute in @chutes { keeps_cage((old @chutes)[number], chute) }
   }
@@ -190,6 +199,22 @@ pub type Sorter {
       chute.cage?.destination == (old @chutes)[number].cage?.destination
         and chute.cage?.is_sealed == (old @chutes)[number].cage?.is_sealed
     }
+  }
+
+  // **Trucks.** Only a movement brings a cut-off nearer, or gives a cage to a truck.
+  claim every pub method except [advance] {
+    @dock.now == old @dock.now and every number, chute in @chutes {
+      chute.cage is none or chute.cage?.truck == (old @chutes)[number].cage?.truck
+    }
+  }
+
+  // **Trucks.** No other call changes a booking or a manifest.
+  claim every pub method except [advance, close_cage, book_truck, cancel_booking] {
+    identical(@dock.bookings, old @dock.bookings)
+  }
+
+  claim every pub method except [advance, close_cage, collect_manifest] {
+    identical(@dock.manifests, old @dock.manifests)
   }
 
   // **Lists.** Only a confirmed drop or a correction changes a list before its cage is closed.
@@ -223,6 +248,8 @@ export fn Sorter.new(settings: Settings, tray_at_origin: Int) -> Sorter fails Re
   claim if succeeds {
     result.parcels.is_empty()
       and result.corrections.is_empty()
+      and result.dock.bookings.is_empty()
+      and result.dock.manifests.is_empty()
       and result.manual.held == 0
       and every chute in result.chutes {
         chute.cage is none and chute.destination == chute.plan.reserved_for
@@ -460,8 +487,38 @@ export fn Sorter.advance(edit self, tray_at_origin: Int) -> Orders fails Refusal
     }
   }
 
-  // **Signs.** The loan in the orders is the change that was made, and there was no other.
-  claim if succeeds { @only_lent_since(old self, result.loan) }
+  // **Signs.** The loan in the orders is the change that was made. The only other is that each
+  // truck that was due has taken and sealed its cages.
+  claim if succeeds { @only_cut_off_or_lent_since(old self, result.loan) }
+
+  // **Trucks.** The bookings that were due have become manifests, and the orders give just those.
+  claim if succeeds { @dock.has_moved_on_from(old @dock) }
+  claim if succeeds {
+    every cut_off in result.cut_offs { @reports(old self, cut_off) }
+  }
+
+  claim if succeeds {
+    every destination: Destination {
+      (old @dock).truck_due(destination) is none
+        or any cut_off in result.cut_offs { cut_off.destination == destination }
+    }
+  }
+
+  claim if succeeds {
+    every truck: Int { result.ready_trucks.has(truck) == @is_ready(truck) }
+  }
+
+  // **Trucks.** No tip is ordered into a cage that a truck had taken.
+  claim if succeeds {
+    every tip in result.tips {
+      tip.exit is not :chute(chute) or (old self).truck_at(chute) is none
+    }
+  }
+
+  // **Loans.** A chute is never lent away from a rushed destination.
+  claim if succeeds and result.loan is some(loan) {
+    not @is_rushed((old @chutes)[loan.chute].destination)
+  }
 
   // **Loans.** A loan gives its chute another destination, and a parcel that's waiting for that one
   // can still reach the chute.
@@ -618,6 +675,19 @@ fn Sorter.end_lap(edit self, tray: Int) -> LapEnd {
 }
 
 fn Sorter.cut_off_trucks(edit self) -> List<CutOff> {
+  claim identical(self, Sorter { ..old self, chutes: @chutes, dock: @dock })
+  claim @chutes.size == old @chutes.size and every number, was in old @chutes {
+    @chutes[number]
+      == Chute { ..was, cage: taken_by(was.cage, (old self).taker(was.cage, was.falling)) }
+  }
+
+  claim @dock.has_moved_on_from(old @dock)
+  claim every cut_off in result { @reports(old self, cut_off) }
+  claim every destination: Destination {
+    (old @dock).truck_due(destination) is none
+      or any cut_off in result { cut_off.destination == destination }
+  }
+
   trucks = @dock.advance()
   if trucks.is_empty() { return [] }
 
@@ -633,8 +703,17 @@ fn Sorter.cut_off_trucks(edit self) -> List<CutOff> {
 
 // Gives each destination's truck its cages, and returns their chutes.
 fn take_cages(edit chutes: [Chute], trucks: Map<Destination, Int>) -> Map<Destination, List<Int>> {
+  claim every number, was in old chutes { chutes[number] == after_cut_offs(was, trucks) }
+  claim names_taken(result, old chutes, chutes.size, trucks)
+
   var taken = Map<Destination, List<Int>>()
   for number, edit chute in chutes {
+    invariant every at, was in old chutes {
+      chutes[at] == if at < number { after_cut_offs(was, trucks) } else { was }
+    }
+
+    invariant names_taken(taken, old chutes, number, trucks)
+
     if chute.cut_off(trucks) is some(destination) {
       taken.get_or_insert(destination, []).push(number)
     }
@@ -645,8 +724,22 @@ fn take_cages(edit chutes: [Chute], trucks: Map<Destination, Int>) -> Map<Destin
 
 // Returns the trays that are still riding for each of the trucks' destinations.
 fn Sorter.left_behind(self, trucks: Map<Destination, Int>) -> Map<Destination, List<Int>> {
+  claim every destination: Destination {
+    every tray: Int {
+      is_under(result, destination, tray)
+        == (trucks.has(destination) and @is_riding_for(tray, destination))
+    }
+  }
+
   var left = Map<Destination, List<Int>>()
   for tray, parcel in @parcels {
+    invariant every wanted: Destination {
+      every seen: Int {
+        is_under(left, wanted, seen)
+          == (trucks.has(wanted) and @is_riding_for(seen, wanted) and not _rest.has(seen))
+      }
+    }
+
     if parcel.tip is not none { continue }
     destination = parcel.destination(@corrections) else continue
     if trucks.has(destination) { left.get_or_insert(destination, []).push(tray) }
@@ -665,6 +758,7 @@ fn Sorter.lend_chute(edit self) -> Loan? {
   }
 
   claim @only_lent_since(old self, result)
+  claim if result is some(loan) { not @is_rushed((old @chutes)[loan.chute].destination) }
   claim if result is some(loan) {
     (old @chutes)[loan.chute].destination != loan.destination
       and @is_awaited(loan.destination, @chutes[loan.chute].plan.position)
@@ -678,6 +772,7 @@ fn Sorter.lend_chute(edit self) -> Loan? {
 
 // Finds the parcels that are waiting for a cage, for each destination.
 fn Sorter.waiting(self) -> Demands {
+  claim every destination: Destination { result.has(destination) or not @has_waiting(destination) }
   claim every destination, demand in result {
     every position in 0..@track.tray_count {
       if (@manual.plan.position - position).floor_mod(@track.tray_count) <= demand.reach {
@@ -731,6 +826,8 @@ fn Sorter.cages_to_change(self) -> List<Int> {
 }
 
 fn Sorter.ready_trucks(self) -> List<Int> {
+  claim every truck: Int { result.has(truck) == @is_ready(truck) }
+
   if @dock.manifests.is_empty() { return [] }
   loading = Set.of(@chutes.filter_map(chute => chute.cage?.truck))
   @dock.manifests.keys().filter(truck => not loading.has(truck))
@@ -883,12 +980,17 @@ export fn Sorter.close_cage(edit self, chute: Int) -> Contents fails Refusal {
       and @chutes[chute].cage is none
   }
 
+  // **Trucks.** The list is counted for one truck at most.
+  claim if succeeds {
+    (old @chutes)[chute].cage is some(cage) and @has_gathered(old self, cage)
+  }
+
   claim @only_changed_chute(old self, chute)
 
   if not 0 <= chute < @chutes.size { fail :no_such_chute }
-  taken_by = @chutes[chute].cage?.truck
+  truck = @chutes[chute].cage?.truck
   contents = @chutes[chute].close_cage()
-  @dock.gather(contents, taken_by)
+  @dock.gather(contents, taken_by: truck)
   contents
 }
 
@@ -910,18 +1012,51 @@ export fn Sorter.book_truck(
   moves: Int,
   rush_length: Int,
 ) fails Refusal {
+  claim succeeds
+    == (moves >= 1
+      and rush_length >= 0
+      and not old @dock.manifests.has(truck)
+      and every other, booking in old @dock.bookings {
+        other == destination or booking.truck != truck
+      })
+
+  claim if succeeds {
+    @dock.bookings.get(destination) is some(booking)
+      and booking.truck == truck
+      and booking.cut_off == @dock.now + moves
+      and booking.rush_length == rush_length
+      and booking.cages == (old self).gathered(destination)
+  }
+
+  claim @only_changed_booking(old self, destination)
+
   @dock.book(truck, destination, moves, rush_length)
 }
 
 // Forgets a destination's booking, and the cages that were gathered for it. Returns whether there
 // was one. A truck that's past its cut-off has none.
 export fn Sorter.cancel_booking(edit self, destination: Destination) -> Bool {
+  claim result == (old @dock.bookings).has(destination) and not @dock.bookings.has(destination)
+  claim @only_changed_booking(old self, destination)
+
   @dock.end_booking(destination) is not none
 }
 
 // Returns a truck's manifest, and frees its number. It's refused until the cut-off has come and
 // every cage that the truck took is closed, but then needn't wait for a movement.
 export fn Sorter.collect_manifest(edit self, truck: Int) -> Manifest fails Refusal {
+  // **Trucks.** A manifest is given just when its truck is ready, and is then gone.
+  claim succeeds == (old self).is_ready(truck)
+  claim if succeeds {
+    result == (old @dock.manifests).get(truck)
+      and result.truck == truck
+      and not @dock.manifests.has(truck)
+  }
+
+  claim every other: Int {
+    other == truck or @dock.manifests.get(other) == (old @dock.manifests).get(other)
+  }
+
   if @chutes.any(chute => chute.cage?.truck == truck) { fail :truck_not_ready }
   @dock.collect(truck)
 }

@@ -24,6 +24,8 @@ pub data ClosedCage { cage: Int, entries: Int }
 // What a truck carries. Its cages are in the order in which they were closed, and none is empty.
 pub data Manifest { truck: Int, destination: Destination, cages: List<ClosedCage> }
 
+pub type MovesLeft = Int where it >= 1
+
 pub data Booking {
   truck: Int,
 
@@ -47,6 +49,65 @@ pub type Dock {
   booked_for: Map<Int, Destination> = Map(),
   timetable: SortedMap<(i128, Destination), ()> = SortedMap(),
 }
+  claim @manifests.is_valid() and @timetable.is_valid()
+
+  // No cut-off is missed, and no two trucks have the same number.
+  claim every destination, booking in @bookings {
+    booking.cut_off > @now
+      and @timetable.has((booking.cut_off, destination))
+      and @booked_for.get(booking.truck) == destination
+      and not @manifests.has(booking.truck)
+  }
+
+  claim every truck, destination in @booked_for { @bookings.get(destination)?.truck == truck }
+  claim every entry in @timetable.entries() { @bookings.get(entry.key.1)?.cut_off == entry.key.0 }
+  claim every entry in @manifests.entries() { entry.value.truck == entry.key }
+
+// The truck whose cut-off comes with the next movement, if the destination has one.
+pub spec fn Dock.truck_due(self, destination: Destination?) -> Int? {
+  booking = try @bookings.get(try destination)
+  if booking.cut_off == @now + 1 { booking.truck } else { none }
+}
+
+// A movement has been counted. Each booking that was due has become a manifest, with the cages that
+// it had gathered, and nothing else has changed.
+pub spec fn Dock.has_moved_on_from(self, before: Dock) -> Bool {
+  @now == before.now + 1
+    and (every destination: Destination {
+      if before.truck_due(destination) is some(truck) {
+        not @bookings.has(destination)
+          and not before.manifests.has(truck)
+          and @manifests.get(truck)
+            == Manifest { truck, destination, cages: before.bookings[destination].cages }
+      } else {
+        @bookings.get(destination) == before.bookings.get(destination)
+      }
+    })
+    and every truck: Int {
+      @manifests.get(truck) == before.manifests.get(truck)
+        or @manifests.get(truck) is some(manifest)
+          and before.truck_due(manifest.destination) == truck
+    }
+}
+
+// This is a step in the proof of `advance`. The bookings of just these destinations have ended, and
+// each has become a manifest with the cages that it had gathered. The earlier manifests are as they
+// were.
+spec fn Dock.has_cut_off(self, before: Dock, trucks: Map<Destination, Int>) -> Bool {
+  (every destination: Destination {
+    @bookings.get(destination)
+      == if trucks.has(destination) { none } else { before.bookings.get(destination) }
+  })
+    and (every destination, truck in trucks {
+      before.bookings.get(destination) is some(booking)
+        and before.truck_due(destination) == truck
+        and @manifests.get(truck) == Manifest { truck, destination, cages: booking.cages }
+    })
+    and every truck: Int {
+      @manifests.get(truck) == before.manifests.get(truck)
+        or @manifests.get(truck) is some(manifest) and trucks.get(manifest.destination) == truck
+    }
+}
 
 pub fn Dock.new() -> Dock { Dock {} }
 
@@ -65,6 +126,12 @@ pub fn Dock.book(edit self, truck: Int, destination: Destination, moves: Int, ru
 
 // Removes a destination's booking and returns it, if it has one.
 pub fn Dock.end_booking(edit self, destination: Destination) -> Booking? {
+  claim result == (old @bookings).get(destination)
+  claim @now == old @now and identical(@manifests, old @manifests)
+  claim every other: Destination {
+    @bookings.get(other) == if other == destination { none } else { (old @bookings).get(other) }
+  }
+
   booking = try @bookings.swap_remove(destination)
   @booked_for.swap_remove(booking.truck)
   _ = @timetable.remove((booking.cut_off, destination))
@@ -73,8 +140,15 @@ pub fn Dock.end_booking(edit self, destination: Destination) -> Booking? {
 
 // Counts a movement, and ends the bookings whose cut-offs it brings. Returns their trucks.
 pub fn Dock.advance(edit self) -> Map<Destination, Int> {
+  claim @has_moved_on_from(old self)
+  claim every destination: Destination {
+    result.get(destination) == (old self).truck_due(destination)
+  }
+
   var trucks = Map<Destination, Int>()
   while @timetable.first()?.key is some((cut_off, destination)) and cut_off == @now + 1 {
+    invariant @now == old @now and @has_cut_off(old self, trucks)
+
     booking = @end_booking(destination) else panic("the timetable only has bookings")
     Booking { truck, cages, .. } = take booking
     _ = @manifests.put(truck, Manifest { truck, destination, cages })
@@ -86,7 +160,7 @@ pub fn Dock.advance(edit self) -> Map<Destination, Int> {
 }
 
 // Returns the movements that are left until a destination's cut-off, if its rush has begun.
-pub fn Dock.rush(self, destination: Destination) -> Int? {
+pub fn Dock.rush(self, destination: Destination) -> MovesLeft? {
   booking = try @bookings.get(destination)
   moves_left = booking.cut_off - @now
   if moves_left <= booking.rush_length { Int(moves_left) } else { none }
@@ -105,5 +179,6 @@ pub fn Dock.gather(edit self, contents: Contents, taken_by: Int?) {
 }
 
 pub fn Dock.collect(edit self, truck: Int) -> Manifest fails Refusal {
-  @manifests.remove(truck) else fail :no_manifest
+  if not @manifests.has(truck) { fail :no_manifest }
+  @manifests.remove(truck) else panic("the manifest is there")
 }

@@ -2,7 +2,7 @@
 // parcel is still tipped only into a cage for its own destination.
 
 import ./chute { Chute }
-import ./dock { Dock }
+import ./dock { Dock, MovesLeft }
 import ./parcel { Destination }
 import ./refusal { Refusal }
 import ./track { Track }
@@ -55,6 +55,7 @@ pub fn LendingPlan.choose(
   }
 
   claim if result is some(loan) { is_allowed(loan, chutes, waiting, track, lap_end) }
+  claim if result is some(loan) { not serves_rush(chutes[loan.chute], waiting, dock) }
 
   shortfalls = @shortfalls(chutes, waiting)
   var greatest: i128 = 0
@@ -68,6 +69,7 @@ pub fn LendingPlan.choose(
   var offers = List<Offer>()
   for number, chute in chutes {
     invariant every offer in offers { is_sound(offer, chutes, shortfalls, track, lap_end) }
+    invariant every offer in offers { not serves_rush(chutes[offer.chute], waiting, dock) }
 
     if not chute.can_be_lent() { continue }
     cost = @cost(chute, shortfalls)
@@ -95,6 +97,7 @@ pub fn LendingPlan.choose(
   var best: (i128, Loan)? = none
   for destination, shortfall in shortfalls {
     invariant if best is some((_, loan)) { is_allowed(loan, chutes, waiting, track, lap_end) }
+    invariant if best is some((_, loan)) { not serves_rush(chutes[loan.chute], waiting, dock) }
 
     if shortfall < cheapest.cost.parcels { continue }
 
@@ -172,10 +175,10 @@ type Shortlist {
   // the chutes.
   offers: List<Offer>,
 }
+  claim every offer in @offers { @nearest_first.has(offer) }
 
 fn Shortlist.new(take nearest_first: List<Offer>) -> Shortlist {
   claim result.nearest_first == old nearest_first
-  claim every offer in result.offers { result.nearest_first.has(offer) }
 
   var offers = List<Offer>()
   for offer in nearest_first {

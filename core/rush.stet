@@ -2,12 +2,14 @@
 
 part of lending
 
+pub type Distance = Int where it >= 0
+
 // A parcel that's waiting for a cage.
 pub data Rider {
   destination: Destination,
 
   // How far before the manual chute the next movement will bring it.
-  ahead: Int,
+  ahead: Distance,
   is_last_lap: Bool,
 }
 
@@ -17,7 +19,7 @@ fn serves_rush(chute: Chute, waiting: Demands, dock: Dock) -> Bool {
 
 // A rushed destination's turn. The fields are compared in order, and the least turn is the first.
 type Turn {
-  moves_left: Int,
+  moves_left: MovesLeft,
 
   // This is its shortfall, negated.
   spare_room: i128,
@@ -37,11 +39,25 @@ fn LendingPlan.rushed_loan(
   held_back: Set<Destination>,
   any_cage: Shortlist,
   unused_cage: Shortlist,
-  lap: Int,
+  lap: Distance,
   find_riders: pure fn() -> List<Rider>,
 ) -> Loan? {
+  proved require every destination, shortfall in shortfalls {
+    shortfall <= 0 or waiting.has(destination)
+  }
+
+  claim if result is some(loan) {
+    is_on_offer(loan, waiting, dock, held_back, any_cage, unused_cage)
+  }
+
   var best: (Turn, Loan)? = none, pressed = Map<Destination, Turn>()
   for destination, shortfall in shortfalls {
+    invariant if best is some((_, loan)) {
+      is_on_offer(loan, waiting, dock, held_back, any_cage, unused_cage)
+    }
+
+    invariant every _, turn in pressed { is_rushed_turn(turn, waiting, dock, held_back) }
+
     if shortfall <= 0 { continue }
     moves_left = dock.rush(destination) else continue
     if best is some((first, _)) and first.moves_left < moves_left { continue }
@@ -67,16 +83,60 @@ fn LendingPlan.rushed_loan(
   (try best).1
 }
 
+// The loan is for a rushed destination, and is one of the offers within its reach. If the
+// destination is held back, it's of an unused cage.
+spec fn is_on_offer(
+  loan: Loan,
+  waiting: Demands,
+  dock: Dock,
+  held_back: Set<Destination>,
+  any_cage: Shortlist,
+  unused_cage: Shortlist,
+) -> Bool {
+  demand = waiting.get(loan.destination) else return false
+  dock.rush(loan.destination) is not none
+    and (unused_cage.offers_chute(loan.chute, demand.reach)
+      or (any_cage.offers_chute(loan.chute, demand.reach) and not held_back.has(loan.destination)))
+}
+
+spec fn Shortlist.offers_chute(self, chute: Int, reach: Int) -> Bool {
+  any offer in @nearest_first { offer.chute == chute and offer.distance <= reach }
+}
+
+spec fn is_rushed_turn(
+  turn: Turn,
+  waiting: Demands,
+  dock: Dock,
+  held_back: Set<Destination>,
+) -> Bool {
+  dock.rush(turn.destination) is not none
+    and waiting.get(turn.destination)?.reach == turn.reach
+    and not (turn.may_seal and held_back.has(turn.destination))
+}
+
 // The same for turns with less than a lap left, where it matters where each parcel is.
 fn pressed_loan(
   turns: Map<Destination, Turn>,
   any_cage: Shortlist,
   unused_cage: Shortlist,
-  lap: Int,
+  lap: Distance,
   riders: [Rider],
 ) -> Loan? {
+  claim if result is some(loan) {
+    any _, turn in turns {
+      turn.destination == loan.destination
+        and (if turn.may_seal { any_cage } else { unused_cage }).offers_chute(
+          loan.chute, turn.reach,
+        )
+    }
+  }
+
   var first: Turn? = none
   for rider in riders {
+    invariant if first is some(chosen) {
+      any _, turn in turns { turn == chosen }
+    }
+
     turn = turns.get(rider.destination) else continue
     if first is some(earlier) and earlier <= turn { continue }
     shortlist = if turn.may_seal { any_cage } else { unused_cage }
@@ -102,8 +162,8 @@ fn pressed_loan(
 type Stretch { near: Int, far: Int }
 
 // Returns where the parcel can get to in that many movements, on this lap and on the next.
-fn Rider.stretches(self, moves: Int, lap: Int) -> [Stretch; 2] {
-  near = @ahead + 1 - moves
+fn Rider.stretches(self, moves: MovesLeft, lap: Distance) -> [Stretch; 2] {
+  near = @ahead - (moves - 1)
   next_lap_moves = if @is_last_lap { 0 } else { max(-near, 0) }
   [Stretch { near, far: @ahead }, Stretch { near: lap - next_lap_moves, far: lap - 1 }]
 }
@@ -116,6 +176,8 @@ fn Shortlist.has_any_on(self, stretch: Stretch) -> Bool {
 // Returns the cheapest offer within reach that's on any of the stretches. It looks at each offer
 // once, however much they overlap.
 fn Shortlist.cheapest_on(self, take stretches: List<Stretch>, reach: Int) -> Offer? {
+  claim if result is some(offer) { @nearest_first.has(offer) and offer.distance <= reach }
+
   stretches.sort_by_int(stretch => stretch.near)
   var cheapest: Offer? = none, at = 0
   for offer in @nearest_first {
