@@ -66,8 +66,8 @@ data World {
   closed: List<Bin> = [],
 }
 
-fn random_world(edit rng: random.Rng) -> World {
-  tray_count = 1 + rng.below(9)
+fn random_world(edit rng: random.Rng, most_trays: Int = 9) -> World {
+  tray_count = 1 + rng.below(most_trays)
   max_laps = 1 + rng.below(3)
   var chutes = List<ChutePlan>()
   for _ in 0..rng.below(6) {
@@ -559,3 +559,23 @@ fn run_shifts(seed: u32, has_trucks: Bool) {
 test "the sorter agrees with a model of the hub" (seed: u32) { run_shifts(seed, has_trucks: false) }
 
 test "it agrees when trucks come and go" (seed: u32) { run_shifts(seed, has_trucks: true) }
+
+// Rushed destinations seldom compete on those shifts, so these start with a crowd of them.
+test "it agrees when every destination is rushed at once" (seed: u32) {
+  var rng = random.new(seed)
+  for _ in 0..12 {
+    var world = random_world(edit rng, most_trays: 20)
+    for chute in 0..world.bins.size { world.change_cage(chute, new_id: chute) }
+    for round in 0..4 {
+      for _ in 0..3 * world.belt.size { world.tray_event(edit rng) }
+      soonest = 1 + rng.below(world.belt.size + 3)
+      for destination in 0..destination_count {
+        number = round * destination_count + destination
+        moves_left = soonest + rng.below(3)
+        world.book(Truck { number, destination, moves_left, rush_length: moves_left })
+      }
+
+      for _ in 0..5 { world.move() }
+    }
+  }
+}

@@ -1,6 +1,6 @@
 // How chutes are lent as a cut-off nears.
 
-import ./hub { Hub, truck_hub }
+import ./hub { Hub, into, truck_hub }
 
 // Returns a hub after move 10. Each of its two cages has one parcel, and D is waiting for 7.
 fn with_part_filled_cages() -> Hub {
@@ -70,8 +70,9 @@ test "the nearest cut-off borrows first, and keeps the chute while it has a parc
 test "with equal cut-offs, the greatest shortfall borrows first, and then the lowest number" {
   var hub = Hub(truck_hub([7, 7, 7]))
   for tray, destination in [8, 9, 9, 7] { hub.put(tray, "P{tray}", destination) }
+  for_move = each(10, 20)
   for destination in 7..=9 {
-    hub.book(destination, destination, for_move: 20, rush_length: 20)
+    hub.book(destination, destination, for_move, rush_length: 20)
   }
 
   expect hub.run_to(3) == ["1: chute 0 lent to 9", "2: chute 1 lent to 7", "3: chute 2 lent to 8"]
@@ -121,4 +122,21 @@ test "the longest booking may be rushed all the way" {
   var hub = with_part_filled_cages()
   hub.sorter.book_truck(60, 7, Int.max_value(), Int.max_value())
   expect hub.run_to(11) == ["11: chute 0 lent to 7"]
+}
+
+test "a parcel that has to ride on to manual handling gets no chute in a rush, and is left behind" {
+  var settings = truck_hub([2, 4])
+  settings.chutes[0].reserved_for = 1
+  var hub = Hub(settings)
+  hub.put(0, "A", 1)
+  expect hub.run(2) == [into(0, 0)]
+  hub.put(5, "B", 2)
+  expect hub.run_to(29) == ["3: chute 1 lent to 2", "9: tray 5 into chute 1"]
+
+  // A's tip fails after its last lap. It would be at chute 1 by the cut-off, and C wouldn't.
+  hub.sorter.tip_failed(0)
+  _ = hub.sorter.correct_address("A", 7)
+  hub.put(3, "C", 7)
+  hub.book(50, 7, for_move: 34, rush_length: 5)
+  expect hub.run_to(34) == ["34: truck 50 to 7 takes [], leaves [0, 3]"]
 }
