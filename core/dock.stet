@@ -149,8 +149,8 @@ pub fn Dock.advance(edit self) -> Map<Destination, Int> {
   while @timetable.first()?.key is some((cut_off, destination)) and cut_off == @now + 1 {
     invariant @now == old @now and @has_cut_off(old self, trucks)
 
-    booking = @end_booking(destination) else panic("the timetable only has bookings")
-    Booking { truck, cages, .. } = take booking
+    Booking { truck, cages, .. } = copy @bookings[destination]
+    _ = @end_booking(destination)
     _ = @manifests.put(truck, Manifest { truck, destination, cages })
     trucks[destination] = truck
   }
@@ -168,6 +168,9 @@ pub fn Dock.rush(self, destination: Destination) -> MovesLeft? {
 
 // Gives a closed cage to the truck that took it, or else to the one that's booked for it, if any.
 pub fn Dock.gather(edit self, contents: Contents, taken_by: Int?) {
+  // This rules out the panic below.
+  proved require if taken_by is some(truck) { @manifests.has(truck) }
+
   if contents.parcels.is_empty() { return }
   closed = ClosedCage { cage: contents.cage, entries: contents.parcels.size }
   if taken_by is some(truck) {
@@ -179,6 +182,7 @@ pub fn Dock.gather(edit self, contents: Contents, taken_by: Int?) {
 }
 
 pub fn Dock.collect(edit self, truck: Int) -> Manifest fails Refusal {
-  if not @manifests.has(truck) { fail :no_manifest }
-  @manifests.remove(truck) else panic("the manifest is there")
+  manifest = @manifests.get(truck) else fail :no_manifest
+  _ = @manifests.remove(truck)
+  manifest
 }
