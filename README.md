@@ -1,7 +1,7 @@
 # Parcel Loop Sorter
 A library for the C control program of a tilt-tray sorter. The program reports what its sensors see.
 The library says which tray to tip where, which parcels go around again and when a chute should change
-destination, and it issues a contents list for every closed cage.
+destination. It issues a contents list for every closed cage, and a manifest for every truck.
 
 ## Build it and run the demo
 ```sh
@@ -11,12 +11,12 @@ out/demo
 ```
 [hosts/c/demo.c](hosts/c/demo.c) is a small control program to start from, and
 [this](hosts/c/demo.expected) is what it prints. out/sorter.h describes every call and setting.
-`test/hosts.sh` checks the demo, and runs a simulated eight-hour shift from C.
+`test/hosts.sh` checks the demo, and runs a simulated eight-hour shift from C, with and without trucks.
 
 ## Calling it
 Positions are counted in trays, downstream from a point that you choose, the *origin*. Trays are
-numbered from 0 in the order in which they pass it. Destinations and cages have numbers of your own,
-and a barcode is any bytes. Each name below begins with `sorter_Sorter_`.
+numbered from 0 in the order in which they pass it. Destinations, cages and trucks have numbers of your
+own, and a barcode is any bytes. Each name below begins with `sorter_Sorter_`.
 
 | When | Call |
 |-|-|
@@ -31,6 +31,8 @@ and a barcode is any bytes. Each name below begins with `sorter_Sorter_`.
 | A cage is full early, or is wanted | `seal_cage` |
 | A cage is changed | `close_cage`, which returns its list, and then `open_cage` |
 | The staff deal with parcels in manual handling | `clear_manual` |
+| A truck's departure is planned or changed | `book_truck`, or `cancel_booking` |
+| A truck is ready | `collect_manifest` |
 
 - **Answer every tip,** with `confirm_drop`, `tip_failed` or `parcel_lost`. Until then the parcel holds
   a place at its exit, its tray can't be loaded, and the cage can't be closed. Keep a cage in place until
@@ -40,12 +42,16 @@ and a barcode is any bytes. Each name below begins with `sorter_Sorter_`.
   Their other orders still stand. A movement that's reported twice is refused too, so ignore that one.
 - **A refused call** returns the reason, which `sorter_describe` puts into words.
 - **Free each result that holds a list** with its `sorter_drop_…` function. That goes for the sorter too.
-  Corrections take up memory until they're forgotten.
+  Corrections take up memory until they're forgotten, and manifests until they're collected.
 - **Use a sorter from one thread at a time.** Running out of memory aborts the process, and so does a
   value that its C type doesn't define, such as an unknown `kind` in an exit.
 
 A movement takes about 20 microseconds with 800 trays and 120 chutes, and about 120 with 10,000 trays
 and 1,500 chutes. With every tray full and bound for a different destination, it's about 50 and 700.
+A truck for each of a few hundred destinations adds little to that. A movement takes up to about twice as
+long if it has a cut-off, if a rushed destination with less than a lap left could take a chute, or if
+thousands of waiting destinations are booked. If every tray is for a different destination with less than
+a lap left, it's three or four times as long.
 
 ## How chutes are lent
 A chute is either reserved for one destination or lent. With each movement, the destination that's
@@ -63,6 +69,36 @@ changed first, and only if the borrower's need is greater by `busy_threshold` pa
   **The time that a cage change takes is ignored,** so the parcel may still pass the chute before its new
   cage is there.
 
+## Trucks
+`book_truck` takes your number for the truck, its destination, the movements until its cut-off (1 or more)
+and a rush length in movements (0 or more). A number is refused while it's booked for another destination,
+or is past its cut-off with its manifest uncollected. Booking a destination again replaces its booking, and
+keeps the cages gathered so far. `cancel_booking` forgets them.
+
+**A stopped loop delays cut-offs.** They're counted in accepted movements, and the library has no clock. To
+keep a departure's time after a stop, book the truck again with fewer movements.
+
+- **The cut-off** comes after its movement's tips and before its loan, and ends the booking. The truck takes
+  and seals each cage for its destination that has a parcel in it or falling toward it, unless an earlier
+  truck took it. That holds back no loan. `cut_offs` in the orders gives those chutes, and the trays of the
+  parcels that are left behind, which are sorted as usual.
+- **The manifest** has the cages that the truck took, and those that no cut-off took and that were closed
+  while it was booked for their destination. It gives each one's number and count of entries, in order of
+  closing, and leaves out empty ones. So book the next truck at each cut-off, or a cage that's closed in
+  between is on no manifest.
+- **A truck is ready** once its cut-off has come and the cages that it took are closed. `collect_manifest`
+  then works at once, even with the loop stopped, and frees the number. Until it's called, the truck is in
+  every movement's `ready_trucks`.
+- **A destination is rushed** while it has waiting parcels, and at most its rush length is left until its
+  cut-off. Its chutes are then lent to nobody. If it's short of room, it gets a turn at borrowing before the
+  others: nearest cut-off first, then greatest shortfall, then lowest number. It takes the cheapest chute
+  that it may have, whatever that costs. Beside the limits above, one waiting parcel has to both be able to
+  reach the chute and next arrive there by the cut-off, and a cage is sealed only while more than
+  `cage_change_moves` are left. If no such turn makes a loan, every destination gets its usual one.
+
+On the shift in hosts/c/shift_test.c, 1.7% of the parcels that are loaded one to three laps before a cut-off
+miss it. With a rush of three laps, 0.8% do.
+
 ## Misplaced parcels
 An entry on a cage's list is marked as misplaced if the parcel isn't known to be for that cage when its drop
 is confirmed. When a correction names a cage, every entry for that barcode in it is marked too, and stays
@@ -76,7 +112,7 @@ barcode isn't kept,** so it's on no list, and a correction to it names no cage.
 
 ## What's proved
 These hold for any settings and any sequence of calls. The claims are in sorter.stet, and the terms that
-they use are in rules.stet.
+they use are in rules.stet and core/dock.stet.
 - **Destinations.** A parcel keeps the first barcode that was read on its tray, and the last destination
   that was read with that barcode. A correction outranks the label until it's forgotten. Once another
   barcode is read on the tray, the parcel has no destination, and keeps that barcode as its second. A
@@ -101,9 +137,19 @@ they use are in rules.stet.
   it has had one. It keeps that destination once a parcel is in it or falling toward it. No two cages have
   the same number at once.
 - **Loans.** A chute changes destination just when the `loan` in the orders says so. Its cage then changes
-  with it if that's unused, and is otherwise sealed. Only a loan or `seal_cage` seals a cage. A reserved
-  chute is never lent, and a loan is always to another destination, with a waiting parcel that can still
-  reach the chute. At most one cage that a destination's loans have sealed is under the chutes at a time.
+  with it if that's unused, and is otherwise sealed. Only a loan, a cut-off or `seal_cage` seals a cage.
+  A reserved chute is never lent, and nor is one that serves a rushed destination. A loan is always to
+  another destination, with a waiting parcel that can still reach the chute. At most one cage that a
+  destination's loans have sealed is under the chutes at a time.
+- **Cut-offs.** A booking ends in a cut-off after just the movements that were booked, unless it's replaced
+  or canceled. The truck takes and seals the cages that Trucks describes, and no others. No tip is ordered
+  into one of those afterward, and no other truck takes it. `cut_offs` has every cut-off and no other, each
+  with the right chutes and trays.
+- **Manifests.** Closing a cage that isn't empty adds its number and count of entries to one truck at most:
+  the one that took it, or else the one that's booked for its destination. Booking again hands those on to
+  the new truck. Nothing else adds a cage, and only canceling a booking forgets one. A manifest is given just
+  when its truck is ready, with all that was added in that order, and is then gone. `ready_trucks` names the
+  trucks that are ready, and no others.
 - **Advice.** `another_lap` has the right tray and reason. `unanswered` and `cages_to_change` name all the
   trays or chutes that they should, and no others. A correction names just the cages for which it's too
   late, of those that are still under their chutes. It finds a tray or an entry by either barcode.
@@ -125,8 +171,10 @@ too wide to fill in practice.
 - That a chute is lent at all, and which one, when and to whom. The proofs would hold if none ever were.
   So it's only tested that a destination can borrow again once its sealed cage is closed, and that the
   next one gets a turn.
+- The rushed turns: their order, that they ignore cost, and their two limits on time.
+- That a cut-off's seal holds back no loan.
 - Which reason a refusal gives.
-- The order of the lists in the advice, and that they name nothing twice.
+- The order of the lists in the advice, the cut-offs and `ready_trucks`, and that they name nothing twice.
 - The C interface and the C programs. The proofs are about the Stet source, and hold while the caller
   follows the rules at the top of sorter.h.
 
