@@ -161,6 +161,9 @@ proved,** and a note above them says so. Stet puts every claim of that form unde
 its verdict. `stet prove --list-claims` prints the verdicts, and `test/header.sh` checks that nothing else
 is listed there, and that a call which breaks such a claim is rejected.
 
+The header also says that the proofs are only for the types and functions that this module uses. That leaves
+out nothing that C can do, since no call takes a type or a function of the caller's.
+
 ## What's checked at run time
 No sum can overflow, apart from the 64-bit counts and lending's 128-bit totals. Those are checked, and are
 too wide to fill in practice.
