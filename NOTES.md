@@ -1,7 +1,13 @@
 # Notes
 
 ## Open questions about the spec
-None.
+"Take back a seal" speaks only of seals by the staff, but cut-offs and loans seal cages too. Unsealing
+those would break rules that it doesn't name, so **`unseal_cage` is refused for both.** Is that wanted?
+- **A cage that a truck took** would get tips after the cut-off, against rule 11.
+- **A cage that a loan sealed** is for the chute's old destination. The chute would go back to that one
+  with no loan in the orders, against rule 8, while the borrower still counted it as room. If it were then
+  lent on, the borrower could seal a second cage with its first still there, against rule 9. To allow
+  this, the orders would need a way to call a loan off.
 
 ## Rules that must always hold
 1. A parcel is tipped only into an open cage for its current destination, or into manual handling.
@@ -22,6 +28,8 @@ None.
 12. A manifest is given once, only when all its cages are closed, and agrees with their lists. No closed
     cage's list counts on two manifests.
 13. A chute is never lent away from a rushed destination.
+14. Unsealing changes no cage's number, destination or list, and nothing at any other chute.
+15. Sealing a cage that wasn't sealed, and unsealing it straight away, leaves everything as it was.
 
 ## Other rules
 - A parcel is tipped into the first cage that it reaches that may take it. Of chutes that share a
@@ -57,7 +65,9 @@ None.
   numbers, with manual handling last.
 - A destination's shortfall counts all its waiting parcels, even those that can't reach the chute.
 - At most one chute changes destination with each movement. One whose cage is missing, full or sealed
-  isn't lent until it has a new cage.
+  isn't lent until it has a cage with room, whether that's new or unsealed.
+- A cage that a truck took or a loan sealed stays sealed until it's closed, even if it was also sealed by
+  hand, or is empty because its tips failed. If it's both, unsealing is refused for the truck.
 - A chute that has had no room for more than `cage_change_moves` stops counting as room for its
   destination, which may then borrow another. Rule 9 still applies.
 - A chute would be missed by the parcels that it would leave without room, and by its tips since it was
