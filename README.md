@@ -29,6 +29,7 @@ own, and a barcode is any bytes. Each name below begins with `sorter_Sorter_`.
 | A tray didn't tip | `tip_failed` |
 | A parcel has gone, with no drop into a cage or manual handling | `parcel_lost` |
 | A cage is full early, or is wanted | `seal_cage` |
+| A cage was sealed by mistake, or only for a while | `unseal_cage` |
 | A cage is changed | `close_cage`, which returns its list, and then `open_cage` |
 | The staff deal with parcels in manual handling | `clear_manual` |
 | A truck's departure is planned or changed | `book_truck`, or `cancel_booking` |

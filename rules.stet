@@ -363,10 +363,13 @@ spec fn keeps_cage(before: Chute, after: Chute) -> Bool {
   was = before.cage else return true
   cage = after.cage else return false
   cage.id == was.id
-    and (cage.is_sealed or not was.is_sealed)
     and (cage.truck == was.truck or was.truck is none)
     and (cage.destination == was.destination
       or was.parcels.size + before.falling + after.falling == 0)
+}
+
+spec fn keeps_seal(before: Chute, after: Chute) -> Bool {
+  before.cage?.is_sealed != true or after.cage?.is_sealed == true
 }
 
 // Each tray that one of the first few chutes could take has been tipped there, or at a lower one.

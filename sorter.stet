@@ -50,7 +50,7 @@ pub data Orders {
   loan: Loan?,
 
   // The chutes whose cages are full or sealed, with nothing falling. Each is repeated until its
-  // cage is closed.
+  // cage is closed, or is unsealed and has room.
   cages_to_change: List<Int>,
 
   // The trucks whose cut-offs have come, lowest destination first. They came after this movement's
@@ -182,10 +182,15 @@ pub type Sorter {
     identical(@corrections, old @corrections)
   }
 
-  // **Right cage.** Until it's closed, a cage stays the same cage, and stays sealed once it is. It
-  // keeps its destination once a parcel is in it or falling toward it, and any truck that took it.
+  // **Right cage.** Until it's closed, a cage stays the same cage. It keeps its destination once a
+  // parcel is in it or falling toward it, and any truck that took it.
   claim every pub method except [close_cage] {
     every number, chute in @chutes { keeps_cage((old @chutes)[number], chute) }
+  }
+
+  // **Seals.** A cage stays sealed until it's closed or unsealed.
+  claim every pub method except [close_cage, unseal_cage] {
+    every number, chute in @chutes { keeps_seal((old @chutes)[number], chute) }
   }
 
   // **Signs.** Only a movement, whose orders say so, changes a chute's destination.
@@ -193,8 +198,8 @@ pub type Sorter {
     every number, chute in @chutes { chute.destination == (old @chutes)[number].destination }
   }
 
-  // **Signs.** No other call puts a cage under a chute, seals one or changes its destination.
-  claim every pub method except [advance, open_cage, seal_cage, close_cage] {
+  // **Signs.** No other call puts a cage under a chute, or changes one's seal or destination.
+  claim every pub method except [advance, open_cage, seal_cage, unseal_cage, close_cage] {
     every number, chute in @chutes {
       chute.cage?.destination == (old @chutes)[number].cage?.destination
         and chute.cage?.is_sealed == (old @chutes)[number].cage?.is_sealed
@@ -752,6 +757,7 @@ fn Sorter.lend_chute(edit self) -> Loan? {
   claim identical(self, Sorter { ..old self, chutes: @chutes }) and @chutes.size == old @chutes.size
   claim every number, chute in @chutes {
     keeps_cage((old @chutes)[number], chute)
+      and keeps_seal((old @chutes)[number], chute)
       and chute.plan == (old @chutes)[number].plan
       and chute.falling == (old @chutes)[number].falling
       and @listed(number) == (old self).listed(number)
@@ -964,6 +970,29 @@ export fn Sorter.seal_cage(edit self, chute: Int) fails Refusal {
 
   if not 0 <= chute < @chutes.size { fail :no_such_chute }
   @chutes[chute].seal_cage()
+}
+
+// Takes back `seal_cage`, however often that was called, so that the cage gets tips again while it
+// has room. It does nothing to a cage that isn't sealed. It's refused for one that a truck has
+// taken or a loan has sealed, which has to be closed.
+export fn Sorter.unseal_cage(edit self, chute: Int) fails Refusal {
+  claim succeeds
+    == ((old @chutes).get(chute) is some(was)
+      and was.cage is some(cage)
+      and cage.truck is none
+      and sealed_for(was) is none)
+
+  // **Seals.** The seal is gone, and nothing else has changed, at this chute or anywhere.
+  claim if succeeds {
+    (old @chutes)[chute].cage is some(was)
+      and @chutes[chute] == Chute { ..(old @chutes)[chute], cage: Cage { ..was, is_sealed: false } }
+  }
+
+  claim @only_changed_chute(old self, chute)
+  claim identical(self, Sorter { ..old self, chutes: @chutes })
+
+  if not 0 <= chute < @chutes.size { fail :no_such_chute }
+  @chutes[chute].unseal_cage()
 }
 
 // Reports that a chute's cage is being taken away, and returns its contents list. It's refused

@@ -169,6 +169,16 @@ pub fn Chute.seal_cage(edit self) fails Refusal {
   cage.is_sealed = true
 }
 
+pub fn Chute.unseal_cage(edit self) fails Refusal {
+  if @cage?.truck is not none { fail :cage_taken }
+
+  // The cage is for the chute's old destination, which only another loan may bring back.
+  if @is_sealed_by_loan() { fail :chute_lent }
+
+  edit cage = @cage else fail :no_cage
+  cage.is_sealed = false
+}
+
 pub fn Chute.close_cage(edit self) -> Contents fails Refusal {
   // A parcel that's falling may yet land in this cage, and would be missing from its list.
   if @falling > 0 { fail :still_falling }

@@ -23,6 +23,8 @@ pub table Refusal  | message: Str {
   truck_cut_off    | "that truck is past its cut-off, and its manifest hasn't been collected"
   no_manifest      | "no truck with that number is past its cut-off with a manifest to collect"
   truck_not_ready  | "a cage that the truck took hasn't been closed"
+  cage_taken       | "a truck has taken the cage, so it stays sealed"
+  chute_lent       | "the chute has been lent to another destination, so its cage stays sealed"
 }
 
 Refusal is Shown {
