@@ -428,6 +428,22 @@ fn World.tray_event(edit self, edit rng: random.Rng) {
   }
 }
 
+fn World.unseal(edit self, chute: Int) {
+  edit bin = @bins[chute] else {
+    expect @sorter.unseal_cage(chute) fails :no_cage
+    return
+  }
+
+  if bin.truck is not none {
+    expect @sorter.unseal_cage(chute) fails :cage_taken
+  } else if bin.sealed_for is not none {
+    expect @sorter.unseal_cage(chute) fails :chute_lent
+  } else {
+    @sorter.unseal_cage(chute)
+    bin.is_open = true
+  }
+}
+
 fn World.cage_event(edit self, edit rng: random.Rng, time: Int) {
   if @bins.is_empty() { return }
   chute = rng.below(@bins.size)
@@ -439,6 +455,17 @@ fn World.cage_event(edit self, edit rng: random.Rng, time: Int) {
     bin.is_open = false
   } else if luck == 2 or not @has_room(:chute(chute)) {
     @change_cage(chute, time)
+  }
+}
+
+fn World.seal_event(edit self, edit rng: random.Rng) {
+  if @bins.is_empty() { return }
+  chute = rng.below(@bins.size)
+  if rng.below(3) == 0 and edit @bins[chute] is some(bin) {
+    @sorter.seal_cage(chute)
+    bin.is_open = false
+  } else {
+    @unseal(chute)
   }
 }
 
@@ -540,12 +567,13 @@ fn World.dock_event(edit self, edit rng: random.Rng) {
   }
 }
 
-fn run_shifts(seed: u32, has_trucks: Bool) {
+fn run_shifts(seed: u32, has_trucks: Bool, has_unsealing: Bool = false) {
   var rng = random.new(seed)
   for _ in 0..4 {
     var world = random_world(edit rng)
     for time in 0..600 {
       if has_trucks and rng.below(5) == 0 { world.dock_event(edit rng) }
+      if has_unsealing and rng.below(5) == 0 { world.seal_event(edit rng) }
       match rng.below(16) {
         0..=3 => world.move()
         4..=5 => world.cage_event(edit rng, time)
@@ -559,6 +587,10 @@ fn run_shifts(seed: u32, has_trucks: Bool) {
 test "the sorter agrees with a model of the hub" (seed: u32) { run_shifts(seed, has_trucks: false) }
 
 test "it agrees when trucks come and go" (seed: u32) { run_shifts(seed, has_trucks: true) }
+
+test "it agrees when cages are sealed and unsealed" (seed: u32) {
+  run_shifts(seed, has_trucks: true, has_unsealing: true)
+}
 
 // Rushed destinations seldom compete on those shifts, so these start with a crowd of them.
 test "it agrees when every destination is rushed at once" (seed: u32) {

@@ -301,6 +301,21 @@ static void move(bool is_late) {
   sorter_drop_Orders(orders);
 }
 
+// An open cage is sealed and unsealed at once, which changes nothing. Any other was sealed by a truck
+// or a loan, and stays so.
+static void try_unsealing(int number) {
+  const Chute *chute = &chutes[number];
+  OK(sorter_Sorter_seal_cage(&sorter, number));
+  sorter_NothingOrRefusal unsealed = sorter_Sorter_unseal_cage(&sorter, number);
+  if (chute->is_open) {
+    OK(unsealed);
+    return;
+  }
+
+  EXPECT(unsealed.kind == sorter_NothingOrRefusal_failed);
+  EXPECT(unsealed.failed == (chute->truck != NONE ? sorter_Refusal_cage_taken : sorter_Refusal_chute_lent));
+}
+
 static void run_one_move(void) {
   if (below(5000) == 0) {
     sorter_OrdersOrRefusal skipped = sorter_Sorter_advance(&sorter, (now + 2) % TRAYS);
@@ -318,6 +333,7 @@ static void run_one_move(void) {
     close_cage(chute);
     open_cage(chute);
   }
+  try_unsealing(now % CHUTES);
   load_and_scan();
   if (below(100) == 0) correct_an_address();
   if (below(100) == 0) correct_a_landed_parcel();
