@@ -85,6 +85,10 @@ spec fn Sorter.can_land_at(self, exit: Exit) -> Bool {
   exit is not :chute(number) or @chutes.get(number)?.cage is not none
 }
 
+pub spec fn Sorter.has_open_cage(self, chute: Int) -> Bool {
+  @chutes.get(chute)?.cage is some(cage) and not cage.is_sealed
+}
+
 // The list of the cage that's under a chute. It's empty if there is none.
 spec fn Sorter.listed(self, chute: Int) -> [Entry] {
   if @chutes.get(chute)?.cage is some(cage) { cage.parcels } else { [] }

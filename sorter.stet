@@ -976,11 +976,12 @@ export fn Sorter.seal_cage(edit self, chute: Int) fails Refusal {
 // has room. It does nothing to a cage that isn't sealed. It's refused for one that a truck has
 // taken or a loan has sealed, which has to be closed.
 export fn Sorter.unseal_cage(edit self, chute: Int) fails Refusal {
+  // Only a loan's seal leaves a cage under a chute that has another destination.
   claim succeeds
     == ((old @chutes).get(chute) is some(was)
       and was.cage is some(cage)
       and cage.truck is none
-      and sealed_for(was) is none)
+      and cage.destination == was.destination)
 
   // **Seals.** The seal is gone, and nothing else has changed, at this chute or anywhere.
   claim if succeeds {
@@ -990,6 +991,7 @@ export fn Sorter.unseal_cage(edit self, chute: Int) fails Refusal {
 
   claim @only_changed_chute(old self, chute)
   claim identical(self, Sorter { ..old self, chutes: @chutes })
+  claim if (old self).has_open_cage(chute) { succeeds and identical(self, old self) }
 
   if not 0 <= chute < @chutes.size { fail :no_such_chute }
   @chutes[chute].unseal_cage()
