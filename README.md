@@ -70,6 +70,14 @@ changed first, and only if the borrower's need is greater by `busy_threshold` pa
   **The time that a cage change takes is ignored,** so the parcel may still pass the chute before its new
   cage is there.
 
+## Taking back a seal
+`unseal_cage` undoes `seal_cage`, however often that was called, and even while parcels are falling. From
+the next movement, the cage takes parcels as far as it has room, and its chute is lent like any other. It
+leaves `cages_to_change` unless it's full. Unsealing a cage that isn't sealed changes nothing.
+
+**A seal by a cut-off or a loan can't be taken back,** even if the cage was also sealed by hand. The call is
+refused as `cage_taken` if a truck took the cage, and otherwise as `chute_lent`. Close that cage as usual.
+
 ## Trucks
 `book_truck` takes your number for the truck, its destination, the movements until its cut-off (1 or more)
 and a rush length in movements (0 or more). A number is refused while it's booked for another destination,
@@ -112,8 +120,8 @@ A correction to either barcode names the cage, whether the parcel is falling or 
 barcode isn't kept,** so it's on no list, and a correction to it names no cage.
 
 ## What's proved
-These hold for any settings and any sequence of calls. The claims are in sorter.stet, and the terms that
-they use are in rules.stet and core/dock.stet.
+These hold for any settings and any sequence of calls. The claims are in sorter.stet and proved.stet, and
+the terms that they use are in rules.stet and core/dock.stet.
 - **Destinations.** A parcel keeps the first barcode that was read on its tray, and the last destination
   that was read with that barcode. A correction outranks the label until it's forgotten. Once another
   barcode is read on the tray, the parcel has no destination, and keeps that barcode as its second. A
@@ -142,6 +150,9 @@ they use are in rules.stet and core/dock.stet.
   A reserved chute is never lent, and nor is one that serves a rushed destination. A loan is always to
   another destination, with a waiting parcel that can still reach the chute. At most one cage that a
   destination's loans have sealed is under the chutes at a time.
+- **Seals.** A cage stays sealed until it's closed or unsealed. Any cage can be unsealed, unless a truck
+  took it or a loan sealed it. That takes off its seal, if it has one, and changes nothing else. Sealing an
+  open cage and unsealing it straight away leaves everything as it was.
 - **Cut-offs.** A booking ends in a cut-off after just the movements that were booked, unless it's replaced
   or canceled. The truck takes and seals the cages that Trucks describes, and no others. No tip is ordered
   into one of those afterward, and no other truck takes it. `cut_offs` has every cut-off and no other, each
@@ -177,6 +188,7 @@ too wide to fill in practice.
   next one gets a turn.
 - The rushed turns: their order, that they ignore cost, and their two limits on time.
 - That a cut-off's seal holds back no loan.
+- That lending counts on an unsealed cage's chute from the next movement, and may lend it.
 - Which reason a refusal gives.
 - The order of the lists in the advice, the cut-offs and `ready_trucks`, and that they name nothing twice.
 - The C interface and the C programs. The proofs are about the Stet source, and hold while the caller
