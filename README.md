@@ -120,8 +120,9 @@ A correction to either barcode names the cage, whether the parcel is falling or 
 barcode isn't kept,** so it's on no list, and a correction to it names no cage.
 
 ## What's proved
-These hold for any settings and any sequence of calls. The claims are in sorter.stet and proved.stet, and
-the terms that they use are in rules.stet and core/dock.stet.
+These hold for any settings and any sequence of calls. They're about what the control program reports, since
+the library can't tell if a report is false. The claims are in sorter.stet and proved.stet, and the terms
+that they use are in rules.stet and core/dock.stet.
 - **Destinations.** A parcel keeps the first barcode that was read on its tray, and the last destination
   that was read with that barcode. A correction outranks the label until it's forgotten. Once another
   barcode is read on the tray, the parcel has no destination, and keeps that barcode as its second. A
@@ -133,18 +134,19 @@ the terms that they use are in rules.stet and core/dock.stet.
   under Failed tips.
 - **Laps.** A lap is counted each time that a parcel reaches the manual chute. On its last allowed lap, and
   on any later one, it's tipped if manual handling has room, unless it's already falling. So a jammed tray
-  or an unanswered tip can still keep a parcel on the loop for longer. The last lap is `max_laps`, or
-  `max_unread_laps` with no destination, or the first with two barcodes. No parcel goes there sooner.
+  or an unanswered tip can still keep a parcel on the loop for longer. A parcel is allowed `max_laps`, or
+  `max_unread_laps` if it has no destination. A tray with two barcodes is always on its last lap. No parcel
+  is sent to manual handling sooner.
 - **Failed tips.** If a tip into a cage is reported as failed once the parcel has had `max_laps`, the parcel
   rides past its cages whenever manual handling has room. That ends if its tip there fails too.
 - **Lists.** A confirmed drop takes the parcel off its tray, and adds its barcodes to the list of that cage
   alone. It's marked as misplaced just when it isn't known to be for that cage's destination. A correction
-  marks its barcode's entries in the cages for other destinations. Nothing else changes a list, and no mark
-  is taken off. Closing a cage returns its number, destination and list, and is refused while a parcel is
-  falling toward it.
+  marks its barcode's entries in the cages for other destinations, unless they've been closed. Nothing else
+  changes a list, and no mark is taken off. Closing a cage returns its number, destination and list, and is
+  refused while a parcel is falling toward it.
 - **Cages.** A new cage is for its chute's reserved destination, or for that of the chute's last loan, if
-  it has had one. It keeps that destination once a parcel is in it or falling toward it. No two cages have
-  the same number at once.
+  it has had one. It keeps its destination while a parcel is in it or falling toward it. If all its tips
+  fail, it's unused again, and a loan may change that. No two cages under the chutes have the same number.
 - **Loans.** A chute changes destination just when the `loan` in the orders says so. Its cage then changes
   with it if that's unused, and is otherwise sealed. Only a loan, a cut-off or `seal_cage` seals a cage.
   A reserved chute is never lent, and nor is one that serves a rushed destination. A loan is always to
@@ -157,16 +159,19 @@ the terms that they use are in rules.stet and core/dock.stet.
   or canceled. The truck takes and seals the cages that Trucks describes, and no others. No tip is ordered
   into one of those afterward, and no other truck takes it. `cut_offs` has every cut-off and no other, each
   with the right chutes and trays.
-- **Manifests.** Closing a cage that isn't empty adds its number and count of entries to one truck at most:
-  the one that took it, or else the one that's booked for its destination. Booking again hands those on to
-  the new truck. Nothing else adds a cage, and only canceling a booking forgets one. A manifest is given just
-  when its truck is ready, with all that was added in that order, and is then gone. `ready_trucks` names the
-  trucks that are ready, and no others.
-- **Advice.** `another_lap` has the right tray and reason. `unanswered` and `cages_to_change` name all the
-  trays or chutes that they should, and no others. A correction names just the cages for which it's too
-  late, of those that are still under their chutes. It finds a tray or an entry by either barcode.
-- **Refusals.** Each call is accepted just when it makes sense, as its claim on `succeeds` says. A refused
-  call changes nothing. No index is out of range.
+- **Manifests.** When a cage that isn't empty is closed, its number and count of entries go to the truck that
+  took it, or else to the one that's booked for its destination. With neither, it's on no manifest. Booking a
+  destination again hands its cages on to the new truck. Nothing else adds a cage, and only canceling a
+  booking forgets one. A manifest can be collected once, and only when its truck is ready. It has all the
+  truck's cages, in order of closing. `ready_trucks` names the trucks that are ready, and no others.
+- **Advice.** Each of these names all that it should, and nothing else.
+  - `another_lap` names the parcel that passes the manual chute and isn't falling, with the reason.
+  - `unanswered` names the trays that are back at an exit where their tips are still unanswered.
+  - `cages_to_change` names the chutes whose cages are full or sealed, with nothing falling toward them.
+  - A correction names the cages for other destinations that its parcel is in or falling toward, unless
+    they've been closed. It finds a parcel by its tray's first or second barcode.
+- **Refusals.** A refused call changes nothing. Each call that can be refused has an exact condition for being
+  accepted, which sorter.h gives as `succeeds == …`. No index is out of range.
 
 The released sorter.h lists the claims that begin with `every pub method` under "not proved". **They are
 proved,** and a note above them says so. Stet puts every claim of that form under that heading, whatever
@@ -190,10 +195,11 @@ too wide to fill in practice.
 - That a cut-off's seal holds back no loan.
 - That lending counts on an unsealed cage's chute from the next movement, and may lend it.
 - Which reason a refusal gives.
+- That `advance` always returns. The proofs are about calls that do, and its loop over the trucks that are
+  due isn't proved to end.
 - The order of the lists in the advice, the cut-offs and `ready_trucks`, and that they name nothing twice.
 - The C interface and the C programs. The proofs are about the Stet source, and hold while the caller
   follows the rules at the top of sorter.h.
 
 The tests include random shifts that are checked against a model of the hub, which predicts every order,
-including each loan. Nothing has been run on a real sorter, and the library can't tell if a sensor's
-report is false.
+including each loan. Nothing has been run on a real sorter.
