@@ -1,13 +1,7 @@
 # Notes
 
 ## Open questions about the spec
-"Take back a seal" speaks only of seals by the staff, but cut-offs and loans seal cages too. Unsealing
-those would break rules that it doesn't name, so **`unseal_cage` is refused for both.** Is that wanted?
-- **A cage that a truck took** would get tips after the cut-off, against rule 11.
-- **A cage that a loan sealed** is for the chute's old destination. The chute would go back to that one
-  with no loan in the orders, against rule 8, while the borrower still counted it as room. If it were then
-  lent on, the borrower could seal a second cage with its first still there, against rule 9. To allow
-  this, the orders would need a way to call a loan off.
+None.
 
 ## Rules that must always hold
 1. A parcel is tipped only into an open cage for its current destination, or into manual handling.
