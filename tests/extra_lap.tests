@@ -1,0 +1,78 @@
+// A blocked chute whose failures are reported late, beside manual handling that fills and empties.
+
+import ./hub { Hub, truck_hub }
+
+// The one chute is at 7, and reserved for 7. Tray 0 has A, for 7.
+fn with_a(manual_capacity: Int) -> Hub {
+  var settings = truck_hub([7], reserved_for: 7)
+  settings.manual.capacity = manual_capacity
+  var hub = Hub(settings)
+  hub.put(0, "A", 7)
+  hub
+}
+
+// Makes ten moves, from the origin, and returns a line for each order. A tip into the chute is
+// reported as failed two moves later, and one of A into manual handling isn't answered. An unread
+// parcel may drop into manual handling with the sixth move, and be cleared after the seventh.
+fn lap(edit hub: Hub, has_unread: Bool = false, is_cleared: Bool = false) -> List<Text> {
+  var lines = List<Text>(), is_falling = false
+  for move in 1..=10 {
+    orders = hub.step()
+    expect orders.loan is none
+    for tip in orders.tips {
+      lines.push(
+        "{hub.moves}: tray {tip.tray} into {if tip.exit is :manual { "manual" } else { "chute" }}"
+      )
+      if tip.tray == 7 { expect hub.sorter.confirm_drop(7, :manual) == :manual }
+      if tip.exit is :chute(_) { is_falling = true }
+    }
+
+    if orders.another_lap is some(another) {
+      lines.push("{hub.moves}: tray {another.tray} stays, {another.reason}")
+    }
+
+    if move == 3 and has_unread { hub.sorter.load(7) }
+    if move == 7 and is_cleared { hub.sorter.clear_manual(1) }
+    if move == 9 and is_falling { hub.sorter.tip_failed(0) }
+  }
+
+  lines
+}
+
+// Returns a hub after move 30. Manual handling was full each time that A reached the chute, and
+// empty each time that A passed it.
+fn after_three_laps() -> Hub {
+  var hub = with_a(manual_capacity: 1)
+  for start in [0, 10, 20] {
+    expect lap(edit hub, has_unread: true, is_cleared: true)
+      == ["{start + 6}: tray 7 into manual", "{start + 7}: tray 0 into chute"]
+  }
+
+  hub
+}
+
+test "a parcel gets one extra lap, though manual handling is full as it reaches its cage" {
+  var hub = after_three_laps()
+  expect lap(edit hub, has_unread: true, is_cleared: true)
+    == ["36: tray 7 into manual", "39: tray 0 into manual"]
+}
+
+test "after its extra lap, a parcel waits for manual handling until its tip there fails" {
+  var hub = after_three_laps()
+  expect lap(edit hub, has_unread: true)
+    == ["36: tray 7 into manual", "39: tray 0 stays, manual_full"]
+  expect lap(edit hub) == ["49: tray 0 stays, manual_full"]
+  hub.sorter.clear_manual(1)
+  expect lap(edit hub) == ["59: tray 0 into manual"]
+  hub.sorter.tip_failed(0)
+
+  // It has an extra lap again, and only one.
+  expect lap(edit hub) == ["67: tray 0 into chute"]
+  expect lap(edit hub, has_unread: true, is_cleared: true)
+    == ["76: tray 7 into manual", "79: tray 0 into manual"]
+}
+
+test "passing manual handling that has no room doesn't use the extra lap" {
+  var hub = with_a(manual_capacity: 0)
+  for start in 0..70 by 10 { expect lap(edit hub) == ["{start + 7}: tray 0 into chute"] }
+}
