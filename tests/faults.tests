@@ -15,8 +15,10 @@ data Answer { exit: Exit, due: Int }
 data Rider {
   answer: Answer? = none,
   laps: Int = 0,
+  has_two_barcodes: Bool = false,
 
-  // The laps too many that it has started, since manual handling was last full or asked to take it.
+  // How often it has had its laps and passed manual handling with room, since it was last tipped
+  // there.
   extra_laps: Int = 0,
 }
 
@@ -26,6 +28,9 @@ data Shift {
 
   // How many tips in four fail at each exit.
   failures: Map<Exit, Int>,
+
+  // The staff empty manual handling about once in this many moves.
+  clearing_moves: Int,
 
   // By tray.
   riders: List<Rider?>,
@@ -39,7 +44,7 @@ fn random_shift(edit rng: random.Rng) -> Shift {
     position: rng.below(tray_count),
     capacity: 1 + rng.below(9),
     max_laps,
-    max_unread_laps: max_laps,
+    max_unread_laps: 1 + rng.below(max_laps),
   }
 
   var settings = Settings { ..small_hub(), tray_count, manual, chutes: [] }
@@ -53,7 +58,13 @@ fn random_shift(edit rng: random.Rng) -> Shift {
     })
   }
 
-  Shift { settings, hub: Hub(settings), failures, riders: List.filled_by(tray_count, _ => none) }
+  Shift {
+    settings,
+    hub: Hub(settings),
+    failures,
+    clearing_moves: 1 + rng.below(12),
+    riders: List.filled_by(tray_count, _ => none),
+  }
 }
 
 fn Shift.is_manual_full(self) -> Bool {
@@ -62,12 +73,6 @@ fn Shift.is_manual_full(self) -> Bool {
 
 fn Shift.move(edit self, edit rng: random.Rng, now: Int) {
   is_full = @is_manual_full()
-  if is_full {
-    for edit slot in @riders {
-      if edit slot is some(rider) { rider.extra_laps = 0 }
-    }
-  }
-
   orders = @hub.step()
   for tip in orders.tips {
     edit rider = @riders[tip.tray] else panic("an empty tray was tipped")
@@ -81,7 +86,9 @@ fn Shift.move(edit self, edit rng: random.Rng, now: Int) {
   tray = (@hub.at_origin - @settings.manual.position).floor_mod(@settings.tray_count)
   edit rider = @riders[tray] else return
   rider.laps += 1
-  if rider.laps >= @settings.manual.max_laps and not is_full { rider.extra_laps += 1 }
+  plan = @settings.manual
+  allowed = if @hub.sorter.destination(tray) is none { plan.max_unread_laps } else { plan.max_laps }
+  if (rider.laps >= allowed or rider.has_two_barcodes) and not is_full { rider.extra_laps += 1 }
   if rider.answer?.exit == :manual { rider.extra_laps = 0 }
 
   // One can't be helped, since a tip that's still waiting for its answer may have worked.
@@ -105,13 +112,20 @@ fn Shift.answer_tips(edit self, edit rng: random.Rng, now: Int) {
 fn Shift.work(edit self, edit rng: random.Rng) {
   tray = rng.below(@riders.size)
   if @riders[tray] is none {
-    @hub.put(tray, "P{tray}", rng.below(destination_count))
+    label: Int? = if rng.below(4) == 0 { none } else { rng.below(destination_count) }
+    @hub.sorter.load(tray)
+    @hub.sorter.read_label(tray, "P{tray}", label)
     @riders[tray] = Rider {}
   } else if rng.below(10) == 0 {
     _ = @hub.sorter.correct_address("P{tray}", rng.below(destination_count))
+  } else if rng.below(10) == 0 {
+    _ = @hub.sorter.forget_correction("P{tray}")
+  } else if rng.below(40) == 0 and edit @riders[tray] is some(rider) {
+    @hub.sorter.read_label(tray, "other", none)
+    rider.has_two_barcodes = true
   }
 
-  if rng.below(10) == 0 {
+  if rng.below(@clearing_moves) == 0 {
     @hub.sorter.clear_manual(@in_manual)
     @in_manual = 0
   }
