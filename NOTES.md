@@ -5,8 +5,9 @@ None.
 
 ## Rules that must always hold
 1. A parcel is tipped only into an open cage for its current destination, or into manual handling.
-2. No parcel circles more than the allowed laps while manual handling has room. Tips into cages that
-   fail, however often, add one lap at most if each is answered within a lap.
+2. No parcel circles more than the allowed laps while manual handling has room, but for one extra lap.
+   If each tip is answered within a lap and no manual tip fails, a parcel that has had its laps passes
+   manual handling with room once at most, however that fills and empties.
 3. Each cage's list has one entry for each drop that was confirmed there, and no other. No misplaced
    mark is ever taken off.
 4. No tip is ordered into a cage, or into manual handling, that has no room left for it, counting the
@@ -30,9 +31,12 @@ None.
   position, the lowest number comes first, and manual handling comes last.
 - A parcel's lap ends each time that it reaches the manual chute, wherever it was loaded, so the first
   may be short.
-- A tray whose tip is unanswered isn't tipped again, even into manual handling. If that's so as it passes
-  the manual chute on its last lap, it gets an extra one. It gets more if the manual tip fails, or if a
-  tip is never answered.
+- A tray whose tip is unanswered isn't tipped again, even into manual handling. So it circles for as long
+  as that tip is unanswered.
+- The last allowed lap, from which a parcel can use its extra one, is judged as it reaches the manual chute.
+  So it's sooner if the parcel then has no destination, or two barcodes. Once the extra lap is used, no later
+  reading or correction gives it back.
+- A tip into a chute at the manual chute's own position can use the extra lap, even if it fails at once.
 - A tray can't be loaded until its last tip is answered. If a new parcel on it is scanned anyway, that
   counts as the old one's second barcode, and the new one isn't tipped until it's loaded.
 - A chute whose tips keep failing still gets tips, and counts as room for its destination, until the

@@ -54,6 +54,13 @@ long if it has a cut-off, if a rushed destination with less than a lap left coul
 thousands of waiting destinations are booked. If every tray is for a different destination with less than
 a lap left, it's three or four times as long.
 
+## The extra lap
+A parcel that's falling can't be tipped into manual handling. It has used its extra lap once it arrives at the
+manual chute on its last allowed lap or a later one, with room there, while its tip into a cage is unanswered.
+If that tip fails, it gets no more tips into cages, even while manual handling is full, and doesn't count as
+waiting for one. It's tipped into manual handling at its first arrival that finds room. If that tip fails too,
+the cages get another turn, and it has an extra lap again.
+
 ## How chutes are lent
 A chute is either reserved for one destination or lent. With each movement, the destination that's
 shortest of room may take the chute that would be missed least, of those that it may have. If that isn't
@@ -130,15 +137,17 @@ that they use are in rules.stet and core/dock.stet.
 - **Tips.** A tip is ordered only for the tray that has just reached the exit, and never for one that's
   already falling. That exit is manual handling, or an unsealed cage for the parcel's destination. It has
   room for the parcel, counting those that are still falling. A parcel that reaches such a cage is tipped
-  into it, or into the one under the lowest chute if it reaches several at once. The one exception is
+  into it, or into the one under the lowest chute if it reaches several at once. The exceptions are
   under Failed tips.
 - **Laps.** A lap is counted each time that a parcel reaches the manual chute. On its last allowed lap, and
   on any later one, it's tipped if manual handling has room, unless it's already falling. So a jammed tray
   or an unanswered tip can still keep a parcel on the loop for longer. A parcel is allowed `max_laps`, or
-  `max_unread_laps` if it has no destination. A tray with two barcodes is always on its last lap. No parcel
-  is sent to manual handling sooner.
+  `max_unread_laps` if it has no destination. A tray with two barcodes is always on its last lap, and so is
+  a parcel that has used its extra lap. No parcel is sent to manual handling sooner.
 - **Failed tips.** If a tip into a cage is reported as failed once the parcel has had `max_laps`, the parcel
-  rides past its cages whenever manual handling has room. That ends if its tip there fails too.
+  rides past its cages whenever manual handling has room. A parcel uses its extra lap just when The extra lap
+  says. From then on it's tipped into no cage, and it's tipped into manual handling whenever it arrives there,
+  isn't falling and finds room. Both end only if its tip there fails too.
 - **Lists.** A confirmed drop takes the parcel off its tray, and adds its barcodes to the list of that cage
   alone. It's marked as misplaced just when it isn't known to be for that cage's destination. A correction
   marks its barcode's entries in the cages for other destinations, unless they've been closed. Nothing else
@@ -186,8 +195,9 @@ No sum can overflow, apart from the 64-bit counts and lending's 128-bit totals. 
 too wide to fill in practice.
 
 ## What's only tested
-- That failed tips into cages cost a parcel one extra lap at most, while manual handling has room and each
-  tip is answered within a lap.
+- That a parcel that has had its laps passes manual handling with room once at most, if each tip is answered
+  within a lap and no manual tip fails. Each step of that is proved, under Laps and Failed tips, but no claim
+  counts the passes.
 - That a chute is lent at all, and which one, when and to whom. The proofs would hold if none ever were.
   So it's only tested that a destination can borrow again once its sealed cage is closed, and that the
   next one gets a turn.

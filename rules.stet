@@ -42,7 +42,7 @@ spec fn Sorter.may_tip(self, tray: Int, exit: Exit) -> Bool {
   parcel = @parcels.get(tray) else return false
   if parcel.tip is not none { return false }
   falling = tipping_toward(@parcels, exit)
-  :chute(number) = exit else return @manual.held + falling < @manual.plan.capacity
+  :chute(number) = exit else return @has_manual_room()
 
   chute = @chutes.get(number) else return false
   cage = chute.cage else return false
@@ -53,13 +53,23 @@ spec fn Sorter.may_tip(self, tray: Int, exit: Exit) -> Bool {
     and not @is_bound_for_manual(parcel)
 }
 
-// A cage has failed to take the parcel after its last lap, and manual handling has room for it.
+// The parcel has used its extra lap. Or else a cage has failed to take it after its last lap, and
+// manual handling has room for it.
 spec fn Sorter.is_bound_for_manual(self, parcel: Parcel) -> Bool {
-  parcel.is_out_of_tries
-    and @manual.held + tipping_toward(@parcels, :manual) < @manual.plan.capacity
+  parcel.has_used_extra_lap or (parcel.is_out_of_tries and @has_manual_room())
 }
 
-// The parcel is due for manual handling. That's sooner if its destination isn't known, and at once
+spec fn Sorter.has_manual_room(self) -> Bool {
+  @manual.held + tipping_toward(@parcels, :manual) < @manual.plan.capacity
+}
+
+// The parcel, which has just reached the manual chute, would have been tipped there but for its
+// unanswered tip into a cage.
+spec fn Sorter.uses_extra_lap(self, parcel: Parcel) -> Bool {
+  parcel.tip is some(:chute(_)) and @has_had_its_laps(parcel) and @has_manual_room()
+}
+
+// The parcel has had its allowed laps. That's sooner if its destination isn't known, and at once
 // if its tray has two barcodes.
 spec fn Sorter.has_had_its_laps(self, parcel: Parcel) -> Bool {
   parcel.laps >= @manual.plan.max_laps
@@ -67,11 +77,17 @@ spec fn Sorter.has_had_its_laps(self, parcel: Parcel) -> Bool {
     or parcel.second_barcode is not none
 }
 
+// The parcel is due for manual handling. Once it has used its extra lap, it stays so, even if it
+// gains a destination that would allow it more.
+spec fn Sorter.is_due(self, parcel: Parcel) -> Bool {
+  @has_had_its_laps(parcel) or parcel.has_used_extra_lap
+}
+
 // Why a tray's parcel is still riding once it has passed the manual chute, if it is.
 spec fn Sorter.reason_to_stay(self, tray: Int) -> Reason? {
   parcel = try @parcels.get(tray)
   if parcel.tip is not none { return none }
-  if @has_had_its_laps(parcel) { return :manual_full }
+  if @is_due(parcel) { return :manual_full }
   if @current_destination(parcel) is none { :unread } else { :no_cage_yet }
 }
 
@@ -332,7 +348,7 @@ spec fn Sorter.is_awaited(self, destination: Destination, position: Int) -> Bool
 // handling.
 spec fn Sorter.can_reach(self, tray: Int, parcel: Parcel, position: Int) -> Bool {
   parcel.laps + 1 < @manual.plan.max_laps
-    or @manual.held + tipping_toward(@parcels, :manual) >= @manual.plan.capacity
+    or not @has_manual_room()
     or @next_arrival(tray, position) <= @next_arrival(tray, @manual.plan.position)
 }
 

@@ -96,7 +96,7 @@ pub type Sorter {
     if parcel.tip is some(:chute(number)) { 0 <= number < @chutes.size }
   }
 
-  // **Laps.** No parcel is kept from its cage until it has had all its laps.
+  // **Laps.** No parcel is out of tries until it has had all its laps.
   claim every _, parcel in @parcels {
     if parcel.is_out_of_tries { parcel.laps >= @manual.plan.max_laps }
   }
@@ -159,6 +159,13 @@ pub type Sorter {
   claim every pub method except [tip_failed] {
     every tray, parcel in @parcels {
       parcel.is_out_of_tries == ((old @parcels).get(tray)?.is_out_of_tries else false)
+    }
+  }
+
+  // **Laps.** Only a movement uses a parcel's extra lap, and only a failed tip gives it another.
+  claim every pub method except [advance, tip_failed] {
+    every tray, parcel in @parcels {
+      parcel.has_used_extra_lap == ((old @parcels).get(tray)?.has_used_extra_lap else false)
     }
   }
 
@@ -285,6 +292,7 @@ export fn Sorter.load(edit self, tray: Int) fails Refusal {
       laps: 0,
       tip: none,
       is_out_of_tries: false,
+      has_used_extra_lap: false,
     }
   }
 
@@ -460,16 +468,14 @@ export fn Sorter.advance(edit self, tray_at_origin: Int) -> Orders fails Refusal
 
   // **Laps.** A parcel that ends its last lap is tipped, if manual handling has room.
   claim if succeeds and (old self).may_tip(@tray_over(:manual), :manual) {
-    if @has_had_its_laps(@parcels[@tray_over(:manual)]) {
+    if @is_due(@parcels[@tray_over(:manual)]) {
       any tip in result.tips { tip.tray == @tray_over(:manual) }
     }
   }
 
   // No parcel is sent to manual handling early.
   claim if succeeds {
-    every tip in result.tips {
-      tip.exit is not :manual or @has_had_its_laps(@parcels[tip.tray])
-    }
+    every tip in result.tips { tip.exit is not :manual or @is_due(@parcels[tip.tray]) }
   }
 
   // A parcel that goes around again is named, with the reason.
@@ -482,6 +488,27 @@ export fn Sorter.advance(edit self, tray_at_origin: Int) -> Orders fails Refusal
   claim if succeeds and @parcels.get(@tray_over(:manual)) is some(parcel) {
     if parcel.tip is none and parcel.laps >= @manual.plan.max_laps {
       @manual.held + tipping_toward(@parcels, :manual) >= @manual.plan.capacity
+    }
+  }
+
+  // **Laps.** A parcel uses its extra lap just when it misses manual handling by falling toward a
+  // cage. No movement gives one back.
+  claim if succeeds {
+    every tray, parcel in @parcels {
+      parcel.has_used_extra_lap
+        == ((old @parcels)[tray].has_used_extra_lap
+          or tray == @tray_over(:manual) and @uses_extra_lap(parcel))
+    }
+  }
+
+  // **Laps.** A parcel that has used it isn't tipped into a cage. Unless it's still falling, it
+  // doesn't pass manual handling with room again.
+  claim if succeeds {
+    every tray, parcel in old @parcels {
+      if parcel.has_used_extra_lap and parcel.tip is none {
+        is_taken = tray == @tray_over(:manual) and (old self).has_manual_room()
+        @tip_of(tray) == if is_taken { some(Exit.manual) } else { none }
+      }
     }
   }
 
@@ -658,18 +685,25 @@ fn Sorter.end_lap(edit self, tray: Int) -> LapEnd {
   claim @parcels.has(tray) == (old @parcels).has(tray)
   claim if (old @parcels).get(tray) is some(was) { @parcels.get(tray)?.laps == was.laps + 1 }
   claim @tip_of(tray) == if result is :tipped { some(Exit.manual) } else { (old self).tip_of(tray) }
-  claim (result is :tipped)
-    == ((old self).may_tip(tray, :manual) and @has_had_its_laps(@parcels[tray]))
+  claim (result is :tipped) == ((old self).may_tip(tray, :manual) and @is_due(@parcels[tray]))
+  claim if (old @parcels).get(tray) is some(was) {
+    @parcels[tray].has_used_extra_lap == (was.has_used_extra_lap or @uses_extra_lap(@parcels[tray]))
+  }
+
   claim @reason_to_stay(tray) == if result is :goes_around(reason) { some(reason) } else { none }
 
   edit parcel = @parcels.get(tray) else return :nothing_to_decide
 
   // A falling parcel's lap counts too, since its tip may turn out to have failed.
   parcel.laps += 1
-  if parcel.tip is not none { return :nothing_to_decide }
-
   has_destination = parcel.destination(@corrections) is not none
-  if not @manual.is_due(parcel, has_destination) {
+  is_due = @manual.is_due(parcel, has_destination)
+  if parcel.tip is some(exit) {
+    if exit is :chute(_) and is_due and @manual.has_room() { parcel.has_used_extra_lap = true }
+    return :nothing_to_decide
+  }
+
+  if not is_due {
     return :goes_around(if has_destination { :no_cage_yet } else { :unread })
   }
 
@@ -886,6 +920,8 @@ export fn Sorter.confirm_drop(edit self, tray: Int, exit: Exit) -> Landing fails
 
 // Reports that a tip didn't happen, and the parcel is still on its tray. If the tip was toward a
 // cage and the parcel has had all its laps, no cage is tried again while manual handling has room.
+// If it passed manual handling with room during that tip, on its last lap or a later one, none is
+// tried even while that's full. A failed tip into manual handling gives the cages another turn.
 export fn Sorter.tip_failed(edit self, tray: Int) fails Refusal {
   claim succeeds == ((old self).tip_of(tray) is not none)
   claim if succeeds { @parcels.has(tray) and @tip_of(tray) is none }
@@ -898,12 +934,18 @@ export fn Sorter.tip_failed(edit self, tray: Int) fails Refusal {
         and @parcels[tray].laps >= @manual.plan.max_laps)
   }
 
+  claim if succeeds {
+    @parcels[tray].has_used_extra_lap
+      == ((old @parcels)[tray].has_used_extra_lap and (old self).tip_of(tray) != :manual)
+  }
+
   claim @only_changed_tray(old self, tray)
 
   if not @track.has(tray) { fail :no_such_tray }
   edit parcel = @parcels.get(tray) else fail :tray_empty
   exit = parcel.tip else fail :no_tip
   parcel.is_out_of_tries = exit is :chute(_) and parcel.laps >= @manual.plan.max_laps
+  if exit is :manual { parcel.has_used_extra_lap = false }
   @end_tip(tray)
 }
 

@@ -38,12 +38,14 @@ pub fn Manual.has_room(self) -> Bool { @held + @falling < @plan.capacity }
 // Returns whether a parcel has had all its laps. More scans can't help a tray with two barcodes.
 pub fn Manual.is_due(self, parcel: Parcel, has_destination: Bool) -> Bool {
   allowed = if has_destination { @plan.max_laps } else { @plan.max_unread_laps }
-  parcel.is_disputed() or parcel.laps >= allowed
+  parcel.is_disputed() or parcel.has_used_extra_lap or parcel.laps >= allowed
 }
 
 // Returns whether a parcel has to ride past its cages to come here. If it were tipped at a blocked
 // chute again, it could count as falling each time that it came by, and never leave the loop.
-pub fn Manual.is_expecting(self, parcel: Parcel) -> Bool { parcel.is_out_of_tries and @has_room() }
+pub fn Manual.is_expecting(self, parcel: Parcel) -> Bool {
+  parcel.has_used_extra_lap or (parcel.is_out_of_tries and @has_room())
+}
 
 // Returns whether a parcel that has a destination would be tipped here when it next arrives.
 pub fn Manual.will_take(self, parcel: Parcel) -> Bool {

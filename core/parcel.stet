@@ -27,6 +27,10 @@ pub data Parcel {
 
   // The last tip that failed was toward a cage, and the parcel had had all its laps by then.
   is_out_of_tries: Bool = false,
+
+  // It was due for manual handling, which had room, but passed it while falling toward a cage. No
+  // tip into manual handling has failed since.
+  has_used_extra_lap: Bool = false,
 }
 
 pub fn Parcel.read_label(edit self, barcode: [u8], destination: Destination?) {

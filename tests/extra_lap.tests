@@ -1,6 +1,8 @@
 // A blocked chute whose failures are reported late, beside manual handling that fills and empties.
 
-import ./hub { Hub, truck_hub }
+import /core/chute { ChutePlan }
+import /core/manual { ManualPlan }
+import ./hub { Hub, into, truck_hub }
 
 // The one chute is at 7, and reserved for 7. Tray 0 has A, for 7.
 fn with_a(manual_capacity: Int) -> Hub {
@@ -75,4 +77,41 @@ test "after its extra lap, a parcel waits for manual handling until its tip ther
 test "passing manual handling that has no room doesn't use the extra lap" {
   var hub = with_a(manual_capacity: 0)
   for start in 0..70 by 10 { expect lap(edit hub) == ["{start + 7}: tray 0 into chute"] }
+}
+
+test "a parcel that has used its extra lap borrows no chute while manual handling is full" {
+  var settings = truck_hub([7], reserved_for: 7)
+  settings.manual.capacity = 1
+  settings.chutes.push(ChutePlan { position: 8, reserved_for: none, cage_capacity: 5 })
+  var hub = Hub(settings)
+  hub.put(0, "A", 7)
+  for _ in 0..3 { _ = lap(edit hub) }
+  _ = hub.sorter.correct_address("A", 8)
+  hub.book(50, 8, for_move: 40, rush_length: 10)
+  expect lap(edit hub, has_unread: true)
+    == ["36: tray 7 into manual", "39: tray 0 stays, manual_full"]
+}
+
+test "a parcel with no destination uses its extra lap sooner, and a correction doesn't restore it" {
+  var hub = Hub(truck_hub([7], reserved_for: 7))
+  hub.sorter.load(0)
+  hub.sorter.read_label(0, "A", none)
+  _ = hub.sorter.correct_address("A", 7)
+  expect hub.run(7) == [into(0, tray: 0)]
+  expect hub.sorter.forget_correction("A")
+  expect hub.run(2) == []
+  hub.sorter.tip_failed(0)
+  _ = hub.sorter.correct_address("A", 7)
+  expect hub.run_to(19) == ["19: tray 0 into manual"]
+}
+
+test "a tip at the manual chute's own position uses the extra lap, even if it fails at once" {
+  var settings = truck_hub([9], reserved_for: 7)
+  settings.manual = ManualPlan { ..settings.manual, capacity: 1, max_laps: 1 }
+  var hub = Hub(settings)
+  hub.put(0, "A", 7)
+  expect hub.run(9) == [into(0, tray: 0)]
+  hub.sorter.tip_failed(0)
+  hub.sorter.load(7)
+  expect hub.run_to(20) == ["16: tray 7 into manual"]
 }

@@ -99,14 +99,18 @@ test "a blocked chute doesn't keep a parcel from manual handling" {
 }
 
 test "a parcel keeps trying its cage while manual handling is full" {
-  var hub = with_blocked_chute()
+  var hub = Hub(small_hub())
+  hub.put(0, "A", leeds)
   for tray in 1..3 {
     hub.sorter.load(tray)
     _ = hub.sorter.confirm_drop(tray, :manual)
   }
 
-  expect hub.run(8) == [into(1, tray: 0)]
-  hub.sorter.tip_failed(0)
+  for _ in 0..4 {
+    expect hub.run(8) == [into(1, tray: 0)]
+    hub.sorter.tip_failed(0)
+  }
+
   hub.sorter.clear_manual(1)
   expect hub.run(8) == [into_manual(0)]
 }

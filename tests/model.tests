@@ -23,6 +23,12 @@ data Item {
 
   // Where its last tip failed, if it had had its laps by then.
   failed_late_at: Exit? = none,
+
+  // The tip that's unanswered has used its extra lap.
+  is_last_try: Bool = false,
+
+  // That tip failed, and none into manual handling has failed since.
+  is_barred_from_cages: Bool = false,
 }
 
 data Tray { number: Int, item: Item? = none }
@@ -112,7 +118,9 @@ fn World.has_room(self, exit: Exit) -> Bool {
 }
 
 fn World.wants_cage(self, item: Item) -> Bool {
-  item.ordered_to is none and not (item.failed_late_at is some(:chute(_)) and @has_room(:manual))
+  item.ordered_to is none
+    and not item.is_barred_from_cages
+    and not (item.failed_late_at is some(:chute(_)) and @has_room(:manual))
 }
 
 // Orders the tips that the spec calls for at the chutes.
@@ -133,6 +141,7 @@ fn World.tip_at_chutes(edit self) -> List<Tip> {
 
 fn World.is_due(self, item: Item) -> Bool {
   item.barcodes.size > 1
+    or item.is_barred_from_cages
     or item.manual_passes >= @settings.manual.max_laps
     or (@address(item) is none and item.manual_passes >= @settings.manual.max_unread_laps)
 }
@@ -142,6 +151,10 @@ fn World.tip_at_manual(edit self) -> List<Tip> {
   var item = copy (@belt[plan.position].item else return [])
   item.manual_passes += 1
   is_due = @is_due(item)
+  if is_due and @has_room(:manual) and item.ordered_to is some(:chute(_)) {
+    item.is_last_try = true
+  }
+
   is_tipped = is_due and item.ordered_to is none and @has_room(:manual)
   if is_tipped { item.ordered_to = :manual } else if is_due { item.was_held_up = true }
   @belt[plan.position].item = item
@@ -416,6 +429,8 @@ fn World.tray_event(edit self, edit rng: random.Rng) {
     @sorter.tip_failed(tray)
     item.was_held_up = item.was_held_up or item.ordered_to == :manual
     if item.manual_passes >= @settings.manual.max_laps { item.failed_late_at = item.ordered_to }
+    item.is_barred_from_cages = item.is_last_try
+    item.is_last_try = false
     item.ordered_to = none
   } else if luck < 24 and item.ordered_to is some(exit) {
     @land(position, exit)
