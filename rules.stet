@@ -124,6 +124,13 @@ spec fn vouches_for(list: [Entry], barcode: [u8]) -> Bool {
   any entry in list { is_entry_for(entry, barcode) and not entry.is_misplaced }
 }
 
+// The entry's parcel had a tip that was waiting for an answer, and has now left its tray.
+spec fn Sorter.has_answered(self, before: Sorter, entry: Entry) -> Bool {
+  any tray, parcel in before.parcels {
+    parcel.barcode == entry.barcode and parcel.tip is not none and not @parcels.has(tray)
+  }
+}
+
 // Each entry is still in its place, and at most has gained a mark.
 spec fn keeps_entries(before: [Entry], after: [Entry]) -> Bool {
   before.size <= after.size and every at, entry in before {

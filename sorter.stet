@@ -239,6 +239,15 @@ pub type Sorter {
     every number in 0..@chutes.size { keeps_entries((old self).listed(number), @listed(number)) }
   }
 
+  // **Lists.** A list vouches for a new entry only if the call answered a tip of that parcel.
+  claim every pub method {
+    every number in 0..@chutes.size {
+      every at, entry in @listed(number) {
+        at < (old self).listed(number).size or entry.is_misplaced or @has_answered(old self, entry)
+      }
+    }
+  }
+
   claim every pub method except [confirm_drop, clear_manual] { @manual.held == old @manual.held }
 
   // **Refusals.** A refused call changes nothing.
