@@ -25,6 +25,7 @@ None.
 13. A chute is never lent away from a rushed destination.
 14. Unsealing changes no cage's number, destination or list, and nothing at any other chute.
 15. Sealing a cage that wasn't sealed, and unsealing it straight away, leaves everything as it was.
+16. A list never vouches for a drop that no tip was waiting for.
 
 ## Other rules
 - A parcel is tipped into the first cage that it reaches that may take it. Of chutes that share a
@@ -54,7 +55,8 @@ None.
 - Two parcels with the same barcode are both sorted and both listed, and a correction applies to both.
 - A parcel that's pulled out of a cage stays on its list.
 - The drop sensor is believed, so a parcel that lands in another chute than was ordered is listed for the
-  cage that it fell into.
+  cage that it fell into. It's sorted if that cage is for its destination, even if it was ordered into
+  manual handling.
 - A confirmed drop is accepted even into a sealed or full cage, or from a tray that wasn't tipped. It's
   refused at a chute with no cage, and the parcel then has to be reported lost.
 - Places in manual handling go to parcels in the order in which they arrive.

@@ -38,6 +38,9 @@ own, and a barcode is any bytes. Each name below begins with `sorter_Sorter_`.
 - **Answer every tip,** with `confirm_drop`, `tip_failed` or `parcel_lost`. Until then the parcel holds
   a place at its exit, its tray can't be loaded, and the cage can't be closed. Keep a cage in place until
   `close_cage` succeeds.
+- **Send each answer once,** since a repeat can't be told from a true report. A repeated drop takes the
+  tray's next parcel off it, and a repeated failure cancels the parcel's next tip. The entry that results is
+  marked as misplaced if the tray then has no unanswered tip, but otherwise nothing shows it.
 - **Report every movement.** If you've missed some, `advance` is refused as `out_of_step`. Call it for
   each tray that you missed, and answer those calls' tips with `tip_failed` instead of carrying them out.
   Their other orders still stand. A movement that's reported twice is refused too, so ignore that one.
@@ -117,7 +120,9 @@ miss it. With a rush of three laps, 0.8% do.
 
 ## Misplaced parcels
 An entry on a cage's list is marked as misplaced if the parcel isn't known to be for that cage when its drop
-is confirmed. When a correction names a cage, every entry for that barcode in it is marked too, and stays
+is confirmed, or if its tray then has no unanswered tip. A tip toward another exit is enough.
+
+When a correction names a cage, every entry for that barcode in it is marked too, and stays
 in its place. The mark stays even if the correction is forgotten or replaced, since the staff may have
 pulled the parcel out by then. A parcel that's still falling is judged when its drop is confirmed.
 
@@ -149,7 +154,8 @@ that they use are in rules.stet and core/dock.stet.
   says. From then on it's tipped into no cage, and it's tipped into manual handling whenever it arrives there,
   isn't falling and finds room. Both end only if its tip there fails too.
 - **Lists.** A confirmed drop takes the parcel off its tray, and adds its barcodes to the list of that cage
-  alone. It's marked as misplaced just when it isn't known to be for that cage's destination. A correction
+  alone. It's marked as misplaced just when it isn't known to be for that cage's destination, or its tray has
+  no unanswered tip. A correction
   marks its barcode's entries in the cages for other destinations, unless they've been closed. Nothing else
   changes a list, and no mark is taken off. Closing a cage returns its number, destination and list, and is
   refused while a parcel is falling toward it.

@@ -156,9 +156,10 @@ spec fn was_corrected(
     }
 }
 
-// A parcel is sorted only if it's known to be for the cage that it lands in.
+// A parcel is sorted only if it was tipped, and is known to be for the cage that it lands in.
 spec fn Sorter.landing(self, parcel: Parcel, exit: Exit) -> Landing {
   :chute(number) = exit else return :manual
+  if parcel.tip is none { return :misplaced }
   destination = @current_destination(parcel) else return :misplaced
   if @chutes.get(number)?.cage?.destination == destination { :sorted } else { :misplaced }
 }

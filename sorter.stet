@@ -62,7 +62,8 @@ pub data Orders {
   ready_trucks: List<Int>,
 }
 
-// A parcel is misplaced if it has landed in a cage that isn't for its current destination.
+// A parcel is misplaced if it has landed in a cage that isn't for its current destination, or in
+// any cage while its tray had no unanswered tip.
 pub type Landing = sorted | misplaced | manual
 
 // The state of one loop.
@@ -883,7 +884,8 @@ fn Sorter.ready_trucks(self) -> List<Int> {
 }
 
 // Reports that a tray's parcel has landed. `exit` is where the drop sensor saw it, which is
-// believed even if no tip was ordered there.
+// believed even if no tip was ordered there. A drop into a cage from a tray with no unanswered tip
+// is listed as misplaced. Send each answer once, since a repeat can't be told from a true report.
 export fn Sorter.confirm_drop(edit self, tray: Int, exit: Exit) -> Landing fails Refusal {
   claim succeeds == (old @parcels.has(tray) and (old self).can_land_at(exit))
 
@@ -914,8 +916,8 @@ export fn Sorter.confirm_drop(edit self, tray: Int, exit: Exit) -> Landing fails
   landing: Landing = match exit {
     :chute(chute) => {
       if not 0 <= chute < @chutes.size { fail :no_such_chute }
-      belongs = @chutes[chute].receive(parcel, parcel.destination(@corrections))
-      if belongs { :sorted } else { :misplaced }
+      is_sorted = @chutes[chute].receive(parcel, parcel.destination(@corrections))
+      if is_sorted { :sorted } else { :misplaced }
     }
     :manual => {
       @manual.held += 1

@@ -22,8 +22,9 @@ pub data Entry {
   // The second different barcode that was read on its tray, which may have held two parcels.
   second_barcode: Barcode?,
 
-  // When its drop was confirmed, the parcel wasn't known to be for this cage's destination. Or else
-  // a correction has named this cage for it since, so it may have been pulled out.
+  // When its drop was confirmed, the parcel wasn't known to be for this cage's destination, or had
+  // no tip waiting for an answer. Or else a correction has named this cage for it since, so it may
+  // have been pulled out.
   is_misplaced: Bool,
 }
 
@@ -146,17 +147,19 @@ pub fn Chute.note_movement(edit self, is_new_lap: Bool) {
   if is_new_lap { @recent_tips /= 2 }
 }
 
-// Lists a parcel that has landed in the cage, and returns whether it belongs there.
+// Lists a parcel that has landed in the cage, and returns whether the list vouches for it.
 pub fn Chute.receive(edit self, parcel: Parcel, destination: Destination?) -> Bool fails Refusal {
   edit cage = @cage else fail :no_cage
-  belongs = destination is not none and destination == cage.destination
+
+  // With no tip waiting, the report may be a repeat, or the parcel may be in an earlier cage.
+  is_sorted = destination is not none and destination == cage.destination and parcel.tip is not none
   cage.parcels.push(Entry {
     barcode: parcel.barcode,
     second_barcode: parcel.second_barcode,
-    is_misplaced: not belongs,
+    is_misplaced: not is_sorted,
   })
 
-  belongs
+  is_sorted
 }
 
 pub fn Chute.open_cage(edit self, id: Int) fails Refusal {

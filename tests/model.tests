@@ -375,7 +375,7 @@ fn World.land(edit self, position: Int, exit: Exit) {
       return
     }
 
-    is_misplaced = address is none or address != bin.destination
+    is_misplaced = address is none or address != bin.destination or item.ordered_to is none
     bin.drops.push(Drop { barcodes: item.barcodes, is_misplaced })
     expect @sorter.confirm_drop(tray, exit) == if is_misplaced { :misplaced } else { :sorted }
   } else {
