@@ -1,6 +1,6 @@
 // What a cage's list tells tracking, when a correction or a scan comes late.
 
-import ./hub { Hub, entry, into, ten_trays }
+import ./hub { Hub, entry, into, ten_trays, truck_hub }
 
 // Chute 0 is reserved for 7, and chute 1 for 8. Tray 0 has A, for 7.
 fn with_two_cages() -> Hub {
@@ -44,13 +44,46 @@ test "a correction marks every entry for its barcode, in each cage that it names
   expect hub.sorter.close_cage(1).parcels == [entry("A", is_misplaced: destination == 9)]
 }
 
-test "a correction that's forgotten while its parcel is falling leaves no mark" {
-  var hub = with_two_cages()
+// A is falling toward cage 100. A correction has named that, and has been replaced or forgotten.
+fn with_correction_taken_back(take hub: Hub) -> Hub {
   expect hub.run(2) == [into(0, tray: 0)]
   expect hub.sorter.correct_address("A", 8) == [100]
-  expect hub.sorter.forget_correction("A")
+  if each(false, true) {
+    expect hub.sorter.correct_address("A", 7) == []
+  } else {
+    expect hub.sorter.forget_correction("A")
+  }
+
+  hub
+}
+
+test "a correction that names a falling parcel's cage marks it, even if it's taken back" {
+  var hub = with_correction_taken_back(with_two_cages())
+  expect hub.sorter.confirm_drop(0, :chute(0)) == :misplaced
+  expect hub.sorter.close_cage(0).parcels == [entry("A", is_misplaced: true)]
+}
+
+test "that leaves no mark if the tip fails" {
+  var hub = with_correction_taken_back(with_two_cages())
+  hub.sorter.tip_failed(0)
+  expect hub.run(9) == [] and hub.run(1) == [into(0, tray: 0)]
   expect hub.sorter.confirm_drop(0, :chute(0)) == :sorted
   expect hub.sorter.close_cage(0).parcels == [entry("A")]
+}
+
+test "it leaves none if the parcel lands in another of its cages" {
+  var hub = Hub(truck_hub([2, 4], reserved_for: 7))
+  hub.put(0, "A", 7)
+  hub = with_correction_taken_back(hub)
+  expect hub.sorter.confirm_drop(0, :chute(1)) == :sorted
+  expect hub.sorter.close_cage(1).parcels == [entry("A")]
+}
+
+test "a correction that names no cage leaves a falling parcel unmarked" {
+  var hub = with_two_cages()
+  expect hub.run(2) == [into(0, tray: 0)]
+  expect hub.sorter.correct_address("A", 7) == [] and hub.sorter.correct_address("B", 8) == []
+  expect hub.sorter.confirm_drop(0, :chute(0)) == :sorted
 }
 
 test "a tray with two barcodes is one entry, and a correction to either names its cage" {
