@@ -25,7 +25,8 @@ None.
 13. A chute is never lent away from a rushed destination.
 14. Unsealing changes no cage's number, destination or list, and nothing at any other chute.
 15. Sealing a cage that wasn't sealed, and unsealing it straight away, leaves everything as it was.
-16. A list never vouches for a drop that no tip was waiting for.
+16. A list never vouches for a drop that no tip was waiting for, or for one whose cage a correction named
+    for it during that fall or afterward.
 
 ## Other rules
 - A parcel is tipped into the first cage that it reaches that may take it. Of chutes that share a
@@ -52,7 +53,8 @@ None.
 - A correction doesn't recall a tip that was ordered. It names the cage instead.
 - Closed cages' lists aren't remembered, so a correction for a parcel in one gets the same empty result
   as one that's in time. That's so even if the cage is on a manifest that hasn't been collected.
-- Two parcels with the same barcode are both sorted and both listed, and a correction applies to both.
+- Two parcels with the same barcode are both sorted and both listed, and a correction applies to both. A cage
+  that's named for one of them doesn't mark the other, if that was falling toward another and lands there.
 - A parcel that's pulled out of a cage stays on its list.
 - The drop sensor is believed, so a parcel that lands in another chute than was ordered is listed for the
   cage that it fell into. It's sorted if that cage is for its destination, even if it was ordered into

@@ -124,7 +124,9 @@ is confirmed, or if its tray then has no unanswered tip. A tip toward another ex
 
 When a correction names a cage, every entry for that barcode in it is marked too, and stays
 in its place. The mark stays even if the correction is forgotten or replaced, since the staff may have
-pulled the parcel out by then. A parcel that's still falling is judged when its drop is confirmed.
+pulled the parcel out by then. The same goes for a parcel that's falling toward the cage, if that tip ends in
+a drop there, which is then answered as misplaced. If the tip fails, or the parcel lands elsewhere, the naming
+leaves no mark.
 
 If a tray with two barcodes falls into a cage, that's one entry, which takes one place and is misplaced.
 Its `second_barcode` is the second different one that was read on the tray, and other entries have none.
@@ -155,10 +157,10 @@ that they use are in rules.stet and core/dock.stet.
   isn't falling and finds room. Both end only if its tip there fails too.
 - **Lists.** A confirmed drop takes the parcel off its tray, and adds its barcodes to the list of that cage
   alone. It's marked as misplaced just when it isn't known to be for that cage's destination, or its tray has
-  no unanswered tip. A correction
-  marks its barcode's entries in the cages for other destinations, unless they've been closed. Nothing else
-  changes a list, and no mark is taken off. Closing a cage returns its number, destination and list, and is
-  refused while a parcel is falling toward it.
+  no unanswered tip, or a correction named the cage for it as it fell toward it. A correction marks its
+  barcode's entries in the cages for other destinations, unless they've been closed. Nothing else changes a
+  list, and no mark is taken off. Closing a cage returns its number, destination and list, and is refused
+  while a parcel is falling toward it.
 - **Cages.** A new cage is for its chute's reserved destination, or for that of the chute's last loan, if
   it has had one. It keeps its destination while a parcel is in it or falling toward it. If all its tips
   fail, it's unused again, and a loan may change that. No two cages under the chutes have the same number.

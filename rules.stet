@@ -156,10 +156,26 @@ spec fn was_corrected(
     }
 }
 
-// A parcel is sorted only if it was tipped, and is known to be for the cage that it lands in.
+// If the parcel has the barcode, and is falling toward a cage for another destination, it has been
+// marked. Nothing else has changed.
+spec fn Sorter.was_marked_if_late(
+  self,
+  before: Parcel,
+  after: Parcel?,
+  barcode: [u8],
+  destination: Destination,
+) -> Bool {
+  is_late = was_read_on(before, barcode)
+    and before.tip is some(:chute(number))
+    and @chutes.get(number)?.cage?.destination != destination
+  after == Parcel { ..before, has_late_correction: before.has_late_correction or is_late }
+}
+
+// A parcel is sorted only if it was tipped, is known to be for the cage that it lands in, and
+// didn't have that cage named as it fell toward it.
 spec fn Sorter.landing(self, parcel: Parcel, exit: Exit) -> Landing {
   :chute(number) = exit else return :manual
-  if parcel.tip is none { return :misplaced }
+  if parcel.tip is none or (parcel.tip == exit and parcel.has_late_correction) { return :misplaced }
   destination = @current_destination(parcel) else return :misplaced
   if @chutes.get(number)?.cage?.destination == destination { :sorted } else { :misplaced }
 }

@@ -63,7 +63,7 @@ pub data Orders {
 }
 
 // A parcel is misplaced if it has landed in a cage that isn't for its current destination, or in
-// any cage while its tray had no unanswered tip.
+// any cage while its tray had no unanswered tip, or in one that a correction named as it fell.
 pub type Landing = sorted | misplaced | manual
 
 // The state of one loop.
@@ -100,6 +100,11 @@ pub type Sorter {
   // **Laps.** No parcel is out of tries until it has had all its laps.
   claim every _, parcel in @parcels {
     if parcel.is_out_of_tries { parcel.laps >= @manual.plan.max_laps }
+  }
+
+  // **Lists.** A late correction's mark doesn't outlast its fall.
+  claim every _, parcel in @parcels {
+    if parcel.has_late_correction { parcel.tip is some(:chute(_)) }
   }
 
   // A falling parcel has a cage to land in.
@@ -235,6 +240,13 @@ pub type Sorter {
     every number in 0..@chutes.size { @listed(number) == (old self).listed(number) }
   }
 
+  // **Lists.** Only a correction marks a falling parcel, and only a failed tip takes the mark off.
+  claim every pub method except [correct_address, tip_failed] {
+    every tray, parcel in @parcels {
+      parcel.has_late_correction == ((old @parcels).get(tray)?.has_late_correction else false)
+    }
+  }
+
   // **Lists.** An entry stays in its place, and no misplaced mark is ever taken off.
   claim every pub method except [close_cage] {
     every number in 0..@chutes.size { keeps_entries((old self).listed(number), @listed(number)) }
@@ -301,6 +313,7 @@ export fn Sorter.load(edit self, tray: Int) fails Refusal {
       second_barcode: none,
       laps: 0,
       tip: none,
+      has_late_correction: false,
       is_out_of_tries: false,
       has_used_extra_lap: false,
     }
@@ -347,7 +360,8 @@ export fn Sorter.read_label(edit self, tray: Int, barcode: [u8], destination: De
 // Gives a barcode a destination that outranks its label, until `forget_correction`. The parcel
 // needn't have been loaded yet. Returns the cages for which this comes too late: those for another
 // destination that the parcel is in or falling toward. Its entries on their lists become misplaced,
-// for good. A tray with two barcodes is found by either. Closed cages aren't searched.
+// for good, and so does the one that it gets if that fall ends there. A tray with two barcodes is
+// found by either. Closed cages aren't searched.
 export fn Sorter.correct_address(edit self, barcode: [u8], destination: Destination) -> List<Int>
     fails Refusal {
   claim succeeds == (barcode.size > 0)
@@ -368,6 +382,13 @@ export fn Sorter.correct_address(edit self, barcode: [u8], destination: Destinat
     }
   }
 
+  // **Lists.** So is each parcel with the barcode that's falling toward one of them, and no other.
+  claim if succeeds {
+    every tray, parcel in old @parcels {
+      (old self).was_marked_if_late(parcel, @parcels.get(tray), barcode, destination)
+    }
+  }
+
   // **Lists.** No cage for another destination is left vouching for the parcel.
   claim if succeeds {
     every number, chute in @chutes {
@@ -380,23 +401,32 @@ export fn Sorter.correct_address(edit self, barcode: [u8], destination: Destinat
   @mark_wrong_cages(barcode, destination)
 }
 
-// Marks the barcode's entries in the cages for other destinations. Returns the cages that have one,
-// or that it's falling toward.
+// Marks the barcode's entries in the cages for other destinations, and its parcels that are falling
+// toward those. Returns the cages.
 fn Sorter.mark_wrong_cages(edit self, barcode: [u8], destination: Destination) -> List<Int> {
   claim (old self).names_late_cages(result, @chutes.size, barcode, destination)
-  claim identical(self, Sorter { ..old self, chutes: @chutes }) and @chutes.size == old @chutes.size
-  claim every number, chute in @chutes {
+  claim identical(self, Sorter { ..old self, chutes: @chutes, parcels: @parcels })
+  claim @chutes.size == old @chutes.size and every number, chute in @chutes {
     was_corrected((old @chutes)[number], chute, barcode, destination)
   }
 
-  var falling_toward = List<Exit>()
-  for _, parcel in @parcels {
-    if parcel.tip is some(exit) and parcel.has_barcode(barcode) { falling_toward.push(exit) }
+  claim every tray: Int { @parcels.has(tray) == (old @parcels).has(tray) }
+  claim every tray, parcel in old @parcels {
+    (old self).was_marked_if_late(parcel, @parcels.get(tray), barcode, destination)
   }
 
-  prove every exit: Exit {
-    falling_toward.has(exit)
-      == any _, parcel in @parcels { was_read_on(parcel, barcode) and parcel.tip == exit }
+  var falling_toward = List<Exit>()
+  for _, edit parcel in @parcels {
+    if parcel.tip is some(:chute(number)) and parcel.has_barcode(barcode) {
+      falling_toward.push(:chute(number))
+      if @chutes[number].cage?.destination != destination { parcel.has_late_correction = true }
+    }
+  }
+
+  prove every number: Int {
+    falling_toward.has(:chute(number)) == any _, parcel in old @parcels {
+      was_read_on(parcel, barcode) and parcel.tip == :chute(number)
+    }
   }
 
   var cages = List<Int>()
@@ -916,7 +946,8 @@ export fn Sorter.confirm_drop(edit self, tray: Int, exit: Exit) -> Landing fails
   landing: Landing = match exit {
     :chute(chute) => {
       if not 0 <= chute < @chutes.size { fail :no_such_chute }
-      is_sorted = @chutes[chute].receive(parcel, parcel.destination(@corrections))
+      destination = parcel.destination(@corrections)
+      is_sorted = @chutes[chute].receive(parcel, destination, parcel.is_in_doubt_at(exit))
       if is_sorted { :sorted } else { :misplaced }
     }
     :manual => {
@@ -979,10 +1010,11 @@ fn Sorter.unload(edit self, tray: Int) {
   _ = @parcels.swap_remove(tray)
 }
 
-// Gives back the place that a tray's tip was holding, if it has one.
+// Forgets a tray's tip, if it has one, and gives back the place that it was holding.
 fn Sorter.end_tip(edit self, tray: Int) {
   proved require @parcels.has(tray)
 
+  @parcels[tray].has_late_correction = false
   match @parcels[tray].tip.take() {
     some(:chute(chute)) => @chutes[chute].falling -= 1
     some(:manual) => @manual.falling -= 1

@@ -23,8 +23,8 @@ pub data Entry {
   second_barcode: Barcode?,
 
   // When its drop was confirmed, the parcel wasn't known to be for this cage's destination, or had
-  // no tip waiting for an answer. Or else a correction has named this cage for it since, so it may
-  // have been pulled out.
+  // no tip waiting for an answer. Or else a correction has named this cage for it, as it fell or
+  // since, so it may have been pulled out.
   is_misplaced: Bool,
 }
 
@@ -148,11 +148,14 @@ pub fn Chute.note_movement(edit self, is_new_lap: Bool) {
 }
 
 // Lists a parcel that has landed in the cage, and returns whether the list vouches for it.
-pub fn Chute.receive(edit self, parcel: Parcel, destination: Destination?) -> Bool fails Refusal {
+pub fn Chute.receive(
+  edit self,
+  parcel: Parcel,
+  destination: Destination?,
+  is_in_doubt: Bool,
+) -> Bool fails Refusal {
   edit cage = @cage else fail :no_cage
-
-  // With no tip waiting, the report may be a repeat, or the parcel may be in an earlier cage.
-  is_sorted = destination is not none and destination == cage.destination and parcel.tip is not none
+  is_sorted = destination is not none and destination == cage.destination and not is_in_doubt
   cage.parcels.push(Entry {
     barcode: parcel.barcode,
     second_barcode: parcel.second_barcode,

@@ -25,6 +25,9 @@ pub data Parcel {
   // The tip that was ordered and hasn't been answered. Meanwhile the parcel counts as falling.
   tip: Exit? = none,
 
+  // Since that tip was ordered, a correction has named the cage that it's toward.
+  has_late_correction: Bool = false,
+
   // The last tip that failed was toward a cage, and the parcel had had all its laps by then.
   is_out_of_tries: Bool = false,
 
@@ -48,6 +51,12 @@ pub fn Parcel.is_disputed(self) -> Bool { @second_barcode is not none }
 
 pub fn Parcel.has_barcode(self, barcode: [u8]) -> Bool {
   @barcode == barcode or @second_barcode == barcode
+}
+
+// Returns whether it may not be in the cage at this exit, though its drop there is confirmed. With
+// no tip waiting, the report may be a repeat. After a late correction, the staff may pull it out.
+pub fn Parcel.is_in_doubt_at(self, exit: Exit) -> Bool {
+  @tip is none or (@has_late_correction and @tip == exit)
 }
 
 // Returns where the parcel should go now, or none if that isn't known. A correction outranks the

@@ -15,6 +15,9 @@ data Item {
   barcodes: List<Text> = [],
   label: Int? = none,
   ordered_to: Exit? = none,
+
+  // The cage that a correction has named for it during this fall.
+  named_cage: Int? = none,
   distance: Int = 0,
   manual_passes: Int = 0,
 
@@ -375,7 +378,10 @@ fn World.land(edit self, position: Int, exit: Exit) {
       return
     }
 
-    is_misplaced = address is none or address != bin.destination or item.ordered_to is none
+    is_misplaced = address is none
+      or address != bin.destination
+      or item.ordered_to is none
+      or item.named_cage == bin.id
     bin.drops.push(Drop { barcodes: item.barcodes, is_misplaced })
     expect @sorter.confirm_drop(tray, exit) == if is_misplaced { :misplaced } else { :sorted }
   } else {
@@ -431,6 +437,7 @@ fn World.tray_event(edit self, edit rng: random.Rng) {
     if item.manual_passes >= @settings.manual.max_laps { item.failed_late_at = item.ordered_to }
     item.is_barred_from_cages = item.is_last_try
     item.is_last_try = false
+    item.named_cage = none
     item.ordered_to = none
   } else if luck < 24 and item.ordered_to is some(exit) {
     @land(position, exit)
@@ -503,6 +510,13 @@ fn World.correct(edit self, barcode: Str, destination: Int) {
     has_landed = bin.drops.any(drop => is_known_by(drop.barcodes, barcode))
     if bin.destination == destination or not (is_falling or has_landed) { continue }
     too_late.push(bin.id)
+    for edit tray in @belt {
+      edit item = tray.item else continue
+      if item.ordered_to == :chute(chute) and is_known_by(item.barcodes, barcode) {
+        item.named_cage = bin.id
+      }
+    }
+
     for edit drop in bin.drops {
       if is_known_by(drop.barcodes, barcode) { drop.is_misplaced = true }
     }

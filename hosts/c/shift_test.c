@@ -89,6 +89,16 @@ static void correct_an_address(void) {
   bool is_late = toward != NONE && toward != MANUAL && chutes[toward].destination != parcels[number].address;
   EXPECT(is_late ? late.ok.size == 1 && late.ok.data[0] == chutes[toward].id : late.ok.size == 0);
   late_corrections += is_late;
+  parcels[number].is_misplaced |= is_late;
+
+  // Half of those are put back at once, which doesn't take the mark off.
+  if (is_late && late_corrections % 2 == 0) {
+    parcels[number].address = chutes[toward].destination;
+    sorter_IntListOrRefusal again = sorter_Sorter_correct_address(&sorter, barcode(&number), parcels[number].address);
+    OK(again);
+    EXPECT(again.ok.size == 0);
+    sorter_drop_IntList(&again.ok);
+  }
 
   sorter_IntOrNone destination = sorter_Sorter_destination(&sorter, tray);
   EXPECT(parcels[number].is_read ? destination.is_some && destination.value == parcels[number].address : !destination.is_some);
@@ -181,6 +191,7 @@ static void answer_tip(int number, bool has_failed) {
 
   if (has_failed) {
     parcel->was_held_up |= exit_number == MANUAL;
+    parcel->is_misplaced = false;
     OK(sorter_Sorter_tip_failed(&sorter, number));
     return;
   }
@@ -199,7 +210,7 @@ static void answer_tip(int number, bool has_failed) {
     parcel->has_second = below(100) == 0;
     int second = ~tray->parcel;
     if (parcel->has_second) OK(sorter_Sorter_read_label(&sorter, number, barcode(&second), (sorter_IntOrNone){false, 0}));
-    parcel->is_misplaced = parcel->has_second || parcel->address != chute->destination;
+    parcel->is_misplaced |= parcel->has_second || parcel->address != chute->destination;
     sorter_Landing landing = parcel->is_misplaced ? sorter_Landing_misplaced : sorter_Landing_sorted;
     confirm_drop(number, (sorter_Exit){.kind = sorter_Exit_chute, .chute = exit_number}, landing);
   }
@@ -378,7 +389,7 @@ int main(int argc, char **argv) {
 
   printf("%d parcels: %d in %d cages, %d handled by hand, %d lost. %d extra laps, %d loans, %.0f us a move.\n",
          loaded, listed, cages_closed, handled, lost, extra_laps, loans, 1e6 * (double)clock() / CLOCKS_PER_SEC / now);
-  EXPECT(listed + handled + lost == loaded && late_corrections > 0 && landed_corrections > 0 && seconds > 0);
+  EXPECT(listed + handled + lost == loaded && late_corrections > 1 && landed_corrections > 0 && seconds > 0);
   if (rush_length != NONE) {
     printf("%d trucks with a rush of %d. Of %d parcels loaded in good time, %d missed theirs.\n", departed, rush_length, in_good_time, missed);
     EXPECT(departed == departing && departed >= SHIFT / TRUCK_MOVES * DESTINATIONS);
