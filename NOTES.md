@@ -27,6 +27,7 @@ None.
 15. Sealing a cage that wasn't sealed, and unsealing it straight away, leaves everything as it was.
 16. A list never vouches for a drop that no tip was waiting for, or for one whose cage a correction named
     for it during that fall or afterward.
+17. Closing a cage names a truck just when the cage joins that truck.
 
 ## Other rules
 - A parcel is tipped into the first cage that it reaches that may take it. Of chutes that share a
@@ -85,6 +86,7 @@ None.
 - A cut-off's trays include a parcel that has to ride on to manual handling, although that one isn't
   waiting and rushes nobody. They leave out one that's falling, wherever to, even if its tip then fails.
 - A cage that no cut-off took is on no manifest if it's closed while its destination has no booking.
+  Closing it gives no truck. Nor does closing an empty cage, even one that a truck took.
 - A manifest's counts include misplaced entries. A cage's number that was used again may be on it twice.
 - A chute serves the destination on its sign, which is the one that it's reserved for or was last lent to.
 - The state is only in memory, and doesn't survive a restart.
