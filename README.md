@@ -30,7 +30,7 @@ own, and a barcode is any bytes. Each name below begins with `sorter_Sorter_`.
 | A parcel has gone, with no drop into a cage or manual handling | `parcel_lost` |
 | A cage is full early, or is wanted | `seal_cage` |
 | A cage was sealed by mistake, or only for a while | `unseal_cage` |
-| A cage is changed | `close_cage`, which returns its list, and then `open_cage` |
+| A cage is changed | `close_cage`, which returns its list and its truck, and then `open_cage` |
 | The staff deal with parcels in manual handling | `clear_manual` |
 | A truck's departure is planned or changed | `book_truck`, or `cancel_booking` |
 | A truck is ready | `collect_manifest` |
@@ -105,6 +105,9 @@ keep a departure's time after a stop, book the truck again with fewer movements.
   while it was booked for their destination. It gives each one's number and count of entries, in order of
   closing, and leaves out empty ones. So book the next truck at each cut-off, or a cage that's closed in
   between is on no manifest.
+- **Closing a cage gives the truck that it joined** at that moment, as `truck`, or none if it joined none. An
+  empty cage joins none. Until that truck's cut-off, booking again hands those cages on to the new truck, and
+  canceling leaves them on no manifest. Neither call names them, so keep your own record.
 - **A truck is ready** once its cut-off has come and the cages that it took are closed. `collect_manifest`
   then works at once, even with the loop stopped, and frees the number. Until it's called, the truck is in
   every movement's `ready_trucks`.
@@ -177,10 +180,11 @@ that they use are in rules.stet and core/dock.stet.
   into one of those afterward, and no other truck takes it. `cut_offs` has every cut-off and no other, each
   with the right chutes and trays.
 - **Manifests.** When a cage that isn't empty is closed, its number and count of entries go to the truck that
-  took it, or else to the one that's booked for its destination. With neither, it's on no manifest. Booking a
-  destination again hands its cages on to the new truck. Nothing else adds a cage, and only canceling a
-  booking forgets one. A manifest can be collected once, and only when its truck is ready. It has all the
-  truck's cages, in order of closing. `ready_trucks` names the trucks that are ready, and no others.
+  took it, or else to the one that's booked for its destination. With neither, it's on no manifest. Closing a
+  cage names a truck just when the cage joins that truck. Booking a destination again hands its cages on to
+  the new truck. Nothing else adds a cage, and only canceling a booking forgets one. A manifest can be
+  collected once, and only when its truck is ready. It has all the truck's cages, in order of closing.
+  `ready_trucks` names the trucks that are ready, and no others.
 - **Advice.** Each of these names all that it should, and nothing else.
   - `another_lap` names the parcel that passes the manual chute and isn't falling, with the reason.
   - `unanswered` names the trays that are back at an exit where their tips are still unanswered.

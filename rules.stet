@@ -342,6 +342,15 @@ spec fn has_added(before: [ClosedCage], after: [ClosedCage], cage: Cage, is_its_
   closed.cage == cage.id and closed.entries == cage.parcels.size and after == before + [closed]
 }
 
+// The truck has more cages than it had, on its manifest or in its booking.
+spec fn Sorter.has_gained_cage(self, before: Sorter, truck: Int) -> Bool {
+  (@dock.manifests.get(truck)?.cages.size else 0)
+      > (before.dock.manifests.get(truck)?.cages.size else 0)
+    or any destination, booking in @dock.bookings {
+      booking.truck == truck and booking.cages.size > before.gathered(destination).size
+    }
+}
+
 // The destination has a waiting parcel, and at most its rush length is left until its cut-off.
 spec fn Sorter.is_rushed(self, destination: Destination?) -> Bool {
   served = destination else return false

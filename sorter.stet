@@ -1085,14 +1085,16 @@ export fn Sorter.unseal_cage(edit self, chute: Int) fails Refusal {
 // Reports that a chute's cage is being taken away, and returns its contents list. It's refused
 // while a parcel is falling toward the cage, so seal the cage first, and wait for
 // `cages_to_change`. Unless it's empty, the cage joins the truck that took it, or else the one
-// that's booked for its destination.
+// that's booked for its destination. The result names the truck that it joined, if any.
 export fn Sorter.close_cage(edit self, chute: Int) -> Contents fails Refusal {
   // **Lists.** A cage can be closed just when nothing is falling toward it, and gives up its list.
   claim succeeds
     == ((old self).can_land_at(:chute(chute)) and tipping_toward(@parcels, :chute(chute)) == 0)
   claim if succeeds {
     (old @chutes)[chute].cage is some(cage)
-      and result == Contents { cage: cage.id, destination: cage.destination, parcels: cage.parcels }
+      and result.cage == cage.id
+      and result.destination == cage.destination
+      and result.parcels == cage.parcels
       and @chutes[chute].cage is none
   }
 
@@ -1101,13 +1103,17 @@ export fn Sorter.close_cage(edit self, chute: Int) -> Contents fails Refusal {
     (old @chutes)[chute].cage is some(cage) and @has_gathered(old self, cage)
   }
 
+  // **Trucks.** The result names a truck just when that one has gained a cage.
+  claim if succeeds {
+    every truck: Int { (result.truck == truck) == @has_gained_cage(old self, truck) }
+  }
+
   claim @only_changed_chute(old self, chute)
 
   if not 0 <= chute < @chutes.size { fail :no_such_chute }
-  truck = @chutes[chute].cage?.truck
-  contents = @chutes[chute].close_cage()
-  @dock.gather(contents, taken_by: truck)
-  contents
+  cage = @chutes[chute].close_cage()
+  truck = @dock.gather(cage)
+  Contents { cage: cage.id, destination: cage.destination, parcels: cage.parcels, truck }
 }
 
 // Reports that the staff have taken some parcels out of manual handling, which makes room for more.

@@ -39,6 +39,10 @@ pub data Contents {
   // This is none if the cage's chute was never given a destination.
   destination: Destination?,
   parcels: List<Entry>,
+
+  // The truck that the cage joined as it was closed. With none, it's on no manifest, as is every
+  // empty cage. Booking again hands it on to the new truck, and canceling leaves it on no manifest.
+  truck: Int?,
 }
 
 pub data Cage {
@@ -185,10 +189,9 @@ pub fn Chute.unseal_cage(edit self) fails Refusal {
   cage.is_sealed = false
 }
 
-pub fn Chute.close_cage(edit self) -> Contents fails Refusal {
+pub fn Chute.close_cage(edit self) -> Cage fails Refusal {
   // A parcel that's falling may yet land in this cage, and would be missing from its list.
   if @falling > 0 { fail :still_falling }
 
-  cage = @cage.take() else fail :no_cage
-  Contents { cage: cage.id, destination: cage.destination, parcels: cage.parcels }
+  @cage.take() else fail :no_cage
 }

@@ -1,7 +1,7 @@
 // The trucks, from their bookings until their manifests are collected.
 
 import sorted { SortedMap }
-import ./chute { Contents }
+import ./chute { Cage }
 import ./parcel { Destination }
 import ./refusal { Refusal }
 
@@ -167,18 +167,22 @@ pub fn Dock.rush(self, destination: Destination) -> MovesLeft? {
 }
 
 // Gives a closed cage to the truck that took it, or else to the one that's booked for it, if any.
-pub fn Dock.gather(edit self, contents: Contents, taken_by: Int?) {
+// Returns that truck. An empty cage joins none.
+pub fn Dock.gather(edit self, cage: Cage) -> Int? {
   // This rules out the panic below.
-  proved require if taken_by is some(truck) { @manifests.has(truck) }
+  proved require if cage.truck is some(truck) { @manifests.has(truck) }
 
-  if contents.parcels.is_empty() { return }
-  closed = ClosedCage { cage: contents.cage, entries: contents.parcels.size }
-  if taken_by is some(truck) {
+  if cage.parcels.is_empty() { return none }
+  closed = ClosedCage { cage: cage.id, entries: cage.parcels.size }
+  if cage.truck is some(truck) {
     edit manifest = @manifests.get(truck) else panic("a truck waits for the cages that it took")
     manifest.cages.push(closed)
-  } else if contents.destination is some(destination) {
-    if edit @bookings.get(destination) is some(booking) { booking.cages.push(closed) }
+    return truck
   }
+
+  edit booking = @bookings.get(try cage.destination) else return none
+  booking.cages.push(closed)
+  booking.truck
 }
 
 pub fn Dock.collect(edit self, truck: Int) -> Manifest fails Refusal {

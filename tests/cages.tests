@@ -6,7 +6,7 @@ import ./hub { leeds, small_hub }
 test "a cage has its chute's destination, and its list is issued once" {
   var sorter = Sorter(small_hub(), 0)
   sorter.open_cage(1, 70)
-  expect sorter.close_cage(1) == Contents { cage: 70, destination: leeds, parcels: [] }
+  expect sorter.close_cage(1) == Contents { cage: 70, destination: leeds, parcels: [], truck: none }
   expect sorter.close_cage(1) fails :no_cage
 }
 

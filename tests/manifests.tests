@@ -1,5 +1,6 @@
 // Which cages each truck gets, and when its manifest can be collected.
 
+import /core/chute { Contents }
 import /core/dock { ClosedCage, CutOff, Manifest }
 import ./hub { Hub, entry, into, truck_hub }
 
@@ -90,7 +91,8 @@ test "bad bookings change nothing, and a truck waits even for a cage that ends u
 
   hub.sorter.tip_failed(0)
   expect hub.sorter.collect_manifest(50) fails :truck_not_ready
-  expect hub.sorter.close_cage(0).parcels == []
+  expect hub.sorter.close_cage(0)
+    == Contents { cage: 100, destination: 7, parcels: [], truck: none }
   expect hub.run_to(3) == [] and hub.ready_trucks == [49, 50]
   expect hub.sorter.collect_manifest(50) == to_7(50, [])
 }
@@ -124,4 +126,36 @@ test "a collected truck's number starts afresh, without a cage that was closed i
   hub.book(50, 7, for_move: 3)
   _ = hub.run_to(3)
   expect hub.sorter.collect_manifest(50) == to_7(50, [])
+}
+
+// Closes cage 100, with A in it, and then an empty one. Returns the truck that the first joined.
+fn close_two_cages(edit hub: Hub) -> Int? {
+  first = hub.sorter.close_cage(0)
+  expect first.cage == 100 and first.parcels == [entry("A")]
+  hub.sorter.open_cage(0, 110)
+  expect hub.sorter.close_cage(0)
+    == Contents { cage: 110, destination: 7, parcels: [], truck: none }
+  first.truck
+}
+
+test "closing a cage between a cut-off and the next booking gives no truck" {
+  var hub = with_a()
+  hub.book(50, 7, for_move: 1)
+  expect hub.run_to(2) == ["1: truck 50 to 7 takes [], leaves [0]", "2: tray 0 into chute 0"]
+  expect close_two_cages(edit hub) is none
+}
+
+test "closing a cage gives the truck that's booked for it" {
+  var hub = with_a()
+  hub.book(50, 7, for_move: 20)
+  expect hub.run_to(2) == ["2: tray 0 into chute 0"]
+  expect close_two_cages(edit hub) == 50
+}
+
+test "closing a cage gives the truck that took it, and not the next one" {
+  var hub = with_a()
+  hub.book(50, 7, for_move: 2)
+  expect hub.run_to(2) == ["2: tray 0 into chute 0", "2: truck 50 to 7 takes [0], leaves []"]
+  hub.book(51, 7, for_move: 22)
+  expect close_two_cages(edit hub) == 50
 }

@@ -413,6 +413,7 @@ fn World.change_cage(edit self, chute: Int, new_id: Int) {
   expect contents.cage == bin.id and contents.destination == bin.destination
   expect contents.parcels == bin.drops.map(drop => drop.entry())
   truck = bin.truck else @booked(bin.destination).map(at => @trucks[at].number)
+  expect contents.truck == if bin.drops.size > 0 { truck } else { none }
   if bin.drops.size > 0 { @closed.push(Bin { ..bin, truck }) }
   @bins[chute] = none
 }

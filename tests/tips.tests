@@ -17,7 +17,7 @@ test "a parcel is tipped as it reaches its own cage, and is listed once its drop
   expect hub.sorter.confirm_drop(0, :chute(1)) == :sorted
   expect hub.sorter.confirm_drop(0, :chute(1)) fails :tray_empty
   expect hub.sorter.close_cage(1)
-    == Contents { cage: 101, destination: leeds, parcels: [entry("A")] }
+    == Contents { cage: 101, destination: leeds, parcels: [entry("A")], truck: none }
 }
 
 test "a correction redirects a parcel that's already on the loop" {

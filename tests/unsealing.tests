@@ -22,7 +22,7 @@ test "an unsealed cage needs no change, and takes its parcels again" {
   for move in 4..=12 { expect hub.run_to(move) == [] and hub.cages_to_change == [] }
   expect hub.run_to(13) == ["13: tray 1 into chute 0"] and hub.cages_to_change == []
   expect hub.sorter.close_cage(0)
-    == Contents { cage: 100, destination: 7, parcels: [entry("A"), entry("B")] }
+    == Contents { cage: 100, destination: 7, parcels: [entry("A"), entry("B")], truck: none }
 }
 
 test "one unsealing is enough, even with a parcel falling, and the cage can be sealed again" {

@@ -54,6 +54,8 @@ static void close_cage(int64_t chute) {
     if (entry->is_misplaced) printf(" (misplaced)");
   }
   puts(list->parcels.size ? "" : " empty");
+  if (list->truck.is_some) printf("It joins truck %" PRId64 "\n", list->truck.value);
+  else if (list->parcels.size) puts("It's on no manifest");
   sorter_drop_Contents(list);
 }
 

@@ -148,8 +148,10 @@ static void close_cage(int number) {
     sorter_Sorter_forget_correction(&sorter, barcode(&chute->parcels[i]));
   }
   if (chute->truck != NONE) trucks[chute->truck].open_cages--;
-  if (rush_length != NONE && chute->count > 0) {
-    Truck *truck = &trucks[chute->truck != NONE ? chute->truck : booked[chute->destination]];
+  EXPECT(closed.ok.truck.is_some == (rush_length != NONE && chute->count > 0));
+  if (closed.ok.truck.is_some) {
+    EXPECT(closed.ok.truck.value == (chute->truck != NONE ? chute->truck : booked[chute->destination]));
+    Truck *truck = &trucks[closed.ok.truck.value];
     EXPECT((size_t)truck->count < sizeof truck->cages / sizeof *truck->cages);
     truck->cages[truck->count++] = (sorter_ClosedCage){.cage = chute->id, .entries = chute->count};
   }
