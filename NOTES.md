@@ -73,11 +73,14 @@ None.
   hand, or is empty because its tips failed. If it's both, unsealing is refused for the truck.
 - A chute that has had no room for more than `cage_change_moves` stops counting as room for its
   destination, which may then borrow another. Rule 9 still applies.
-- A chute would be missed by the parcels that it would leave without room, and by its tips since it was
-  last lent. Those tips count for half as much each time that tray 0 reaches the origin.
+- A borrower takes the cheapest chute that it may have. A chute costs the parcels that it would leave without
+  room, plus its tips since it was last lent, plus 1 for an empty cage or `busy_threshold` for one that has
+  to be sealed. Those tips count for half as much each time that tray 0 reaches the origin. So an empty cage
+  that a parcel needs can go before an idle part-filled one.
+- Of chutes that cost the same, those with empty cages go first, by lowest number, whatever their sizes. The
+  others go by least room left, and then by lowest number.
 - Of destinations that are equally short, the lowest number borrows first, though on the rushed turns a
-  nearer cut-off outranks both. Of chutes that would be missed equally, one with an empty cage goes
-  first, then the one with the least room left, and then the lowest number.
+  nearer cut-off outranks both.
 - A booking with bad counts is refused for those, whatever its number. A truck's number is free again as
   soon as its booking is replaced or canceled.
 - A truck that's past its cut-off has no booking, so canceling or booking its destination leaves it alone.

@@ -65,12 +65,23 @@ waiting for one. It's tipped into manual handling at its first arrival that find
 the cages get another turn, and it has an extra lap again.
 
 ## How chutes are lent
-A chute is either reserved for one destination or lent. With each movement, the destination that's
-shortest of room may take the chute that would be missed least, of those that it may have. If that isn't
-worth its cost, the next shortest gets its turn. A chute counts as room for one cageful, so a very busy
-destination can have several. An empty cage just changes destination. A part-filled one is sealed and
-changed first, and only if the borrower's need is greater by `busy_threshold` parcels.
+A chute is either reserved for one destination or lent. A destination's *shortfall* is its waiting parcels,
+less a cageful for each chute that it can count on, so a very busy one can have several. With each movement,
+the destination with the greatest shortfall takes the cheapest chute that it may have, if its shortfall is at
+least that chute's cost. Otherwise the next one gets its turn. An empty cage just changes destination. A
+part-filled one is sealed and changed first, and so is one with a parcel falling toward it.
 
+**A chute's cost** is the sum of:
+- the shortfall that its present destination would have without it, if any
+- its tips since it was last lent, a count that's halved, rounding down, each time tray 0 reaches the origin
+- 1 if its cage is empty, or `busy_threshold` if that has to be sealed.
+
+Of chutes that cost the same, those with empty cages go first, by lowest number, whatever their sizes. The
+others go by least room left, and then by lowest number. **The cheapest chute isn't always the one that would
+be missed least.** With a `busy_threshold` of 3, an idle part-filled cage costs 3, and an empty one that a
+parcel is waiting for costs 2. So the empty one is lent, and that parcel loses its chute.
+
+These limit which chutes a destination may have, and so does a rush (see Trucks).
 - **A destination seals one cage at a time.** Until the cage that its loan sealed is closed, it may only
   borrow a chute whose cage is unused. A cage that's full, or was sealed by hand, holds nothing back.
 - **A chute is lent only if one of the destination's waiting parcels can still reach it.** A parcel whose

@@ -1,7 +1,7 @@
 import /core/chute { ChutePlan }
 import /core/lending { Loan }
 import /sorter { Settings, Sorter }
-import ./hub { Hub, hull, into, leeds, small_hub, york }
+import ./hub { Hub, hull, into, leeds, small_hub, truck_hub, york }
 
 // Forty trays, and chutes from position 30 on, so that parcels can wait a while. A cage holds five.
 fn with_chutes(reservations: [Int?]) -> Settings {
@@ -81,6 +81,24 @@ test "a part-filled cage is closed for a busy destination, and keeps its own" {
   hub.sorter.open_cage(1, 200)
   expect wait(edit hub, 35) == []
   expect hub.sorter.close_cage(1).parcels.size == 5
+}
+
+test "an empty cage that a parcel needs is cheaper than an idle part-filled one" {
+  var hub = Hub(truck_hub([2, 6]))
+  hub.put(0, "A", 1)
+  expect hub.run_to(20) == ["1: chute 0 lent to 1", "2: tray 0 into chute 0"]
+  hub.put(0, "B", 2)
+  expect hub.run_to(21) == ["21: chute 1 lent to 2"]
+  for tray in 1..=3 { hub.put(tray, "P{tray}", 7) }
+  expect hub.run_to(22) == ["22: chute 1 lent to 7"]
+}
+
+test "of empty cages that cost the same, the lowest chute goes first, whatever their sizes" {
+  var settings = truck_hub([2, 4])
+  settings.chutes[each(0, 1)].cage_capacity = 10
+  var hub = Hub(settings)
+  hub.put(0, "A", 7)
+  expect hub.run_to(1) == ["1: chute 0 lent to 7"]
 }
 
 test "a cage keeps its destination while its first parcel is falling" {
