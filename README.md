@@ -136,11 +136,10 @@ miss it. With a rush of three laps, 0.8% do.
 An entry on a cage's list is marked as misplaced if the parcel isn't known to be for that cage when its drop
 is confirmed, or if its tray then has no unanswered tip. A tip toward another exit is enough.
 
-When a correction names a cage, every entry for that barcode in it is marked too, and stays
-in its place. The mark stays even if the correction is forgotten or replaced, since the staff may have
-pulled the parcel out by then. The same goes for a parcel that's falling toward the cage, if that tip ends in
-a drop there, which is then answered as misplaced. If the tip fails, or the parcel lands elsewhere, the naming
-leaves no mark.
+When a correction names a cage, every entry for that barcode in it is marked too, and stays in its place. The
+mark stays even if the correction is forgotten or replaced, since the staff may have pulled the parcel out by
+then. The same goes for a parcel that's falling toward the cage, if that tip ends in a drop there, which is
+then answered as misplaced. If the tip fails, or the parcel lands elsewhere, the naming leaves no mark.
 
 If a tray with two barcodes falls into a cage, that's one entry, which takes one place and is misplaced.
 Its `second_barcode` is the second different one that was read on the tray, and other entries have none.
@@ -166,9 +165,10 @@ that they use are in rules.stet and core/dock.stet.
   `max_unread_laps` if it has no destination. A tray with two barcodes is always on its last lap, and so is
   a parcel that has used its extra lap. No parcel is sent to manual handling sooner.
 - **Failed tips.** If a tip into a cage is reported as failed once the parcel has had `max_laps`, the parcel
-  rides past its cages whenever manual handling has room. A parcel uses its extra lap just when The extra lap
-  says. From then on it's tipped into no cage, and it's tipped into manual handling whenever it arrives there,
-  isn't falling and finds room. Both end only if its tip there fails too.
+  rides past its cages whenever manual handling has room. A parcel uses its extra lap just when it reaches the
+  manual chute on its last allowed lap or a later one, with room there, while it's falling toward a cage. It
+  then rides past its cages even while manual handling is full, and no chute is lent for it. Both rules end
+  only if its tip into manual handling fails too.
 - **Lists.** A confirmed drop takes the parcel off its tray, and adds its barcodes to the list of that cage
   alone. It's marked as misplaced just when it isn't known to be for that cage's destination, or its tray has
   no unanswered tip, or a correction named the cage for it as it fell toward it. A correction marks its

@@ -635,6 +635,8 @@ export fn Sorter.advance(edit self, tray_at_origin: Int) -> Orders fails Refusal
 
   // This is the second stage.
   prove every at, tip in cage_tips { tips[at] == tip }
+
+  // So every parcel that has started to fall is still in the orders.
   prove every other, parcel in old @parcels {
     @tip_of(other) == parcel.tip or any tip in tips { tip.tray == other }
   }
