@@ -195,8 +195,8 @@ pub type Sorter {
     identical(@corrections, old @corrections)
   }
 
-  // **Right cage.** Until it's closed, a cage stays the same cage. It keeps its destination once a
-  // parcel is in it or falling toward it, and any truck that took it.
+  // **Right cage.** Until it's closed, a cage stays the same cage. It keeps its destination while a
+  // parcel is in it or falling toward it, and keeps any truck that took it.
   claim every pub method except [close_cage] {
     every number, chute in @chutes { keeps_cage((old @chutes)[number], chute) }
   }
