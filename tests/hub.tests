@@ -46,7 +46,7 @@ pub fn truck_hub(chutes_at: [Int], reserved_for: Int? = none) -> Settings {
 pub data Hub {
   sorter: Sorter,
   tray_count: Int,
-  at_origin: Int = 0,
+  at_origin: Int,
   moves: Int = 0,
 
   // As the last orders had it.
@@ -55,10 +55,10 @@ pub data Hub {
 }
 
 // Starts with cage 100 under chute 0, cage 101 under chute 1, and so on.
-pub fn Hub.new(settings: Settings) -> Hub {
-  var sorter = Sorter(settings, 0)
+pub fn Hub.new(settings: Settings, at_origin: Int = 0) -> Hub {
+  var sorter = Sorter(settings, at_origin)
   for chute in 0..settings.chutes.size { sorter.open_cage(chute, 100 + chute) }
-  Hub { sorter, tray_count: settings.tray_count }
+  Hub { sorter, tray_count: settings.tray_count, at_origin }
 }
 
 // Puts a parcel on a tray, and reads its label.

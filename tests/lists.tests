@@ -105,3 +105,15 @@ test "reading a barcode again doesn't make it the second" {
   expect hub.sorter.correct_address("B", 7) == []
   expect hub.sorter.close_cage(0).parcels == [entry("A", is_misplaced: true, second: "B")]
 }
+
+test "of two falling parcels with one barcode, each is marked only in the cage named for it" {
+  var hub = Hub(truck_hub([2, 4], reserved_for: 7))
+  hub.put(0, "A", 7)
+  hub.put(8, "A", 7)
+  expect hub.run_to(1) == [] and hub.run(1) == [into(0, tray: 0), into(1, tray: 8)]
+  expect hub.sorter.correct_address("A", 8) == [100, 101]
+  expect hub.sorter.forget_correction("A")
+  expect hub.sorter.confirm_drop(0, :chute(0)) == :misplaced
+  expect hub.sorter.confirm_drop(8, :chute(0)) == :sorted
+  expect hub.sorter.close_cage(0).parcels == [entry("A", is_misplaced: true), entry("A")]
+}

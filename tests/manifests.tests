@@ -1,6 +1,6 @@
 // Which cages each truck gets, and when its manifest can be collected.
 
-import /core/chute { Contents }
+import /core/chute { Contents, Entry }
 import /core/dock { ClosedCage, CutOff, Manifest }
 import ./hub { Hub, entry, into, truck_hub }
 
@@ -158,4 +158,40 @@ test "closing a cage gives the truck that took it, and not the next one" {
   expect hub.run_to(2) == ["2: tray 0 into chute 0", "2: truck 50 to 7 takes [0], leaves []"]
   hub.book(51, 7, for_move: 22)
   expect close_two_cages(edit hub) == 50
+}
+
+test "a cage with no destination joins no truck, even with an unread parcel in it" {
+  var hub = Hub(truck_hub([2]))
+  hub.book(50, 7, for_move: 1)
+  hub.sorter.load(0)
+  expect hub.sorter.confirm_drop(0, :chute(0)) == :misplaced
+  expect hub.run_to(1) == ["1: truck 50 to 7 takes [], leaves []"]
+
+  unread = Entry { barcode: none, second_barcode: none, is_misplaced: true }
+  expect hub.sorter.close_cage(0)
+    == Contents { cage: 100, destination: none, parcels: [unread], truck: none }
+  expect hub.sorter.collect_manifest(50) == to_7(50, [])
+}
+
+test "a parcel whose tip fails at a cut-off goes on the next truck, which may get a number twice" {
+  var hub = with_a()
+  hub.book(50, 7, for_move: 2)
+  expect hub.run_to(1) == []
+  orders = hub.step()
+  expect orders.tips == [into(0, tray: 0)]
+  expect orders.cut_offs == [CutOff { truck: 50, destination: 7, chutes: [0], trays: [] }]
+  hub.sorter.tip_failed(0)
+  hub.book(51, 7, for_move: 22)
+  expect hub.sorter.close_cage(0).parcels == []
+  expect hub.sorter.collect_manifest(50) == to_7(50, [])
+
+  hub.sorter.open_cage(0, 100)
+  expect hub.run_to(12) == ["12: tray 0 into chute 0"]
+  expect hub.sorter.close_cage(0).truck == 51
+  hub.sorter.open_cage(0, 100)
+  hub.put(2, "B", 7)
+  expect hub.run_to(22) == ["14: tray 2 into chute 0", "22: truck 51 to 7 takes [0], leaves []"]
+  expect hub.sorter.close_cage(0).truck == 51
+  expect hub.sorter.correct_address("A", 8) == []
+  expect hub.sorter.collect_manifest(51) == to_7(51, [(100, 1), (100, 1)])
 }

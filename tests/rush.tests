@@ -140,3 +140,30 @@ test "a parcel that has to ride on to manual handling gets no chute in a rush, a
   hub.book(50, 7, for_move: 34, rush_length: 5)
   expect hub.run_to(34) == ["34: truck 50 to 7 takes [], leaves [0, 3]"]
 }
+
+// Returns a hub after move 10, with a rushed truck that's cut off at move 21. The cage for 7, at 2,
+// has one place left, and the chute at 6 is free. The first few trays have parcels for 7.
+fn with_nearly_full_cage(waiting: Int) -> Hub {
+  var settings = truck_hub([2, 6])
+  settings.chutes[0].reserved_for = 7
+  settings.lending.cage_change_moves = 10
+  var hub = Hub(settings)
+  for tray in 0..4 { hub.put(tray, "P{tray}", 7) }
+  expect hub.run_to(10) == [0, 1, 2, 3].map(tray => "{tray + 2}: tray {tray} into chute 0")
+  for tray in 0..waiting { hub.put(tray, "Q{tray}", 7) }
+  hub.book(50, 7, for_move: 21, rush_length: 11)
+  hub
+}
+
+test "a nearly full cage counts as a cageful in a rush, so parcels may pass a free chute" {
+  var hub = with_nearly_full_cage(waiting: 5)
+  expect hub.run_to(21)
+    == ["12: tray 0 into chute 0", "21: truck 50 to 7 takes [0], leaves [1, 2, 3, 4]"]
+}
+
+test "a rush borrows a chute beside a nearly full cage once more than a cageful is waiting" {
+  var hub = with_nearly_full_cage(waiting: 6)
+  expect hub.run_to(16) == ["11: chute 1 lent to 7", "12: tray 0 into chute 0"]
+  expect hub.run_to(20) == [1, 2, 3, 4].map(tray => "{tray + 16}: tray {tray} into chute 1")
+  expect hub.run_to(21) == ["21: tray 5 into chute 1", "21: truck 50 to 7 takes [0, 1], leaves []"]
+}

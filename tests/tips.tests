@@ -1,5 +1,6 @@
 import /core/chute { Contents }
-import ./hub { Hub, entry, hull, into, leeds, small_hub, york }
+import /sorter { AnotherLap, Tip }
+import ./hub { Hub, entry, hull, into, into_manual, leeds, small_hub, truck_hub, york }
 
 // Returns a hub that has just ordered parcel A, on tray 0, into York's cage.
 fn with_falling_parcel() -> Hub {
@@ -147,4 +148,68 @@ test "answers that make no sense are refused, and the tip still waits" {
   expect hub.sorter.parcel_lost(8) fails :no_such_tray
   expect hub.sorter.parcel_lost(1) fails :tray_empty
   expect hub.sorter.close_cage(0) fails :still_falling
+}
+
+test "a loop may start at any tray, and a missed movement's tip is answered as failed" {
+  var hub = Hub(truck_hub([2]), at_origin: 7)
+  hub.put(7, "A", 7)
+  expect hub.sorter.advance(9) fails :out_of_step
+  expect hub.run_to(1) == ["1: chute 0 lent to 7"] and hub.at_origin == 8
+
+  orders = hub.step()
+  expect orders.tips == [into(0, tray: 7)] and orders.loan is none
+  hub.sorter.tip_failed(7)
+  expect hub.run_to(8) == []
+
+  passing = hub.step()
+  expect passing.another_lap == AnotherLap { tray: 7, reason: :no_cage_yet }
+  expect passing.tips == [] and passing.loan is none
+  expect hub.run_to(12) == ["12: tray 7 into chute 0"]
+  expect hub.sorter.close_cage(0)
+    == Contents { cage: 100, destination: 7, parcels: [entry("A")], truck: none }
+}
+
+test "a parcel that's ordered into manual handling, but lands in its own cage, frees its place" {
+  var settings = truck_hub([8], reserved_for: 7)
+  settings.manual.capacity = 1
+  settings.manual.max_laps = 1
+  var hub = Hub(settings)
+  expect hub.run_to(8) == []
+  hub.put(0, "A", 7)
+  hub.sorter.load(1)
+  expect hub.run(1) == [into_manual(0)]
+  expect hub.sorter.confirm_drop(0, :chute(0)) == :sorted
+  expect hub.run_to(10) == ["10: tray 1 into manual"]
+  expect hub.sorter.close_cage(0).parcels == [entry("A")]
+}
+
+test "a lost parcel gives back its place in the cage, which an unanswered tip keeps" {
+  var settings = truck_hub([2], reserved_for: 7)
+  settings.chutes[0].cage_capacity = 1
+  var hub = Hub(settings)
+  hub.put(0, "A", 7)
+  hub.put(1, "B", 7)
+  expect hub.run(2) == [into(0, tray: 0)]
+  if each(false, true) {
+    hub.sorter.parcel_lost(0)
+    expect hub.run_to(3) == ["3: tray 1 into chute 0"]
+    expect hub.sorter.close_cage(0).parcels == [entry("B")]
+  } else {
+    expect hub.run_to(3) == []
+  }
+}
+
+test "unanswered tips are named in the order of their chutes, with manual handling last" {
+  var settings = truck_hub([6, 2], reserved_for: 7)
+  settings.chutes[1].reserved_for = 8
+  var hub = Hub(settings)
+  hub.put(6, "A", 7)
+  hub.put(0, "B", 8)
+  hub.sorter.load(3)
+  tips: List<Tip> = [into(0, tray: 6), into(1, tray: 0), into_manual(3)]
+  for move in 1..=12 {
+    orders = hub.step()
+    expect orders.tips == if move == 2 { tips } else { [] }
+    expect orders.unanswered == if move == 12 { [6, 0, 3] } else { [] }
+  }
 }
