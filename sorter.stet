@@ -16,6 +16,7 @@ import ./core/refusal { Refusal }
 import ./core/track { Track }
 
 part rules
+part workings/corrections, workings/departures, workings/laps, workings/loans, workings/tips
 
 pub data Settings {
   // This is also the number of positions around the loop.
@@ -401,55 +402,6 @@ export fn Sorter.correct_address(edit self, barcode: [u8], destination: Destinat
   @mark_wrong_cages(barcode, destination)
 }
 
-// Marks the barcode's entries in the cages for other destinations, and its parcels that are falling
-// toward those. Returns the cages.
-fn Sorter.mark_wrong_cages(edit self, barcode: [u8], destination: Destination) -> List<Int> {
-  claim (old self).names_late_cages(result, @chutes.size, barcode, destination)
-  claim identical(self, Sorter { ..old self, chutes: @chutes, parcels: @parcels })
-  claim @chutes.size == old @chutes.size and every number, chute in @chutes {
-    was_corrected((old @chutes)[number], chute, barcode, destination)
-  }
-
-  claim every tray: Int { @parcels.has(tray) == (old @parcels).has(tray) }
-  claim every tray, parcel in old @parcels {
-    (old self).was_marked_if_late(parcel, @parcels.get(tray), barcode, destination)
-  }
-
-  var falling_toward = List<Exit>()
-  for _, edit parcel in @parcels {
-    if parcel.tip is some(:chute(number)) and parcel.has_barcode(barcode) {
-      falling_toward.push(:chute(number))
-      if @chutes[number].cage?.destination != destination { parcel.has_late_correction = true }
-    }
-  }
-
-  prove every number: Int {
-    falling_toward.has(:chute(number)) == any _, parcel in old @parcels {
-      was_read_on(parcel, barcode) and parcel.tip == :chute(number)
-    }
-  }
-
-  var cages = List<Int>()
-  for number, edit chute in @chutes {
-    // The list is right for the chutes that have been searched.
-    invariant (old self).names_late_cages(cages, number, barcode, destination)
-    invariant every at, was in old @chutes {
-      if at < number {
-        was_corrected(was, @chutes[at], barcode, destination)
-      } else {
-        @chutes[at] == was
-      }
-    }
-
-    edit cage = chute.cage else continue
-    if cage.destination == destination { continue }
-    has_landed = cage.mark_misplaced(barcode)
-    if has_landed or falling_toward.has(:chute(number)) { cages.push(cage.id) }
-  }
-
-  cages
-}
-
 // Frees a correction that's no longer needed, so that the label counts again. Returns whether there
 // was one.
 export fn Sorter.forget_correction(edit self, barcode: [u8]) -> Bool {
@@ -654,267 +606,6 @@ export fn Sorter.advance(edit self, tray_at_origin: Int) -> Orders fails Refusal
   }
 }
 
-// Returns the trays that are back at the exit where their tips were ordered.
-fn Sorter.unanswered_tips(self) -> List<Int> {
-  claim every tray: Int {
-    result.has(tray) == (@tip_of(tray) is some(exit) and tray == @tray_over(exit))
-  }
-
-  var trays = List<Int>()
-  for number, chute in @chutes {
-    invariant every seen: Int {
-      trays.has(seen)
-        == (@tip_of(seen) is some(:chute(earlier))
-          and earlier < number
-          and seen == @tray_over(:chute(earlier)))
-    }
-
-    tray = @track.tray_at(chute.plan.position)
-    if @tip_of(tray) == :chute(number) { trays.push(tray) }
-  }
-
-  tray = @track.tray_at(@manual.plan.position)
-  if @tip_of(tray) == :manual { trays.push(tray) }
-  trays
-}
-
-fn Sorter.tip_of(self, tray: Int) -> Exit? {
-  // Other claims call this, so it has one of its own.
-  claim result == if @parcels.has(tray) { @parcels[tray].tip } else { none }
-
-  (try @parcels.get(tray)).tip
-}
-
-fn Sorter.tip_into_cages(edit self) -> List<Tip> {
-  claim @only_tipped_since(old self, result)
-  claim @has_served_chutes(old self, @chutes.size)
-
-  var tips = List<Tip>()
-  for number in 0..@chutes.size {
-    invariant @only_tipped_since(old self, tips)
-    invariant every tip in tips { tip.exit is :chute(earlier) and earlier < number }
-    invariant @has_served_chutes(old self, number)
-    invariant every later in number..@chutes.size {
-      @chutes[later].falling == (old @chutes)[later].falling
-    }
-
-    if @tip_into_cage(number) is some(tip) { tips.push(tip) }
-  }
-
-  tips
-}
-
-fn Sorter.tip_into_cage(edit self, number: Int) -> Tip? {
-  proved require 0 <= number < @chutes.size
-
-  edit chute = @chutes[number]
-  tray = @track.tray_at(chute.plan.position)
-  edit parcel = @parcels.get(tray) else return none
-  if parcel.tip is not none or @manual.is_expecting(parcel) { return none }
-  if not chute.accepts(try parcel.destination(@corrections)) { return none }
-
-  parcel.tip = :chute(number)
-  chute.falling += 1
-  chute.recent_tips += 1
-  Tip { tray, exit: :chute(number) }
-}
-
-type LapEnd = tipped | goes_around(Reason) | nothing_to_decide
-
-// Deals with the tray that has reached the manual chute.
-fn Sorter.end_lap(edit self, tray: Int) -> LapEnd {
-  claim @only_changed_tray(old self, tray)
-  claim @parcels.has(tray) == (old @parcels).has(tray)
-  claim if (old @parcels).get(tray) is some(was) { @parcels.get(tray)?.laps == was.laps + 1 }
-  claim @tip_of(tray) == if result is :tipped { some(Exit.manual) } else { (old self).tip_of(tray) }
-  claim (result is :tipped) == ((old self).may_tip(tray, :manual) and @is_due(@parcels[tray]))
-  claim if (old @parcels).get(tray) is some(was) {
-    @parcels[tray].has_used_extra_lap == (was.has_used_extra_lap or @uses_extra_lap(@parcels[tray]))
-  }
-
-  claim @reason_to_stay(tray) == if result is :goes_around(reason) { some(reason) } else { none }
-
-  edit parcel = @parcels.get(tray) else return :nothing_to_decide
-
-  // A falling parcel's lap counts too, since its tip may turn out to have failed.
-  parcel.laps += 1
-  has_destination = parcel.destination(@corrections) is not none
-  is_due = @manual.is_due(parcel, has_destination)
-  if parcel.tip is some(exit) {
-    if exit is :chute(_) and is_due and @manual.has_room() { parcel.has_used_extra_lap = true }
-    return :nothing_to_decide
-  }
-
-  if not is_due {
-    return :goes_around(if has_destination { :no_cage_yet } else { :unread })
-  }
-
-  if not @manual.has_room() { return :goes_around(:manual_full) }
-  parcel.tip = :manual
-  @manual.falling += 1
-  :tipped
-}
-
-fn Sorter.cut_off_trucks(edit self) -> List<CutOff> {
-  claim identical(self, Sorter { ..old self, chutes: @chutes, dock: @dock })
-  claim @chutes.size == old @chutes.size and every number, was in old @chutes {
-    @chutes[number]
-      == Chute { ..was, cage: taken_by(was.cage, (old self).taker(was.cage, was.falling)) }
-  }
-
-  claim @dock.has_moved_on_from(old @dock)
-  claim every cut_off in result { @reports(old self, cut_off) }
-  claim every destination: Destination {
-    (old @dock).truck_due(destination) is none
-      or any cut_off in result { cut_off.destination == destination }
-  }
-
-  trucks = @dock.advance()
-  if trucks.is_empty() { return [] }
-
-  taken = take_cages(edit @chutes, trucks)
-  left = @left_behind(trucks)
-  trucks.keys().sorted().map(destination => CutOff {
-    truck: trucks[destination],
-    destination,
-    chutes: taken.get(destination) else [],
-    trays: (left.get(destination) else []).sorted(),
-  })
-}
-
-// Gives each destination's truck its cages, and returns their chutes.
-fn take_cages(edit chutes: [Chute], trucks: Map<Destination, Int>) -> Map<Destination, List<Int>> {
-  claim every number, was in old chutes { chutes[number] == after_cut_offs(was, trucks) }
-  claim names_taken(result, old chutes, chutes.size, trucks)
-
-  var taken = Map<Destination, List<Int>>()
-  for number, edit chute in chutes {
-    invariant every at, was in old chutes {
-      chutes[at] == if at < number { after_cut_offs(was, trucks) } else { was }
-    }
-
-    invariant names_taken(taken, old chutes, number, trucks)
-
-    if chute.cut_off(trucks) is some(destination) {
-      taken.get_or_insert(destination, []).push(number)
-    }
-  }
-
-  taken
-}
-
-// Returns the trays that are still riding for each of the trucks' destinations.
-fn Sorter.left_behind(self, trucks: Map<Destination, Int>) -> Map<Destination, List<Int>> {
-  claim every destination: Destination {
-    every tray: Int {
-      is_under(result, destination, tray)
-        == (trucks.has(destination) and @is_riding_for(tray, destination))
-    }
-  }
-
-  var left = Map<Destination, List<Int>>()
-  for tray, parcel in @parcels {
-    invariant every wanted: Destination {
-      every seen: Int {
-        is_under(left, wanted, seen)
-          == (trucks.has(wanted) and @is_riding_for(seen, wanted) and not _rest.has(seen))
-      }
-    }
-
-    if parcel.tip is not none { continue }
-    destination = parcel.destination(@corrections) else continue
-    if trucks.has(destination) { left.get_or_insert(destination, []).push(tray) }
-  }
-
-  left
-}
-
-fn Sorter.lend_chute(edit self) -> Loan? {
-  claim identical(self, Sorter { ..old self, chutes: @chutes }) and @chutes.size == old @chutes.size
-  claim every number, chute in @chutes {
-    keeps_cage((old @chutes)[number], chute)
-      and keeps_seal((old @chutes)[number], chute)
-      and chute.plan == (old @chutes)[number].plan
-      and chute.falling == (old @chutes)[number].falling
-      and @listed(number) == (old self).listed(number)
-  }
-
-  claim @only_lent_since(old self, result)
-  claim if result is some(loan) { not @is_rushed((old @chutes)[loan.chute].destination) }
-  claim if result is some(loan) {
-    (old @chutes)[loan.chute].destination != loan.destination
-      and @is_awaited(loan.destination, @chutes[loan.chute].plan.position)
-  }
-
-  loan =
-    try @lending.choose(@chutes, @waiting(), @track, @manual.plan.position, @dock, () => @riders())
-  @chutes[loan.chute].lend(loan.destination)
-  loan
-}
-
-// Finds the parcels that are waiting for a cage, for each destination.
-fn Sorter.waiting(self) -> Demands {
-  claim every destination: Destination { result.has(destination) or not @has_waiting(destination) }
-  claim every destination, demand in result {
-    every position in 0..@track.tray_count {
-      if (@manual.plan.position - position).floor_mod(@track.tray_count) <= demand.reach {
-        @is_awaited(destination, position)
-      }
-    }
-  }
-
-  at_manual = @track.tray_at(@manual.plan.position)
-  var demands = Demands()
-  for tray, parcel in @parcels {
-    if parcel.tip is not none or @manual.is_expecting(parcel) { continue }
-    destination = parcel.destination(@corrections) else continue
-
-    // On its last lap, a parcel has lost the positions that it has been at since the manual chute.
-    lost = if @manual.will_take(parcel) { @track.distance(tray, at_manual) } else { 0 }
-    reach = @track.tray_count - 1 - lost
-    edit demand = demands.get_or_insert(destination, Demand { count: 0, reach })
-    demand.count += 1
-    demand.reach = max(demand.reach, reach)
-  }
-
-  demands
-}
-
-// Lists the parcels that `waiting` counts.
-fn Sorter.riders(self) -> List<Rider> {
-  at_manual = @track.tray_at(@manual.plan.position)
-  var riders = List<Rider>()
-  for tray, parcel in @parcels {
-    if parcel.tip is not none or @manual.is_expecting(parcel) { continue }
-    riders.push(Rider {
-      destination: parcel.destination(@corrections) else continue,
-      ahead: @track.tray_count - 1 - @track.distance(tray, at_manual),
-      is_last_lap: @manual.will_take(parcel),
-    })
-  }
-
-  riders
-}
-
-fn Sorter.cages_to_change(self) -> List<Int> {
-  claim every chute: Int { result.has(chute) == @is_finished(chute) }
-
-  var numbers = List<Int>()
-  for number, chute in @chutes {
-    if chute.needs_cage_change() { numbers.push(number) }
-  }
-
-  numbers
-}
-
-fn Sorter.ready_trucks(self) -> List<Int> {
-  claim every truck: Int { result.has(truck) == @is_ready(truck) }
-
-  if @dock.manifests.is_empty() { return [] }
-  loading = Set.of(@chutes.filter_map(chute => chute.cage?.truck))
-  @dock.manifests.keys().filter(truck => not loading.has(truck))
-}
-
 // Reports that a tray's parcel has landed. `exit` is where the drop sensor saw it, which is
 // believed even if no tip was ordered there. A drop into a cage from a tray with no unanswered tip
 // is listed as misplaced. Send each answer once, since a repeat can't be told from a true report.
@@ -1003,25 +694,6 @@ export fn Sorter.parcel_lost(edit self, tray: Int) fails Refusal {
   if not @track.has(tray) { fail :no_such_tray }
   if not @parcels.has(tray) { fail :tray_empty }
   @unload(tray)
-}
-
-fn Sorter.unload(edit self, tray: Int) {
-  proved require @parcels.has(tray)
-
-  @end_tip(tray)
-  _ = @parcels.swap_remove(tray)
-}
-
-// Forgets a tray's tip, if it has one, and gives back the place that it was holding.
-fn Sorter.end_tip(edit self, tray: Int) {
-  proved require @parcels.has(tray)
-
-  @parcels[tray].has_late_correction = false
-  match @parcels[tray].tip.take() {
-    some(:chute(chute)) => @chutes[chute].falling -= 1
-    some(:manual) => @manual.falling -= 1
-    none => {}
-  }
 }
 
 // Reports that an empty cage was put under a chute. The number is the caller's own, and may be used
