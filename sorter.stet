@@ -21,7 +21,12 @@ part calls/advance, calls/answers, calls/cages, calls/parcels, calls/trucks
 // The private functions that do the calls' work.
 part workings/corrections, workings/departures, workings/laps, workings/loans, workings/tips
 
-part rules
+// The terms in which the claims state their promises. They follow the spec's words, and call none
+// of the code that makes the decisions.
+part terms/cages, terms/labels, terms/laps, terms/lists, terms/loans, terms/settings, terms/tips
+part terms/trucks
+
+part proofs/steps
 
 pub data Settings {
   // This is also the number of positions around the loop.

@@ -20,7 +20,7 @@ if grep -v '^// - `every pub method ' dist/doubted; then fail "those claims aren
 # Claims of that form do go to the prover. This call breaks one of them, and no other claim.
 copy=$(mktemp -d)
 trap 'rm -rf "$copy"' EXIT
-cp -R package.stet sorter.stet rules.stet calls core workings "$copy"
+cp -R package.stet sorter.stet calls core proofs terms workings "$copy"
 cd "$copy"
 printf '\nexport fn Sorter.forget_all(edit self) { @corrections.clear() }\n' >>sorter.stet
 if stet prove sorter.stet Sorter.forget_all >verdict 2>&1; then fail "a false claim was proved"; fi
