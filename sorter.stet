@@ -15,16 +15,16 @@ import ./core/parcel { Barcode, Corrections, Destination, Exit, Parcel }
 import ./core/refusal { Refusal }
 import ./core/track { Track }
 
-// The calls that C can make, apart from `new`, each with the claims that it keeps.
-part calls/advance, calls/answers, calls/cages, calls/parcels, calls/trucks
+// The other calls that C can make, beside `new` and `advance`, each with its claims.
+part calls/answers, calls/cages, calls/orders, calls/parcels, calls/trucks
 
 // The private functions that do the calls' work.
 part workings/corrections, workings/departures, workings/laps, workings/loans, workings/tips
 
 // The terms in which the claims state their promises. They follow the spec's words, and call none
 // of the code that makes the decisions.
-part terms/cages, terms/labels, terms/laps, terms/lists, terms/loans, terms/settings, terms/tips
-part terms/trucks
+part terms/advice, terms/cages, terms/labels, terms/laps, terms/lists, terms/loans, terms/settings
+part terms/tips, terms/trucks
 
 part proofs/steps
 
@@ -272,5 +272,78 @@ export fn Sorter.new(settings: Settings, tray_at_origin: Int) -> Sorter fails Re
     chutes: settings.chutes.map(plan => Chute(plan)),
     manual: Manual(settings.manual),
     lending: settings.lending,
+  }
+}
+
+// Reports that the loop has moved on by one tray, which has brought `tray_at_origin` to position 0.
+export fn Sorter.advance(edit self, tray_at_origin: Int) -> Orders fails Refusal {
+  claim succeeds == (tray_at_origin == (old @track.at_origin + 1) % @track.tray_count)
+  claim if succeeds { @track.at_origin == tray_at_origin }
+
+  // **Tips.** Each tip is for a tray that has just reached an exit that may take its parcel, and
+  // waits for an answer. No parcel rides past a cage that may take it.
+  claim if succeeds { @has_only_allowed_tips(old self, result.tips) }
+  claim if succeeds { @has_recorded_tips(old self, result.tips) }
+  claim if succeeds { @has_missed_no_cage(old self, result.tips) }
+
+  // **Laps.** The parcel at the manual chute ends a lap, and is tipped there just when it's due and
+  // there's room. If it's falling toward a cage instead, it uses its extra lap.
+  claim if succeeds { @has_counted_lap(old self) }
+  claim if succeeds { @has_kept_lap_limit(old self, result.tips) }
+  claim if succeeds { @has_followed_extra_lap_rule(old self) }
+
+  // **Trucks.** The bookings that were due have become manifests, and the orders give just those.
+  claim if succeeds { @has_cut_off_due_trucks(old self, result.cut_offs) }
+
+  // **Loans.** The loan in the orders is the change that was made, and was allowed. The only other
+  // is that each truck that was due has taken and sealed its cages.
+  claim if succeeds { @only_cut_off_or_lent_since(old self, result.loan) }
+  claim if succeeds and result.loan is some(loan) { @was_loan_allowed(old self, loan) }
+
+  // **Advice.** The rest of the orders name all that they should, and nothing else.
+  claim if succeeds { @has_given_right_advice(old self, result) }
+
+  @track.advance(tray_at_origin)
+  for edit chute in @chutes { chute.note_movement(is_new_lap: tray_at_origin == 0) }
+  unanswered = @unanswered_tips()
+
+  var tips = @tip_into_cages(), another_lap: AnotherLap? = none
+
+  // The proof goes in two stages: what holds after the tips into cages, and that `end_lap` keeps
+  // it.
+  spec cage_tips = tips
+  prove every other, parcel in old @parcels {
+    @parcels.get(other)?.laps == parcel.laps
+      and (@tip_of(other) == parcel.tip or any tip in cage_tips { tip.tray == other })
+  }
+
+  tray = @track.tray_at(@manual.plan.position)
+  match @end_lap(tray) {
+    :tipped => tips.push(Tip { tray, exit: :manual })
+    :goes_around(reason) => another_lap = AnotherLap { tray, reason }
+    :nothing_to_decide => {}
+  }
+
+  // This is the second stage.
+  prove every at, tip in cage_tips { tips[at] == tip }
+
+  // So every parcel that has started to fall is still in the orders.
+  prove every other, parcel in old @parcels {
+    @tip_of(other) == parcel.tip or any tip in tips { tip.tray == other }
+  }
+
+  // The search for this is slow once the cut-offs and the loan have changed the chutes.
+  prove @has_missed_no_cage(old self, tips)
+
+  cut_offs = @cut_off_trucks()
+  loan = @lend_chute()
+  Orders {
+    tips,
+    another_lap,
+    unanswered,
+    loan,
+    cages_to_change: @cages_to_change(),
+    cut_offs,
+    ready_trucks: @ready_trucks(),
   }
 }

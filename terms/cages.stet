@@ -6,14 +6,6 @@ pub spec fn Sorter.has_open_cage(self, chute: Int) -> Bool {
   @chutes.get(chute)?.cage is some(cage) and not cage.is_sealed
 }
 
-// The chute's cage is full or sealed, and nothing is falling toward it.
-spec fn Sorter.is_finished(self, number: Int) -> Bool {
-  chute = @chutes.get(number) else return false
-  cage = chute.cage else return false
-  (cage.is_sealed or cage.parcels.size >= chute.plan.cage_capacity)
-    and tipping_toward(@parcels, :chute(number)) == 0
-}
-
 spec fn keeps_cage(before: Chute, after: Chute) -> Bool {
   was = before.cage else return true
   cage = after.cage else return false

@@ -2,6 +2,43 @@
 
 part of sorter
 
+// A lap is counted each time that a parcel reaches the manual chute.
+spec fn Sorter.has_counted_lap(self, before: Sorter) -> Bool {
+  every tray, parcel in before.parcels {
+    @parcels.get(tray)?.laps == parcel.laps + if tray == @tray_over(:manual) { 1 } else { 0 }
+  }
+}
+
+// A parcel that ends its last lap is tipped, if manual handling has room, and none is sent there
+// early. Whatever its label, a parcel starts a lap too many only if manual handling is full.
+spec fn Sorter.has_kept_lap_limit(self, before: Sorter, tips: [Tip]) -> Bool {
+  tray = @tray_over(:manual)
+  must_leave = before.may_tip(tray, :manual) and @is_due(@parcels[tray])
+  starts_lap_too_many = @parcels.get(tray) is some(parcel)
+    and parcel.tip is none
+    and parcel.laps >= @manual.plan.max_laps
+  (not must_leave or is_tipped(tray, tips))
+    and (every tip in tips { tip.exit is not :manual or @is_due(@parcels[tip.tray]) })
+    and not (starts_lap_too_many and @has_manual_room())
+}
+
+// A parcel uses its extra lap just when it misses manual handling by falling toward a cage, and no
+// movement gives one back. A parcel that has used it isn't tipped into a cage. Unless it's still
+// falling, it doesn't pass manual handling with room again.
+spec fn Sorter.has_followed_extra_lap_rule(self, before: Sorter) -> Bool {
+  (every tray, parcel in @parcels {
+    parcel.has_used_extra_lap
+      == (before.parcels[tray].has_used_extra_lap
+        or tray == @tray_over(:manual) and @uses_extra_lap(parcel))
+  })
+    and every tray, parcel in before.parcels {
+      if parcel.has_used_extra_lap and parcel.tip is none {
+        is_taken = tray == @tray_over(:manual) and before.has_manual_room()
+        @tip_of(tray) == if is_taken { some(Exit.manual) } else { none }
+      }
+    }
+}
+
 spec fn Sorter.has_manual_room(self) -> Bool {
   @manual.held + tipping_toward(@parcels, :manual) < @manual.plan.capacity
 }
@@ -30,12 +67,4 @@ spec fn Sorter.uses_extra_lap(self, parcel: Parcel) -> Bool {
 // manual handling has room for it.
 spec fn Sorter.is_bound_for_manual(self, parcel: Parcel) -> Bool {
   parcel.has_used_extra_lap or (parcel.is_out_of_tries and @has_manual_room())
-}
-
-// Why a tray's parcel is still riding once it has passed the manual chute, if it is.
-spec fn Sorter.reason_to_stay(self, tray: Int) -> Reason? {
-  parcel = try @parcels.get(tray)
-  if parcel.tip is not none { return none }
-  if @is_due(parcel) { return :manual_full }
-  if @current_destination(parcel) is none { :unread } else { :no_cage_yet }
 }

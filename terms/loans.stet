@@ -2,6 +2,15 @@
 
 part of sorter
 
+// The loan takes its chute from no rushed destination. It gives it another one, and a parcel that's
+// waiting for that can still reach the chute.
+spec fn Sorter.was_loan_allowed(self, before: Sorter, loan: Loan) -> Bool {
+  lender = before.chutes[loan.chute].destination
+  not @is_rushed(lender)
+    and lender != loan.destination
+    and @is_awaited(loan.destination, @chutes[loan.chute].plan.position)
+}
+
 // The chutes and their cages are as they were, apart from the cages that the movement's cut-offs
 // have taken, and the chute that the loan names. No chute is both.
 spec fn Sorter.only_cut_off_or_lent_since(self, before: Sorter, loan: Loan?) -> Bool {

@@ -2,6 +2,39 @@
 
 part of sorter
 
+// Each tip is for a tray that has just reached an exit that may take its parcel. None is into a
+// cage that a truck had taken.
+spec fn Sorter.has_only_allowed_tips(self, before: Sorter, tips: [Tip]) -> Bool {
+  every tip in tips {
+    tip.tray == @tray_over(tip.exit)
+      and before.may_tip(tip.tray, tip.exit)
+      and (tip.exit is not :chute(chute) or before.truck_at(chute) is none)
+  }
+}
+
+// No tray is tipped twice or two ways, and every tip waits for an answer. No parcel counts as
+// falling unless its tip was ordered.
+spec fn Sorter.has_recorded_tips(self, before: Sorter, tips: [Tip]) -> Bool {
+  has_no_tray_twice(tips)
+    and (every tip in tips { @tip_of(tip.tray) == tip.exit })
+    and every tray, parcel in before.parcels {
+      @tip_of(tray) == parcel.tip or is_tipped(tray, tips)
+    }
+}
+
+// No parcel rides past a cage that may take it. If several may, it gets the lowest chute, and it
+// doesn't go to manual handling.
+spec fn Sorter.has_missed_no_cage(self, before: Sorter, tips: [Tip]) -> Bool {
+  @has_served_chutes(before, @chutes.size) and every chute in 0..@chutes.size {
+    tray = @tray_over(:chute(chute))
+    if before.may_tip(tray, :chute(chute)) { is_tipped(tray, tips) }
+  }
+}
+
+spec fn is_tipped(tray: Int, tips: [Tip]) -> Bool {
+  any tip in tips { tip.tray == tray }
+}
+
 spec fn tipping_toward(parcels: Map<Int, Parcel>, exit: Exit) -> Int {
   parcels.values().count(parcel => parcel.tip == exit)
 }

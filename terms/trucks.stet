@@ -2,6 +2,16 @@
 
 part of sorter
 
+// The bookings that were due have become manifests, and these are just their cut-offs.
+spec fn Sorter.has_cut_off_due_trucks(self, before: Sorter, cut_offs: [CutOff]) -> Bool {
+  @dock.has_moved_on_from(before.dock)
+    and (every cut_off in cut_offs { @reports(before, cut_off) })
+    and every destination: Destination {
+      before.dock.truck_due(destination) is none
+        or any cut_off in cut_offs { cut_off.destination == destination }
+    }
+}
+
 // The truck that takes a cage with the next movement, if that leaves so many parcels falling toward
 // it.
 spec fn Sorter.taker(self, cage: Cage?, falling: Int) -> Int? {
