@@ -56,33 +56,147 @@ pub type Sorter {
   corrections: Corrections = Map(),
   dock: Dock = Dock(),
 }
+  // **Settings.** They make sense, and never change.
   claim 1 <= @manual.plan.max_unread_laps <= @manual.plan.max_laps
   claim @lending.busy_threshold >= 1 and every chute in @chutes { chute.plan.cage_capacity >= 1 }
   claim @track.has(@manual.plan.position)
   claim every chute in @chutes { @track.has(chute.plan.position) }
-  claim every tray, _ in @parcels { @track.has(tray) }
+  claim every pub method {
+    @track.tray_count == old @track.tray_count
+      and @manual.plan == old @manual.plan
+      and @lending == old @lending
+      and @chutes.size == old @chutes.size
+      and every number, chute in @chutes { chute.plan == (old @chutes)[number].plan }
+  }
 
-  // Each exit's count of falling parcels is the number of trays that are tipping toward it.
+  // **Destinations.** A parcel is on a tray of the loop, and appears there only if it was loaded.
+  claim every tray, _ in @parcels { @track.has(tray) }
+  claim every pub method except [load] {
+    every tray, _ in @parcels { (old @parcels).has(tray) }
+  }
+
+  // It stays on its tray until it's reported gone, and only a scan changes its label.
+  claim every pub method except [confirm_drop, parcel_lost, read_label] {
+    every tray, parcel in old @parcels { has_same_label(parcel, @parcels.get(tray)) }
+  }
+
+  // A correction lasts until it's replaced or forgotten.
+  claim every pub method except [correct_address, forget_correction] {
+    identical(@corrections, old @corrections)
+  }
+
+  // **Tips.** Each exit's count of falling parcels is the number of trays that are tipping toward
+  // it.
   claim @manual.falling == tipping_toward(@parcels, :manual)
   claim every number, chute in @chutes { chute.falling == tipping_toward(@parcels, :chute(number)) }
+
+  // A falling parcel has a chute, with a cage to land in.
   claim every _, parcel in @parcels {
     if parcel.tip is some(:chute(number)) { 0 <= number < @chutes.size }
   }
+  claim every chute in @chutes { chute.falling == 0 or chute.cage is not none }
 
-  // **Laps.** No parcel is out of tries until it has had all its laps.
+  // Only a movement orders a tip, and only an answer ends one.
+  claim every pub method except [advance, confirm_drop, tip_failed, parcel_lost] {
+    every tray: Int { @tip_of(tray) == (old self).tip_of(tray) }
+  }
+
+  // **Laps.** Only a movement changes where a parcel is or how many laps it has had.
+  claim every pub method except [advance] {
+    @track == old @track
+      and every tray, parcel in @parcels { parcel.laps == ((old @parcels).get(tray)?.laps else 0) }
+  }
+
+  // No parcel is out of tries until it has had all its laps.
   claim every _, parcel in @parcels {
     if parcel.is_out_of_tries { parcel.laps >= @manual.plan.max_laps }
   }
 
-  // **Lists.** A late correction's mark doesn't outlast its fall.
+  // Only a failed tip changes whether a parcel is out of tries.
+  claim every pub method except [tip_failed] {
+    every tray, parcel in @parcels {
+      parcel.is_out_of_tries == ((old @parcels).get(tray)?.is_out_of_tries else false)
+    }
+  }
+
+  // Only a movement uses a parcel's extra lap, and only a failed tip gives it another.
+  claim every pub method except [advance, tip_failed] {
+    every tray, parcel in @parcels {
+      parcel.has_used_extra_lap == ((old @parcels).get(tray)?.has_used_extra_lap else false)
+    }
+  }
+
+  // Only a drop or the staff change how many parcels manual handling holds.
+  claim every pub method except [confirm_drop, clear_manual] { @manual.held == old @manual.held }
+
+  // **Lists.** Only a confirmed drop or a correction changes a list before its cage is closed.
+  claim every pub method except [confirm_drop, correct_address, close_cage] {
+    every number in 0..@chutes.size { @listed(number) == (old self).listed(number) }
+  }
+
+  // An entry stays in its place, and no misplaced mark is ever taken off.
+  claim every pub method except [close_cage] {
+    every number in 0..@chutes.size { keeps_entries((old self).listed(number), @listed(number)) }
+  }
+
+  // A list vouches for a new entry only if the call answered a tip of that parcel.
+  claim every pub method {
+    every number in 0..@chutes.size {
+      every at, entry in @listed(number) {
+        at < (old self).listed(number).size or entry.is_misplaced or @has_answered(old self, entry)
+      }
+    }
+  }
+
+  // Only a correction marks a falling parcel, and only a failed tip takes the mark off.
+  claim every pub method except [correct_address, tip_failed] {
+    every tray, parcel in @parcels {
+      parcel.has_late_correction == ((old @parcels).get(tray)?.has_late_correction else false)
+    }
+  }
+
+  // That mark doesn't outlast the fall.
   claim every _, parcel in @parcels {
     if parcel.has_late_correction { parcel.tip is some(:chute(_)) }
   }
 
-  // A falling parcel has a cage to land in.
-  claim every chute in @chutes { chute.falling == 0 or chute.cage is not none }
+  // **Cages.** No two cages have the same number.
+  claim every number, chute in @chutes {
+    every earlier in 0..number {
+      chute.cage is not some(cage) or @chutes[earlier].cage?.id != cage.id
+    }
+  }
 
-  // **Signs.** A reserved chute keeps its destination, and so does every cage that's put under it.
+  // A cage that takes tips is for its chute's destination.
+  claim every chute in @chutes {
+    chute.cage is not some(cage) or cage.is_sealed or cage.destination == chute.destination
+  }
+
+  // Until it's closed, a cage stays the same cage. It keeps its destination while a parcel is in it
+  // or falling toward it, and keeps any truck that took it.
+  claim every pub method except [close_cage] {
+    every number, chute in @chutes { keeps_cage((old @chutes)[number], chute) }
+  }
+
+  // A cage stays sealed until it's closed or unsealed.
+  claim every pub method except [close_cage, unseal_cage] {
+    every number, chute in @chutes { keeps_seal((old @chutes)[number], chute) }
+  }
+
+  // No other call puts a cage under a chute, or changes one's seal or destination.
+  claim every pub method except [advance, open_cage, seal_cage, unseal_cage, close_cage] {
+    every number, chute in @chutes {
+      chute.cage?.destination == (old @chutes)[number].cage?.destination
+        and chute.cage?.is_sealed == (old @chutes)[number].cage?.is_sealed
+    }
+  }
+
+  // **Loans.** Only a movement, whose orders say so, changes a chute's destination.
+  claim every pub method except [advance] {
+    every number, chute in @chutes { chute.destination == (old @chutes)[number].destination }
+  }
+
+  // A reserved chute keeps its destination, and so does every cage that's put under it.
   claim every chute in @chutes {
     if chute.plan.reserved_for is some(reserved) {
       chute.destination == reserved
@@ -90,12 +204,7 @@ pub type Sorter {
     }
   }
 
-  // **Signs.** A cage that takes tips is for its chute's destination.
-  claim every chute in @chutes {
-    chute.cage is not some(cage) or cage.is_sealed or cage.destination == chute.destination
-  }
-
-  // **Loans.** At most one cage under the chutes was sealed for any one destination.
+  // At most one cage under the chutes was sealed for any one destination.
   claim every number, chute in @chutes {
     every earlier in 0..number {
       sealed_for(chute) is none or sealed_for(@chutes[earlier]) != sealed_for(chute)
@@ -111,129 +220,20 @@ pub type Sorter {
     }
   }
 
-  // No two cages have the same number.
-  claim every number, chute in @chutes {
-    every earlier in 0..number {
-      chute.cage is not some(cage) or @chutes[earlier].cage?.id != cage.id
-    }
-  }
-
-  // The settings never change.
-  claim every pub method {
-    @track.tray_count == old @track.tray_count
-      and @manual.plan == old @manual.plan
-      and @lending == old @lending
-      and @chutes.size == old @chutes.size
-      and every number, chute in @chutes { chute.plan == (old @chutes)[number].plan }
-  }
-
-  // **Laps.** Only a movement changes where a parcel is or how many laps it has had.
-  claim every pub method except [advance] {
-    @track == old @track
-      and every tray, parcel in @parcels { parcel.laps == ((old @parcels).get(tray)?.laps else 0) }
-  }
-
-  // **Laps.** Only a failed tip changes whether a parcel is out of tries.
-  claim every pub method except [tip_failed] {
-    every tray, parcel in @parcels {
-      parcel.is_out_of_tries == ((old @parcels).get(tray)?.is_out_of_tries else false)
-    }
-  }
-
-  // **Laps.** Only a movement uses a parcel's extra lap, and only a failed tip gives it another.
-  claim every pub method except [advance, tip_failed] {
-    every tray, parcel in @parcels {
-      parcel.has_used_extra_lap == ((old @parcels).get(tray)?.has_used_extra_lap else false)
-    }
-  }
-
-  // A parcel stays on its tray until it's reported gone, and only a scan changes its label.
-  claim every pub method except [confirm_drop, parcel_lost, read_label] {
-    every tray, parcel in old @parcels { has_same_label(parcel, @parcels.get(tray)) }
-  }
-
-  // No parcel appears on a tray unless it was loaded.
-  claim every pub method except [load] {
-    every tray, _ in @parcels { (old @parcels).has(tray) }
-  }
-
-  // Only a movement orders a tip, and only an answer ends one.
-  claim every pub method except [advance, confirm_drop, tip_failed, parcel_lost] {
-    every tray: Int { @tip_of(tray) == (old self).tip_of(tray) }
-  }
-
-  // **Right cage.** A correction lasts until it's replaced or forgotten.
-  claim every pub method except [correct_address, forget_correction] {
-    identical(@corrections, old @corrections)
-  }
-
-  // **Right cage.** Until it's closed, a cage stays the same cage. It keeps its destination while a
-  // parcel is in it or falling toward it, and keeps any truck that took it.
-  claim every pub method except [close_cage] {
-    every number, chute in @chutes { keeps_cage((old @chutes)[number], chute) }
-  }
-
-  // **Seals.** A cage stays sealed until it's closed or unsealed.
-  claim every pub method except [close_cage, unseal_cage] {
-    every number, chute in @chutes { keeps_seal((old @chutes)[number], chute) }
-  }
-
-  // **Signs.** Only a movement, whose orders say so, changes a chute's destination.
-  claim every pub method except [advance] {
-    every number, chute in @chutes { chute.destination == (old @chutes)[number].destination }
-  }
-
-  // **Signs.** No other call puts a cage under a chute, or changes one's seal or destination.
-  claim every pub method except [advance, open_cage, seal_cage, unseal_cage, close_cage] {
-    every number, chute in @chutes {
-      chute.cage?.destination == (old @chutes)[number].cage?.destination
-        and chute.cage?.is_sealed == (old @chutes)[number].cage?.is_sealed
-    }
-  }
-
-  // **Trucks.** Only a movement brings a cut-off nearer, or gives a cage to a truck.
+  // Only a movement brings a cut-off nearer, or gives a cage to a truck.
   claim every pub method except [advance] {
     @dock.now == old @dock.now and every number, chute in @chutes {
       chute.cage is none or chute.cage?.truck == (old @chutes)[number].cage?.truck
     }
   }
 
-  // **Trucks.** No other call changes a booking or a manifest.
+  // No other call changes a booking or a manifest.
   claim every pub method except [advance, close_cage, book_truck, cancel_booking] {
     identical(@dock.bookings, old @dock.bookings)
   }
-
   claim every pub method except [advance, close_cage, collect_manifest] {
     identical(@dock.manifests, old @dock.manifests)
   }
-
-  // **Lists.** Only a confirmed drop or a correction changes a list before its cage is closed.
-  claim every pub method except [confirm_drop, correct_address, close_cage] {
-    every number in 0..@chutes.size { @listed(number) == (old self).listed(number) }
-  }
-
-  // **Lists.** Only a correction marks a falling parcel, and only a failed tip takes the mark off.
-  claim every pub method except [correct_address, tip_failed] {
-    every tray, parcel in @parcels {
-      parcel.has_late_correction == ((old @parcels).get(tray)?.has_late_correction else false)
-    }
-  }
-
-  // **Lists.** An entry stays in its place, and no misplaced mark is ever taken off.
-  claim every pub method except [close_cage] {
-    every number in 0..@chutes.size { keeps_entries((old self).listed(number), @listed(number)) }
-  }
-
-  // **Lists.** A list vouches for a new entry only if the call answered a tip of that parcel.
-  claim every pub method {
-    every number in 0..@chutes.size {
-      every at, entry in @listed(number) {
-        at < (old self).listed(number).size or entry.is_misplaced or @has_answered(old self, entry)
-      }
-    }
-  }
-
-  claim every pub method except [confirm_drop, clear_manual] { @manual.held == old @manual.held }
 
   // **Refusals.** A refused call changes nothing.
   claim every pub method {

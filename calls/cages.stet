@@ -10,7 +10,7 @@ export fn Sorter.open_cage(edit self, chute: Int, cage: Int) fails Refusal {
       and was.cage is none
       and every other in old @chutes { other.cage?.id != cage })
 
-  // **Signs.** The cage is for the chute's reserved destination, or else for that of its last loan.
+  // **Cages.** The cage is for the chute's reserved destination, or else for that of its last loan.
   claim if succeeds {
     @chutes[chute].cage
       == Cage { id: cage, destination: @chutes[chute].destination, parcels: [], is_sealed: false }
@@ -48,7 +48,7 @@ export fn Sorter.unseal_cage(edit self, chute: Int) fails Refusal {
       and cage.truck is none
       and cage.destination == was.destination)
 
-  // **Seals.** The seal is gone, and nothing else has changed, at this chute or anywhere.
+  // **Cages.** The seal is gone, and nothing else has changed, at this chute or anywhere.
   claim if succeeds {
     (old @chutes)[chute].cage is some(was)
       and @chutes[chute] == Chute { ..(old @chutes)[chute], cage: Cage { ..was, is_sealed: false } }

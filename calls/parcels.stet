@@ -31,8 +31,8 @@ export fn Sorter.read_label(edit self, tray: Int, barcode: [u8], destination: De
     fails Refusal {
   claim succeeds == (old @parcels.has(tray) and barcode.size > 0)
 
-  // **Right cage.** The first barcode is kept, with the last destination that was read with it. Any
-  // other barcode disputes the tray, for good, and the first such one is kept too.
+  // **Destinations.** The first barcode is kept, with the last destination that was read with it.
+  // Any other barcode disputes the tray, for good, and the first such one is kept too.
   claim if succeeds {
     (old @parcels).get(tray) is some(was)
       and if was.barcode is none or was.barcode == barcode {
