@@ -148,7 +148,7 @@ barcode isn't kept,** so it's on no list, and a correction to it names no cage.
 
 ## What's proved
 These hold for any settings and any sequence of calls. They're about what the control program reports, since
-the library can't tell if a report is false. The claims are in sorter.stet, calls/ and proved.stet, and the
+the library can't tell if a report is false. The claims are in sorter.stet, calls/ and proofs/, and the
 terms that they use are in terms/ and core/dock.stet.
 - **Destinations.** A parcel keeps the first barcode that was read on its tray, and the last destination
   that was read with that barcode. A correction outranks the label until it's forgotten. Once another

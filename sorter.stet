@@ -26,7 +26,7 @@ part workings/corrections, workings/departures, workings/laps, workings/loans, w
 part terms/advice, terms/cages, terms/labels, terms/laps, terms/lists, terms/loans, terms/settings
 part terms/tips, terms/trucks
 
-part proofs/steps
+part proofs/steps, proofs/unsealing
 
 pub data Settings {
   // This is also the number of positions around the loop.

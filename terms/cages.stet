@@ -2,7 +2,7 @@
 
 part of sorter
 
-pub spec fn Sorter.has_open_cage(self, chute: Int) -> Bool {
+spec fn Sorter.has_open_cage(self, chute: Int) -> Bool {
   @chutes.get(chute)?.cage is some(cage) and not cage.is_sealed
 }
 

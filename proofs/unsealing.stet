@@ -1,10 +1,9 @@
-// Rules about several calls of the sorter. Nothing calls these functions, which are only proved.
+// The one promise that's about two calls in a row. Nothing calls this function, which is only
+// proved.
 
-must be proved
+part of sorter
 
-import ./sorter { Sorter }
-
-// **Seals.** Sealing a cage that wasn't sealed, and unsealing it straight away, is accepted and
+// **Cages.** Sealing a cage that wasn't sealed, and unsealing it straight away, is accepted and
 // leaves everything as it was.
 pub fn unsealing_undoes_sealing(edit sorter: Sorter, chute: Int) {
   claim if (old sorter).has_open_cage(chute) { succeeds and identical(sorter, old sorter) }
