@@ -9,11 +9,12 @@ must be proved
 
 import ./core/chute { Cage, Chute, ChutePlan, Contents, Entry }
 import ./core/dock { Booking, ClosedCage, CutOff, Dock, Manifest }
-import ./core/lending { Demand, Demands, LendingPlan, Loan, Rider }
+import ./core/lending { LendingPlan, Loan }
 import ./core/manual { Manual, ManualPlan }
 import ./core/parcel { Barcode, Corrections, Destination, Exit, Parcel }
 import ./core/refusal { Refusal }
 import ./core/track { Track }
+import ./core/waiting { Demand, Demands, Distance, Rider, waiting_for }
 
 // The other calls that C can make, beside `new` and `advance`, each with its claims.
 part calls/answers, calls/cages, calls/orders, calls/parcels, calls/trucks

@@ -6,6 +6,7 @@ import ./dock { Dock, MovesLeft }
 import ./parcel { Destination }
 import ./refusal { Refusal }
 import ./track { Track }
+import ./waiting { Demands, Distance, Rider, Stretch }
 
 part rush
 
@@ -25,16 +26,6 @@ pub fn LendingPlan.check(self) fails Refusal {
 
 // A chute's change of destination.
 pub data Loan { chute: Int, destination: Destination }
-
-// The parcels that are riding the loop for one destination.
-pub data Demand {
-  count: Size,
-
-  // Some of them can still reach a chute that's this far before the manual one, or any nearer.
-  reach: Int,
-}
-
-pub type Demands = Map<Destination, Demand>
 
 // Each destination would take the cheapest chute that it may have. Returns that loan for the first
 // rushed destination that's short, or else for the neediest one for which it's worth the cost.

@@ -2,17 +2,6 @@
 
 part of lending
 
-pub type Distance = Int where it >= 0
-
-// A parcel that's waiting for a cage.
-pub data Rider {
-  destination: Destination,
-
-  // How far before the manual chute the next movement will bring it.
-  ahead: Distance,
-  is_last_lap: Bool,
-}
-
 fn serves_rush(chute: Chute, waiting: Demands, dock: Dock) -> Bool {
   chute.destination is some(served) and dock.rush(served) is not none and waiting.has(served)
 }
@@ -156,16 +145,6 @@ fn pressed_loan(
   shortlist = if turn.may_seal { any_cage } else { unused_cage }
   offer = try shortlist.cheapest_on(stretches, turn.reach)
   Loan { chute: offer.chute, destination: turn.destination }
-}
-
-// The positions that are from `near` to `far` before the manual chute. There may be none.
-type Stretch { near: Int, far: Int }
-
-// Returns where the parcel can get to in that many movements, on this lap and on the next.
-fn Rider.stretches(self, moves: MovesLeft, lap: Distance) -> [Stretch; 2] {
-  near = @ahead - (moves - 1)
-  next_lap_moves = if @is_last_lap { 0 } else { max(-near, 0) }
-  [Stretch { near, far: @ahead }, Stretch { near: lap - next_lap_moves, far: lap - 1 }]
 }
 
 fn Shortlist.has_any_on(self, stretch: Stretch) -> Bool {

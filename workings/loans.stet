@@ -20,13 +20,14 @@ fn Sorter.lend_chute(edit self) -> Loan? {
   }
 
   loan =
-    try @lending.choose(@chutes, @waiting(), @track, @manual.plan.position, @dock, () => @riders())
+    try @lending.choose(@chutes, @demands(), @track, @manual.plan.position, @dock, () => @riders())
   @chutes[loan.chute].lend(loan.destination)
   loan
 }
 
-// Finds the parcels that are waiting for a cage, for each destination.
-fn Sorter.waiting(self) -> Demands {
+// Adds up each destination's riders. It runs with every movement, so it doesn't list them, or work
+// out where each one is.
+fn Sorter.demands(self) -> Demands {
   claim every destination: Destination { result.has(destination) or not @has_waiting(destination) }
   claim every destination, demand in result {
     every position in 0..@track.tray_count {
@@ -39,32 +40,34 @@ fn Sorter.waiting(self) -> Demands {
   at_manual = @track.tray_at(@manual.plan.position)
   var demands = Demands()
   for tray, parcel in @parcels {
-    if parcel.tip is not none or @manual.is_expecting(parcel) { continue }
-    destination = parcel.destination(@corrections) else continue
-
-    // On its last lap, a parcel has lost the positions that it has been at since the manual chute.
-    lost = if @manual.will_take(parcel) { @track.distance(tray, at_manual) } else { 0 }
-    reach = @track.tray_count - 1 - lost
-    edit demand = demands.get_or_insert(destination, Demand { count: 0, reach })
-    demand.count += 1
-    demand.reach = max(demand.reach, reach)
+    destination = waiting_for(parcel, @manual, @corrections) else continue
+    reach = @reach(tray, parcel, at_manual)
+    demands.get_or_insert(destination, Demand { count: 0, reach }).add(reach)
   }
 
   demands
 }
 
-// Lists the parcels that `waiting` counts.
 fn Sorter.riders(self) -> List<Rider> {
   at_manual = @track.tray_at(@manual.plan.position)
-  var riders = List<Rider>()
-  for tray, parcel in @parcels {
-    if parcel.tip is not none or @manual.is_expecting(parcel) { continue }
-    riders.push(Rider {
-      destination: parcel.destination(@corrections) else continue,
-      ahead: @track.tray_count - 1 - @track.distance(tray, at_manual),
-      is_last_lap: @manual.will_take(parcel),
-    })
-  }
+  @parcels.filter_map((tray, parcel) => Rider {
+    destination: try waiting_for(parcel, @manual, @corrections),
+    ahead: @ahead(tray, at_manual),
+    reach: @reach(tray, parcel, at_manual),
+  })
+}
 
-  riders
+// Returns how far before the manual chute a waiting parcel can still be tipped. On its last lap, it
+// can only reach what's ahead of it.
+inline fn Sorter.reach(self, tray: Int, parcel: Parcel, at_manual: Int) -> Distance {
+  proved require @track.has(tray) and @track.has(at_manual)
+
+  if @manual.will_take(parcel) { @ahead(tray, at_manual) } else { @track.tray_count - 1 }
+}
+
+// Returns how far before the manual chute the next movement will bring a tray.
+inline fn Sorter.ahead(self, tray: Int, at_manual: Int) -> Distance {
+  proved require @track.has(tray) and @track.has(at_manual)
+
+  @track.tray_count - 1 - @track.distance(tray, at_manual)
 }

@@ -34,8 +34,7 @@ fn Sorter.tip_into_cage(edit self, number: Int) -> Tip? {
   edit chute = @chutes[number]
   tray = @track.tray_at(chute.plan.position)
   edit parcel = @parcels.get(tray) else return none
-  if parcel.tip is not none or @manual.is_expecting(parcel) { return none }
-  if not chute.accepts(try parcel.destination(@corrections)) { return none }
+  if not chute.accepts(try waiting_for(parcel, @manual, @corrections)) { return none }
 
   parcel.tip = :chute(number)
   chute.falling += 1
