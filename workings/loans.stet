@@ -27,7 +27,7 @@ fn Sorter.lend_chute(edit self) -> Loan? {
 
 // Adds up each destination's riders. It runs with every movement, so it doesn't list them, or work
 // out where each one is.
-fn Sorter.demands(self) -> Demands {
+inline fn Sorter.demands(self) -> Demands {
   claim every destination: Destination { result.has(destination) or not @has_waiting(destination) }
   claim every destination, demand in result {
     every position in 0..@track.tray_count {
