@@ -108,22 +108,15 @@ pub type Sorter {
       and every tray, parcel in @parcels { parcel.laps == ((old @parcels).get(tray)?.laps else 0) }
   }
 
-  // No parcel is out of tries until it has had all its laps.
+  // A failed tip doesn't keep a parcel from its cages until it has had all its laps.
   claim every _, parcel in @parcels {
-    if parcel.is_out_of_tries { parcel.laps >= @manual.plan.max_laps }
+    if parcel.cage_access is :only_while_manual_is_full { parcel.laps >= @manual.plan.max_laps }
   }
 
-  // Only a failed tip changes whether a parcel is out of tries.
-  claim every pub method except [tip_failed] {
-    every tray, parcel in @parcels {
-      parcel.is_out_of_tries == ((old @parcels).get(tray)?.is_out_of_tries else false)
-    }
-  }
-
-  // Only a movement uses a parcel's extra lap, and only a failed tip gives it another.
+  // Only a movement or a failed tip changes a parcel's access to cages.
   claim every pub method except [advance, tip_failed] {
     every tray, parcel in @parcels {
-      parcel.has_used_extra_lap == ((old @parcels).get(tray)?.has_used_extra_lap else false)
+      parcel.cage_access == ((old @parcels).get(tray)?.cage_access else :unrestricted)
     }
   }
 

@@ -61,17 +61,21 @@ export fn Sorter.tip_failed(edit self, tray: Int) fails Refusal {
   claim succeeds == ((old self).tip_of(tray) is not none)
   claim if succeeds { @parcels.has(tray) and @tip_of(tray) is none }
 
-  // **Laps.** A parcel that has had its laps gets one failure at a cage. If it's the manual chute
-  // that fails, the cages get another turn.
+  // **Laps.** If it's the manual chute that fails, the cages get another turn. A failure at a cage
+  // doesn't give back the extra lap. After `max_laps`, it leaves the parcel to try cages only while
+  // manual handling is full.
   claim if succeeds {
-    @parcels[tray].is_out_of_tries
-      == ((old self).tip_of(tray) is some(:chute(_))
-        and @parcels[tray].laps >= @manual.plan.max_laps)
-  }
-
-  claim if succeeds {
-    @parcels[tray].has_used_extra_lap
-      == ((old @parcels)[tray].has_used_extra_lap and (old self).tip_of(tray) != :manual)
+    was = (old @parcels)[tray]
+    @parcels[tray].cage_access
+      == if was.tip == :manual {
+        :unrestricted
+      } else if has_used_extra_lap(was) {
+        :barred_by_extra_lap
+      } else if was.laps >= @manual.plan.max_laps {
+        :only_while_manual_is_full
+      } else {
+        :unrestricted
+      }
   }
 
   claim @only_changed_tray(old self, tray)
@@ -79,8 +83,7 @@ export fn Sorter.tip_failed(edit self, tray: Int) fails Refusal {
   if not @track.has(tray) { fail :no_such_tray }
   edit parcel = @parcels.get(tray) else fail :tray_empty
   exit = parcel.tip else fail :no_tip
-  parcel.is_out_of_tries = exit is :chute(_) and parcel.laps >= @manual.plan.max_laps
-  if exit is :manual { parcel.has_used_extra_lap = false }
+  parcel.cage_access = @manual.access_after_failure(parcel, exit)
   @end_tip(tray)
 }
 

@@ -13,8 +13,7 @@ export fn Sorter.load(edit self, tray: Int) fails Refusal {
       laps: 0,
       tip: none,
       has_late_correction: false,
-      is_out_of_tries: false,
-      has_used_extra_lap: false,
+      cage_access: :unrestricted,
     }
   }
 

@@ -1,6 +1,6 @@
 // Manual handling, which takes the parcels that the loop can't sort.
 
-import ./parcel { Parcel }
+import ./parcel { CageAccess, Exit, Parcel }
 import ./refusal { Refusal }
 
 pub data ManualPlan {
@@ -35,21 +35,33 @@ pub fn Manual.new(plan: ManualPlan) -> Manual fails Refusal {
 
 pub fn Manual.has_room(self) -> Bool { @held + @falling < @plan.capacity }
 
-// Returns whether a parcel has had all its laps. More scans can't help a tray with two barcodes.
-pub fn Manual.is_due(self, parcel: Parcel, has_destination: Bool) -> Bool {
+// Returns whether a parcel that has just arrived has to be tipped here, if that can be done. It has
+// to once it has had its allowed laps, or has used its extra one. A tray with two barcodes is
+// allowed none, since more scans can't help it.
+pub fn Manual.has_no_laps_left(self, parcel: Parcel, has_destination: Bool) -> Bool {
   allowed = if has_destination { @plan.max_laps } else { @plan.max_unread_laps }
-  parcel.is_disputed() or parcel.has_used_extra_lap or parcel.laps >= allowed
+  parcel.is_disputed() or parcel.cage_access is :barred_by_extra_lap or parcel.laps >= allowed
 }
 
-// Returns whether a parcel has to ride past its cages to come here. If it were tipped at a blocked
-// chute again, it could count as falling each time that it came by, and never leave the loop.
-pub fn Manual.is_expecting(self, parcel: Parcel) -> Bool {
-  parcel.has_used_extra_lap or (parcel.is_out_of_tries and @has_room())
+// Returns whether a parcel has to ride past its cages, to come here.
+pub fn Manual.keeps_from_cages(self, parcel: Parcel) -> Bool {
+  match parcel.cage_access {
+    :unrestricted => false
+    :only_while_manual_is_full => @has_room()
+    :barred_by_extra_lap => true
+  }
 }
 
-// Returns whether a parcel that has a destination would be tipped here when it next arrives.
-pub fn Manual.will_take(self, parcel: Parcel) -> Bool {
+// Returns whether a waiting parcel would be tipped here when it next arrives, if nothing changed.
+pub fn Manual.takes_at_next_arrival(self, parcel: Parcel) -> Bool {
   parcel.laps + 1 >= @plan.max_laps and @has_room()
+}
+
+// Returns the access to cages that a parcel has once its tip toward this exit has failed.
+pub fn Manual.access_after_failure(self, parcel: Parcel, exit: Exit) -> CageAccess {
+  if exit is :manual { return :unrestricted }
+  if parcel.cage_access is :barred_by_extra_lap { return :barred_by_extra_lap }
+  if parcel.laps >= @plan.max_laps { :only_while_manual_is_full } else { :unrestricted }
 }
 
 pub fn Manual.clear(edit self, count: Int) fails Refusal {

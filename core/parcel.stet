@@ -12,6 +12,19 @@ pub type Corrections = Map<Barcode, Destination>
 // A place where a parcel can leave the loop.
 pub type Exit = chute(Int) | manual
 
+// When a parcel may be tipped into a cage. A falling parcel can't be tipped into manual handling,
+// so without these limits a blocked chute could keep it on the loop for ever. It only moves down
+// this list, until a failed tip into manual handling makes it unrestricted again.
+pub type CageAccess =
+  | unrestricted
+
+  // A tip into a cage has failed since the parcel had `max_laps`.
+  | only_while_manual_is_full
+
+  // It has used its extra lap. That is, it was due for manual handling, which had room, but passed
+  // it while falling toward a cage.
+  | barred_by_extra_lap
+
 pub data Parcel {
   barcode: Barcode? = none,
   label_destination: Destination? = none,
@@ -28,12 +41,7 @@ pub data Parcel {
   // Since that tip was ordered, a correction has named the cage that it's toward.
   has_late_correction: Bool = false,
 
-  // The last tip that failed was toward a cage, and the parcel had had all its laps by then.
-  is_out_of_tries: Bool = false,
-
-  // It was due for manual handling, which had room, but passed it while falling toward a cage. No
-  // tip into manual handling has failed since.
-  has_used_extra_lap: Bool = false,
+  cage_access: CageAccess = :unrestricted,
 }
 
 pub fn Parcel.read_label(edit self, barcode: [u8], destination: Destination?) {

@@ -11,7 +11,7 @@ pub inline fn waiting_for(
   manual: Manual,
   corrections: Corrections,
 ) -> Destination? {
-  if parcel.tip is not none or manual.is_expecting(parcel) { return none }
+  if parcel.tip is not none or manual.keeps_from_cages(parcel) { return none }
   parcel.destination(corrections)
 }
 

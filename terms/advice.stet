@@ -17,7 +17,7 @@ spec fn Sorter.has_given_right_advice(self, before: Sorter, orders: Orders) -> B
 spec fn Sorter.reason_to_stay(self, tray: Int) -> Reason? {
   parcel = try @parcels.get(tray)
   if parcel.tip is not none { return none }
-  if @is_due(parcel) { return :manual_full }
+  if @is_due_for_manual(parcel) { return :manual_full }
   if @current_destination(parcel) is none { :unread } else { :no_cage_yet }
 }
 

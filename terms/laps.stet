@@ -13,26 +13,28 @@ spec fn Sorter.has_counted_lap(self, before: Sorter) -> Bool {
 // early. Whatever its label, a parcel starts a lap too many only if manual handling is full.
 spec fn Sorter.has_kept_lap_limit(self, before: Sorter, tips: [Tip]) -> Bool {
   tray = @tray_over(:manual)
-  must_leave = before.may_tip(tray, :manual) and @is_due(@parcels[tray])
+  must_leave = before.may_tip(tray, :manual) and @is_due_for_manual(@parcels[tray])
   starts_lap_too_many = @parcels.get(tray) is some(parcel)
     and parcel.tip is none
     and parcel.laps >= @manual.plan.max_laps
   (not must_leave or is_tipped(tray, tips))
-    and (every tip in tips { tip.exit is not :manual or @is_due(@parcels[tip.tray]) })
+    and (every tip in tips {
+      tip.exit is not :manual or @is_due_for_manual(@parcels[tip.tray])
+    })
     and not (starts_lap_too_many and @has_manual_room())
 }
 
-// A parcel uses its extra lap just when it misses manual handling by falling toward a cage, and no
-// movement gives one back. A parcel that has used it isn't tipped into a cage. Unless it's still
-// falling, it doesn't pass manual handling with room again.
+// A parcel uses its extra lap just when it misses manual handling by falling toward a cage, and a
+// movement changes its access to cages in no other way. A parcel that has used it isn't tipped into
+// a cage. Unless it's still falling, it doesn't pass manual handling with room again.
 spec fn Sorter.has_followed_extra_lap_rule(self, before: Sorter) -> Bool {
   (every tray, parcel in @parcels {
-    parcel.has_used_extra_lap
-      == (before.parcels[tray].has_used_extra_lap
-        or tray == @tray_over(:manual) and @uses_extra_lap(parcel))
+    is_used_now = tray == @tray_over(:manual) and @uses_extra_lap(parcel)
+    parcel.cage_access
+      == if is_used_now { :barred_by_extra_lap } else { before.parcels[tray].cage_access }
   })
     and every tray, parcel in before.parcels {
-      if parcel.has_used_extra_lap and parcel.tip is none {
+      if has_used_extra_lap(parcel) and parcel.tip is none {
         is_taken = tray == @tray_over(:manual) and before.has_manual_room()
         @tip_of(tray) == if is_taken { some(Exit.manual) } else { none }
       }
@@ -53,8 +55,8 @@ spec fn Sorter.has_had_its_laps(self, parcel: Parcel) -> Bool {
 
 // The parcel is due for manual handling. Once it has used its extra lap, it stays so, even if it
 // gains a destination that would allow it more.
-spec fn Sorter.is_due(self, parcel: Parcel) -> Bool {
-  @has_had_its_laps(parcel) or parcel.has_used_extra_lap
+spec fn Sorter.is_due_for_manual(self, parcel: Parcel) -> Bool {
+  @has_had_its_laps(parcel) or has_used_extra_lap(parcel)
 }
 
 // The parcel, which has just reached the manual chute, would have been tipped there but for its
@@ -63,8 +65,11 @@ spec fn Sorter.uses_extra_lap(self, parcel: Parcel) -> Bool {
   parcel.tip is some(:chute(_)) and @has_had_its_laps(parcel) and @has_manual_room()
 }
 
+spec fn has_used_extra_lap(parcel: Parcel) -> Bool { parcel.cage_access is :barred_by_extra_lap }
+
 // The parcel has used its extra lap. Or else a cage has failed to take it after its last lap, and
 // manual handling has room for it.
 spec fn Sorter.is_bound_for_manual(self, parcel: Parcel) -> Bool {
-  parcel.has_used_extra_lap or (parcel.is_out_of_tries and @has_manual_room())
+  has_used_extra_lap(parcel)
+    or (parcel.cage_access is :only_while_manual_is_full and @has_manual_room())
 }

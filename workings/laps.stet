@@ -10,9 +10,11 @@ fn Sorter.end_lap(edit self, tray: Int) -> LapEnd {
   claim @parcels.has(tray) == (old @parcels).has(tray)
   claim if (old @parcels).get(tray) is some(was) { @parcels.get(tray)?.laps == was.laps + 1 }
   claim @tip_of(tray) == if result is :tipped { some(Exit.manual) } else { (old self).tip_of(tray) }
-  claim (result is :tipped) == ((old self).may_tip(tray, :manual) and @is_due(@parcels[tray]))
+  claim (result is :tipped)
+    == ((old self).may_tip(tray, :manual) and @is_due_for_manual(@parcels[tray]))
   claim if (old @parcels).get(tray) is some(was) {
-    @parcels[tray].has_used_extra_lap == (was.has_used_extra_lap or @uses_extra_lap(@parcels[tray]))
+    @parcels[tray].cage_access
+      == if @uses_extra_lap(@parcels[tray]) { :barred_by_extra_lap } else { was.cage_access }
   }
 
   claim @reason_to_stay(tray) == if result is :goes_around(reason) { some(reason) } else { none }
@@ -22,9 +24,12 @@ fn Sorter.end_lap(edit self, tray: Int) -> LapEnd {
   // A falling parcel's lap counts too, since its tip may turn out to have failed.
   parcel.laps += 1
   has_destination = parcel.destination(@corrections) is not none
-  is_due = @manual.is_due(parcel, has_destination)
+  is_due = @manual.has_no_laps_left(parcel, has_destination)
   if parcel.tip is some(exit) {
-    if exit is :chute(_) and is_due and @manual.has_room() { parcel.has_used_extra_lap = true }
+    if exit is :chute(_) and is_due and @manual.has_room() {
+      parcel.cage_access = :barred_by_extra_lap
+    }
+
     return :nothing_to_decide
   }
 

@@ -37,7 +37,7 @@ static Parcel parcels[SHIFT];
 static Tray trays[TRAYS];
 static Chute chutes[CHUTES];
 static int now, loaded, in_manual, falling_to_manual, cages_opened;
-static int listed, handled, lost, cages_closed, loans, extra_laps, late_corrections, landed_corrections, seconds;
+static int listed, handled, lost, cages_closed, loans, go_arounds, late_corrections, landed_corrections, seconds;
 
 // A truck's number is its destination, plus DESTINATIONS for each earlier truck that went there.
 static Truck trucks[DESTINATIONS * (SHIFT / TRUCK_MOVES + 2)];
@@ -289,7 +289,7 @@ static void move(bool is_late) {
   EXPECT(orders->another_lap.is_some == (passing->parcel != NONE && passing->exit == NONE));
   if (orders->another_lap.is_some) {
     Parcel *parcel = &parcels[passing->parcel];
-    extra_laps++;
+    go_arounds++;
     parcel->was_held_up |= ++parcel->laps >= MAX_LAPS && in_manual + falling_to_manual >= MANUAL_SIZE;
     EXPECT(parcel->was_held_up || now - parcel->loaded_at < (MAX_LAPS - 1) * TRAYS);
   }
@@ -389,8 +389,8 @@ int main(int argc, char **argv) {
   move(false);  // The last trucks leave.
   sorter_drop_Sorter(&sorter);
 
-  printf("%d parcels: %d in %d cages, %d handled by hand, %d lost. %d extra laps, %d loans, %.0f us a move.\n",
-         loaded, listed, cages_closed, handled, lost, extra_laps, loans, 1e6 * (double)clock() / CLOCKS_PER_SEC / now);
+  printf("%d parcels: %d in %d cages, %d handled by hand, %d lost. %d times around again, %d loans, %.0f us a move.\n",
+         loaded, listed, cages_closed, handled, lost, go_arounds, loans, 1e6 * (double)clock() / CLOCKS_PER_SEC / now);
   EXPECT(listed + handled + lost == loaded && late_corrections > 1 && landed_corrections > 0 && seconds > 0);
   if (rush_length != NONE) {
     printf("%d trucks with a rush of %d. Of %d parcels loaded in good time, %d missed theirs.\n", departed, rush_length, in_good_time, missed);
