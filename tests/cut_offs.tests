@@ -1,19 +1,10 @@
 // Booking trucks, and what their cut-offs take.
 
 import /core/dock { CutOff }
-import ./hub { Hub, into, truck_hub }
-
-// The one chute is at 2, and reserved for 7. A will be tipped at move 2.
-fn with_a() -> Hub {
-  var hub = Hub(truck_hub([2], reserved_for: 7))
-  hub.put(0, "A", 7)
-  hub
-}
+import ./hub { Hub, into, ten_trays, with_parcels_for_7 }
 
 test "a cut-off comes after its movement's tips, and seals the cage against later ones" {
-  var hub = with_a()
-  hub.put(1, "B", 7)
-  hub.put(2, "C", 7)
+  var hub = with_parcels_for_7(["A", "B", "C"])
   hub.book(50, 7, for_move: 3)
   expect hub.run_to(2) == ["2: tray 0 into chute 0"]
 
@@ -26,7 +17,7 @@ test "a cut-off comes after its movement's tips, and seals the cage against late
 }
 
 test "a cut-off leaves an unused cage open, and lists the trays in order" {
-  var hub = with_a()
+  var hub = with_parcels_for_7(["A"])
   hub.put(5, "B", 8)
   hub.put(3, "C", 7)
   _ = hub.sorter.correct_address("B", 7)
@@ -35,7 +26,7 @@ test "a cut-off leaves an unused cage open, and lists the trays in order" {
 }
 
 test "a cut-off's seal doesn't stop its destination from sealing a cage by a loan" {
-  var hub = Hub(truck_hub([2, 4]))
+  var hub = Hub(ten_trays([2, 4]))
   hub.put(0, "A", 7)
   hub.put(1, "B", 8)
   _ = hub.run_to(20)
@@ -47,14 +38,14 @@ test "a cut-off's seal doesn't stop its destination from sealing a cage by a loa
 }
 
 test "a refused movement brings a cut-off no nearer" {
-  var hub = with_a()
+  var hub = with_parcels_for_7(["A"])
   hub.book(50, 7, for_move: 2)
   expect hub.sorter.advance(each(0, 2)) fails :out_of_step
   expect hub.run_to(2) == ["2: tray 0 into chute 0", "2: truck 50 to 7 takes [0], leaves []"]
 }
 
 test "a booking that's replaced or canceled has no cut-off, and frees its number" {
-  var hub = with_a()
+  var hub = with_parcels_for_7(["A"])
   hub.book(50, 8, for_move: 3)
   hub.book(50, 8, for_move: 4)
   hub.book(51, 8, for_move: 5)
@@ -69,7 +60,7 @@ test "a booking that's replaced or canceled has no cut-off, and frees its number
 }
 
 test "the longest booking can be made after the loop has moved" {
-  var hub = with_a()
+  var hub = with_parcels_for_7(["A"])
   _ = hub.run_to(5)
   hub.sorter.book_truck(60, 7, Int.max_value(), Int.max_value())
   expect hub.run_to(30) == [] and hub.sorter.cancel_booking(7)

@@ -2,15 +2,14 @@
 
 import /core/chute { ChutePlan }
 import /core/manual { ManualPlan }
-import ./hub { Hub, into, truck_hub }
+import /sorter { Settings }
+import ./hub { Hub, into, ten_trays, with_parcels_for_7 }
 
-// The one chute is at 7, and reserved for 7. Tray 0 has A, for 7.
-fn with_a(manual_capacity: Int) -> Hub {
-  var settings = truck_hub([7], reserved_for: 7)
+// The one chute is at 7, and reserved for 7.
+fn chute_at_7(manual_capacity: Int) -> Settings {
+  var settings = ten_trays([7], reserved_for: 7)
   settings.manual.capacity = manual_capacity
-  var hub = Hub(settings)
-  hub.put(0, "A", 7)
-  hub
+  settings
 }
 
 // Makes ten moves, from the origin, and returns a line for each order. A tip into the chute is
@@ -44,7 +43,7 @@ fn lap(edit hub: Hub, has_unread: Bool = false, is_cleared: Bool = false) -> Lis
 // Returns a hub after move 30. Manual handling was full each time that A reached the chute, and
 // empty each time that A passed it.
 fn after_three_laps() -> Hub {
-  var hub = with_a(manual_capacity: 1)
+  var hub = with_parcels_for_7(["A"], chute_at_7(manual_capacity: 1))
   for start in [0, 10, 20] {
     expect lap(edit hub, has_unread: true, is_cleared: true)
       == ["{start + 6}: tray 7 into manual", "{start + 7}: tray 0 into chute"]
@@ -75,16 +74,14 @@ test "after its extra lap, a parcel waits for manual handling until its tip ther
 }
 
 test "passing manual handling that has no room doesn't use the extra lap" {
-  var hub = with_a(manual_capacity: 0)
+  var hub = with_parcels_for_7(["A"], chute_at_7(manual_capacity: 0))
   for start in 0..70 by 10 { expect lap(edit hub) == ["{start + 7}: tray 0 into chute"] }
 }
 
 test "a parcel that has used its extra lap borrows no chute while manual handling is full" {
-  var settings = truck_hub([7], reserved_for: 7)
-  settings.manual.capacity = 1
+  var settings = chute_at_7(manual_capacity: 1)
   settings.chutes.push(ChutePlan { position: 8, reserved_for: none, cage_capacity: 5 })
-  var hub = Hub(settings)
-  hub.put(0, "A", 7)
+  var hub = with_parcels_for_7(["A"], settings)
   for _ in 0..3 { _ = lap(edit hub) }
   _ = hub.sorter.correct_address("A", 8)
   hub.book(50, 8, for_move: 40, rush_length: 10)
@@ -93,7 +90,7 @@ test "a parcel that has used its extra lap borrows no chute while manual handlin
 }
 
 test "a parcel with no destination uses its extra lap sooner, and a correction doesn't restore it" {
-  var hub = Hub(truck_hub([7], reserved_for: 7))
+  var hub = Hub(ten_trays([7], reserved_for: 7))
   hub.sorter.load(0)
   hub.sorter.read_label(0, "A", none)
   _ = hub.sorter.correct_address("A", 7)
@@ -106,10 +103,9 @@ test "a parcel with no destination uses its extra lap sooner, and a correction d
 }
 
 test "a tip at the manual chute's own position uses the extra lap, even if it fails at once" {
-  var settings = truck_hub([9], reserved_for: 7)
+  var settings = ten_trays([9], reserved_for: 7)
   settings.manual = ManualPlan { ..settings.manual, capacity: 1, max_laps: 1 }
-  var hub = Hub(settings)
-  hub.put(0, "A", 7)
+  var hub = with_parcels_for_7(["A"], settings)
   expect hub.run(9) == [into(0, tray: 0)]
   hub.sorter.tip_failed(0)
   hub.sorter.load(7)

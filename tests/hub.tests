@@ -1,4 +1,4 @@
-// A small hub that the tests share.
+// The hubs and helpers that the tests share.
 
 import /core/chute { ChutePlan, Entry }
 import /core/lending { LendingPlan }
@@ -23,23 +23,20 @@ pub fn small_hub() -> Settings {
   }
 }
 
-// Ten trays, with manual handling at position 9, and chutes that are all lent. Every exit holds
-// five.
-pub fn ten_trays(chutes_at: [Int], max_laps: Int = 3) -> Settings {
+// Ten trays, with manual handling at position 9. The chutes are all lent, or all reserved for one
+// destination. Every exit holds five.
+pub fn ten_trays(
+  chutes_at: [Int],
+  reserved_for: Int? = none,
+  max_laps: Int = 3,
+  busy_threshold: Int = 3,
+) -> Settings {
   Settings {
     tray_count: 10,
-    chutes: chutes_at.map(position => ChutePlan { position, reserved_for: none, cage_capacity: 5 }),
+    chutes: chutes_at.map(position => ChutePlan { position, reserved_for, cage_capacity: 5 }),
     manual: ManualPlan { position: 9, capacity: 5, max_laps, max_unread_laps: 1 },
-    lending: LendingPlan { busy_threshold: 1, cage_change_moves: 2 },
+    lending: LendingPlan { busy_threshold, cage_change_moves: 2 },
   }
-}
-
-// The same, but it takes three parcels to close a part-filled cage, and the chutes may be reserved.
-pub fn truck_hub(chutes_at: [Int], reserved_for: Int? = none) -> Settings {
-  var settings = ten_trays(chutes_at)
-  settings.lending.busy_threshold = 3
-  for edit chute in settings.chutes { chute.reserved_for = reserved_for }
-  settings
 }
 
 // Plays the part of the control program.
@@ -118,6 +115,27 @@ pub fn Hub.run_to(edit self, last_move: Int) -> List<Text> {
   }
 
   lines
+}
+
+// Returns a hub with these parcels on its first trays, all for 7. Unless the settings say
+// otherwise, its one chute is at 2 and reserved for 7, so tray 0 is tipped at move 2, and tray 1 at
+// move 3.
+pub fn with_parcels_for_7(
+  barcodes: [Str],
+  settings: Settings = ten_trays([2], reserved_for: 7),
+) -> Hub {
+  var hub = Hub(settings)
+  for tray, barcode in barcodes { hub.put(tray, barcode, 7) }
+  hub
+}
+
+// Returns a hub that has just ordered parcel A, on tray 0, into chute 0. That has to be reserved,
+// and at position 2.
+pub fn with_falling_parcel(settings: Settings) -> Hub {
+  var hub = Hub(settings)
+  hub.put(0, "A", settings.chutes[0].reserved_for else panic("chute 0 isn't reserved"))
+  expect hub.run(2) == [into(0, tray: 0)]
+  hub
 }
 
 pub fn into(chute: Int, tray: Int) -> Tip { Tip { tray, exit: :chute(chute) } }

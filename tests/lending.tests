@@ -1,7 +1,7 @@
 import /core/chute { ChutePlan }
 import /core/lending { Loan }
 import /sorter { Settings, Sorter }
-import ./hub { Hub, hull, into, leeds, small_hub, truck_hub, york }
+import ./hub { Hub, hull, into, leeds, small_hub, ten_trays, york }
 
 // Forty trays, and chutes from position 30 on, so that parcels can wait a while. A cage holds five.
 fn with_chutes(reservations: [Int?]) -> Settings {
@@ -84,7 +84,7 @@ test "a part-filled cage is closed for a busy destination, and keeps its own" {
 }
 
 test "an empty cage that a parcel needs is cheaper than an idle part-filled one" {
-  var hub = Hub(truck_hub([2, 6]))
+  var hub = Hub(ten_trays([2, 6]))
   hub.put(0, "A", 1)
   expect hub.run_to(20) == ["1: chute 0 lent to 1", "2: tray 0 into chute 0"]
   hub.put(0, "B", 2)
@@ -94,7 +94,7 @@ test "an empty cage that a parcel needs is cheaper than an idle part-filled one"
 }
 
 test "of empty cages that cost the same, the lowest chute goes first, whatever their sizes" {
-  var settings = truck_hub([2, 4])
+  var settings = ten_trays([2, 4])
   settings.chutes[each(0, 1)].cage_capacity = 10
   var hub = Hub(settings)
   hub.put(0, "A", 7)

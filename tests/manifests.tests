@@ -2,14 +2,7 @@
 
 import /core/chute { Contents, Entry }
 import /core/dock { ClosedCage, CutOff, Manifest }
-import ./hub { Hub, entry, into, truck_hub }
-
-// The one chute is at 2, and reserved for 7. A will be tipped at move 2.
-fn with_a() -> Hub {
-  var hub = Hub(truck_hub([2], reserved_for: 7))
-  hub.put(0, "A", 7)
-  hub
-}
+import ./hub { Hub, entry, into, ten_trays, with_parcels_for_7 }
 
 // Each cage is given as its number and its count of entries.
 fn to_7(truck: Int, cages: [(Int, Int)]) -> Manifest {
@@ -18,9 +11,7 @@ fn to_7(truck: Int, cages: [(Int, Int)]) -> Manifest {
 }
 
 test "a manifest waits for the cages that the truck took, and is given once" {
-  var hub = with_a()
-  hub.put(1, "B", 7)
-  hub.put(2, "C", 7)
+  var hub = with_parcels_for_7(["A", "B", "C"])
   hub.book(50, 7, for_move: 3)
   expect hub.run_to(2) == ["2: tray 0 into chute 0"]
   expect hub.sorter.collect_manifest(50) fails :no_manifest
@@ -41,7 +32,7 @@ test "a manifest waits for the cages that the truck took, and is given once" {
 }
 
 test "booking again keeps the cages that were gathered, and canceling forgets them" {
-  var hub = with_a()
+  var hub = with_parcels_for_7(["A"])
   hub.book(50, 7, for_move: 20)
   expect hub.run_to(2) == ["2: tray 0 into chute 0"]
   hub.change_cage(0, 110)
@@ -56,7 +47,7 @@ test "booking again keeps the cages that were gathered, and canceling forgets th
 }
 
 test "a cage stays with the truck that took it, whichever come later" {
-  var hub = with_a()
+  var hub = with_parcels_for_7(["A"])
   hub.book(50, 7, for_move: 2)
   expect hub.run_to(2) == ["2: tray 0 into chute 0", "2: truck 50 to 7 takes [0], leaves []"]
   expect hub.book(50, 7, for_move: 4) fails :truck_cut_off
@@ -72,7 +63,7 @@ test "a cage stays with the truck that took it, whichever come later" {
 }
 
 test "bad bookings change nothing, and a truck waits even for a cage that ends up empty" {
-  var hub = with_a()
+  var hub = with_parcels_for_7(["A"])
   hub.book(50, 7, for_move: 2)
   expect hub.book(50, 8, for_move: 2) fails :truck_booked
   expect hub.book(51, 7, for_move: 0) fails :bad_booking
@@ -98,8 +89,7 @@ test "bad bookings change nothing, and a truck waits even for a cage that ends u
 }
 
 test "cages are in order of closing, and count what fell in or was marked after the cut-off" {
-  var hub = Hub(truck_hub([2, 4], reserved_for: 7))
-  hub.put(0, "A", 7)
+  var hub = with_parcels_for_7(["A"], ten_trays([2, 4], reserved_for: 7))
   hub.book(50, 7, for_move: 9)
   _ = hub.run_to(2)
   hub.change_cage(0, 110)
@@ -118,7 +108,7 @@ test "cages are in order of closing, and count what fell in or was marked after 
 }
 
 test "a collected truck's number starts afresh, without a cage that was closed in between" {
-  var hub = with_a()
+  var hub = with_parcels_for_7(["A"])
   hub.book(50, 7, for_move: 1)
   _ = hub.run_to(2)
   hub.change_cage(0, 110)
@@ -139,21 +129,21 @@ fn close_two_cages(edit hub: Hub) -> Int? {
 }
 
 test "closing a cage between a cut-off and the next booking gives no truck" {
-  var hub = with_a()
+  var hub = with_parcels_for_7(["A"])
   hub.book(50, 7, for_move: 1)
   expect hub.run_to(2) == ["1: truck 50 to 7 takes [], leaves [0]", "2: tray 0 into chute 0"]
   expect close_two_cages(edit hub) is none
 }
 
 test "closing a cage gives the truck that's booked for it" {
-  var hub = with_a()
+  var hub = with_parcels_for_7(["A"])
   hub.book(50, 7, for_move: 20)
   expect hub.run_to(2) == ["2: tray 0 into chute 0"]
   expect close_two_cages(edit hub) == 50
 }
 
 test "closing a cage gives the truck that took it, and not the next one" {
-  var hub = with_a()
+  var hub = with_parcels_for_7(["A"])
   hub.book(50, 7, for_move: 2)
   expect hub.run_to(2) == ["2: tray 0 into chute 0", "2: truck 50 to 7 takes [0], leaves []"]
   hub.book(51, 7, for_move: 22)
@@ -161,7 +151,7 @@ test "closing a cage gives the truck that took it, and not the next one" {
 }
 
 test "a cage with no destination joins no truck, even with an unread parcel in it" {
-  var hub = Hub(truck_hub([2]))
+  var hub = Hub(ten_trays([2]))
   hub.book(50, 7, for_move: 1)
   hub.sorter.load(0)
   expect hub.sorter.confirm_drop(0, :chute(0)) == :misplaced
@@ -174,7 +164,7 @@ test "a cage with no destination joins no truck, even with an unread parcel in i
 }
 
 test "a parcel whose tip fails at a cut-off goes on the next truck, which may get a number twice" {
-  var hub = with_a()
+  var hub = with_parcels_for_7(["A"])
   hub.book(50, 7, for_move: 2)
   expect hub.run_to(1) == []
   orders = hub.step()

@@ -3,7 +3,7 @@
 import ./hub { Hub, ten_trays }
 
 test "a parcel on its last lap is lent a chute that's ahead of it" {
-  var hub = Hub(ten_trays([2, 6], max_laps: 1))
+  var hub = Hub(ten_trays([2, 6], max_laps: 1, busy_threshold: 1))
   expect hub.run_to(4) == []
   hub.put(0, "A", 7)
   expect hub.run_to(10) == ["5: chute 1 lent to 7", "6: tray 0 into chute 1"]
@@ -12,7 +12,7 @@ test "a parcel on its last lap is lent a chute that's ahead of it" {
 // Returns a hub after move 10. Its one cage has a parcel for 7, and B, for 8, is past the chute on
 // its last lap.
 fn with_chute_behind(manual_capacity: Int) -> Hub {
-  var settings = ten_trays([2], max_laps: 1)
+  var settings = ten_trays([2], max_laps: 1, busy_threshold: 1)
   settings.manual.capacity = manual_capacity
   var hub = Hub(settings)
   hub.put(0, "A", 7)
@@ -34,7 +34,7 @@ test "a parcel can reach every chute while manual handling has no room" {
 test "a parcel can reach a chute behind it only if it has another lap" {
   max_laps = each(1, 2, 3)
   laps = each(0..max_laps)
-  var hub = Hub(ten_trays([2], max_laps))
+  var hub = Hub(ten_trays([2], max_laps: max_laps, busy_threshold: 1))
   _ = hub.sorter.close_cage(0)
   hub.put(0, "A", 7)
   expect hub.run_to(10 * laps + 4) == []
@@ -44,7 +44,7 @@ test "a parcel can reach a chute behind it only if it has another lap" {
 
 test "a last lap reaches from the next position to the manual chute's own" {
   position = each(0..10)
-  var hub = Hub(ten_trays([position], max_laps: 1))
+  var hub = Hub(ten_trays([position], max_laps: 1, busy_threshold: 1))
   expect hub.run_to(4) == []
   hub.put(0, "A", 7)
 
@@ -53,23 +53,21 @@ test "a last lap reaches from the next position to the manual chute's own" {
 }
 
 test "a destination that can reach no chute lets the next one borrow" {
-  var hub = Hub(ten_trays([2], max_laps: 1))
+  var hub = Hub(ten_trays([2], max_laps: 1, busy_threshold: 1))
   for tray in [5, 6] { hub.put(tray, "P{tray}", 7) }
   hub.put(0, "A", 8)
   expect hub.run_to(1) == ["1: chute 0 lent to 8"]
 }
 
 test "parcels that can't reach a chute still count toward the shortfall" {
-  var hub = Hub(ten_trays([4], max_laps: 1))
+  var hub = Hub(ten_trays([4], max_laps: 1, busy_threshold: 1))
   for tray in [0, 4] { hub.put(tray, "P{tray}", 8) }
   hub.put(1, "A", 7)
   expect hub.run_to(1) == ["1: chute 0 lent to 8"]
 }
 
 test "a chute within reach has to be worth its own cost, however cheap one behind is" {
-  var settings = ten_trays([2, 6], max_laps: 1)
-  settings.lending.busy_threshold = 2
-  var hub = Hub(settings)
+  var hub = Hub(ten_trays([2, 6], max_laps: 1, busy_threshold: 2))
   hub.put(6, "A", 8)
   expect hub.run_to(20) == ["1: chute 1 lent to 8", "2: tray 6 into chute 1"]
   hub.put(6, "B", 7)

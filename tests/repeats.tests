@@ -1,17 +1,9 @@
 // Answers to tips that the control program sends twice.
 
-import ./hub { Hub, entry, into, truck_hub }
-
-// The chutes are reserved for 7. A has just been ordered from tray 0 into chute 0, which is at 2.
-fn with_a_falling(chutes_at: [Int]) -> Hub {
-  var hub = Hub(truck_hub(chutes_at, reserved_for: 7))
-  hub.put(0, "A", 7)
-  expect hub.run(2) == [into(0, tray: 0)]
-  hub
-}
+import ./hub { entry, into, ten_trays, with_falling_parcel }
 
 test "a repeated drop lists the tray's next parcel as misplaced" {
-  var hub = with_a_falling([2])
+  var hub = with_falling_parcel(ten_trays([2], reserved_for: 7))
   expect hub.sorter.confirm_drop(0, :chute(0)) == :sorted
   hub.put(0, "B", 7)
   expect hub.sorter.confirm_drop(0, :chute(0)) == :misplaced
@@ -19,7 +11,7 @@ test "a repeated drop lists the tray's next parcel as misplaced" {
 }
 
 test "after a repeated failure, the next cage lists the parcel as misplaced" {
-  var hub = with_a_falling([2, 3])
+  var hub = with_falling_parcel(ten_trays([2, 3], reserved_for: 7))
   hub.sorter.tip_failed(0)
   expect hub.run(1) == [into(1, tray: 0)]
   hub.sorter.tip_failed(0)
@@ -30,13 +22,13 @@ test "after a repeated failure, the next cage lists the parcel as misplaced" {
 }
 
 test "a parcel that's tipped toward one of its cages, and lands in another, is sorted" {
-  var hub = with_a_falling([2, 3])
+  var hub = with_falling_parcel(ten_trays([2, 3], reserved_for: 7))
   expect hub.sorter.confirm_drop(0, :chute(1)) == :sorted
   expect hub.sorter.close_cage(1).parcels == [entry("A")]
 }
 
 test "a repeated drop into manual handling is answered like any other" {
-  var hub = with_a_falling([2])
+  var hub = with_falling_parcel(ten_trays([2], reserved_for: 7))
   expect hub.sorter.confirm_drop(0, :manual) == :manual
   hub.put(0, "B", 7)
   expect hub.sorter.confirm_drop(0, :manual) == :manual

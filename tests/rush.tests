@@ -1,10 +1,10 @@
 // How chutes are lent as a cut-off nears.
 
-import ./hub { Hub, into, truck_hub }
+import ./hub { Hub, into, ten_trays }
 
 // Returns a hub after move 10. Each of its two cages has one parcel, and D is waiting for 7.
-fn with_part_filled_cages() -> Hub {
-  var hub = Hub(truck_hub([2, 4]))
+fn with_two_part_filled_cages() -> Hub {
+  var hub = Hub(ten_trays([2, 4]))
   hub.put(0, "A", 1)
   hub.put(1, "B", 2)
   expect hub.run_to(10) == [
@@ -19,7 +19,7 @@ fn with_part_filled_cages() -> Hub {
 }
 
 test "once its rush begins, one parcel gets a chute whatever that costs" {
-  var hub = with_part_filled_cages()
+  var hub = with_two_part_filled_cages()
   hub.book(50, 7, for_move: 30, rush_length: 18)
   expect hub.run_to(12) == ["12: chute 0 lent to 7"] and hub.cages_to_change == [0]
   hub.change_cage(0, 110)
@@ -27,26 +27,26 @@ test "once its rush begins, one parcel gets a chute whatever that costs" {
 }
 
 test "a rushed destination seals no second cage while its first is still there" {
-  var hub = with_part_filled_cages()
+  var hub = with_two_part_filled_cages()
   hub.book(50, 7, for_move: 30, rush_length: 18)
   expect hub.run_to(30) == ["12: chute 0 lent to 7", "30: truck 50 to 7 takes [], leaves [2]"]
 }
 
 test "a rush length of 0 rushes nothing" {
-  var hub = with_part_filled_cages()
+  var hub = with_two_part_filled_cages()
   hub.book(50, 7, for_move: 30)
   expect hub.run_to(30) == ["30: truck 50 to 7 takes [], leaves [2]"]
 }
 
 test "a rush seals a cage while more moves are left than a cage change may take" {
-  var hub = with_part_filled_cages()
+  var hub = with_two_part_filled_cages()
   hub.book(50, 7, for_move: 14, rush_length: 18)
   expect hub.run_to(14) == ["11: chute 0 lent to 7", "14: truck 50 to 7 takes [], leaves [2]"]
   expect hub.cages_to_change == [0]
 }
 
 test "a rush seals no cage later than that, even for a parcel that would arrive in time" {
-  var hub = with_part_filled_cages()
+  var hub = with_two_part_filled_cages()
   has_near_parcel = each(false, true)
   if has_near_parcel { hub.put(0, "E", 7) }
   hub.book(50, 7, for_move: 13, rush_length: 18)
@@ -55,7 +55,7 @@ test "a rush seals no cage later than that, even for a parcel that would arrive 
 }
 
 test "the nearest cut-off borrows first, and keeps the chute while it has a parcel waiting" {
-  var hub = Hub(truck_hub([5]))
+  var hub = Hub(ten_trays([5]))
   hub.put(0, "A", 1)
   hub.put(1, "B", 1)
   hub.put(2, "C", 7)
@@ -68,7 +68,7 @@ test "the nearest cut-off borrows first, and keeps the chute while it has a parc
 }
 
 test "with equal cut-offs, the greatest shortfall borrows first, and then the lowest number" {
-  var hub = Hub(truck_hub([7, 7, 7]))
+  var hub = Hub(ten_trays([7, 7, 7]))
   for tray, destination in [8, 9, 9, 7] { hub.put(tray, "P{tray}", destination) }
   for_move = each(10, 20)
   for destination in 7..=9 {
@@ -79,7 +79,7 @@ test "with equal cut-offs, the greatest shortfall borrows first, and then the lo
 }
 
 test "a rush takes a chute that its parcel arrives at by the cut-off" {
-  var hub = Hub(truck_hub([8, 3]))
+  var hub = Hub(ten_trays([8, 3]))
   hub.put(0, "A", 7)
   hub.book(50, 7, for_move: 3, rush_length: 5)
   expect hub.run_to(3)
@@ -87,7 +87,7 @@ test "a rush takes a chute that its parcel arrives at by the cut-off" {
 }
 
 test "if there's no such chute, the destination gets its usual turn" {
-  var hub = Hub(truck_hub([8, 3]))
+  var hub = Hub(ten_trays([8, 3]))
   hub.put(0, "A", 7)
   hub.book(50, 7, for_move: 2, rush_length: 5)
   expect hub.run_to(8)
@@ -97,9 +97,7 @@ test "if there's no such chute, the destination gets its usual turn" {
 test "one parcel has to both reach the chute and arrive in time" {
   // After move 11, E is at 8 on its last lap, and would arrive in 4 moves. F is at 7 with a lap to
   // spare, and arrives in 5.
-  var settings = truck_hub([2])
-  settings.manual.max_laps = 2
-  var hub = Hub(settings)
+  var hub = Hub(ten_trays([2], max_laps: 2))
   hub.put(0, "A", 1)
   hub.put(3, "E", 7)
   _ = hub.run_to(10)
@@ -110,7 +108,7 @@ test "one parcel has to both reach the chute and arrive in time" {
 }
 
 test "a rushed destination's chute can be lent from the movement of its cut-off" {
-  var hub = Hub(truck_hub([8]))
+  var hub = Hub(ten_trays([8]))
   hub.put(0, "A", 7)
   hub.book(50, 7, for_move: 4, rush_length: 4)
   expect hub.run_to(1) == ["1: chute 0 lent to 7"]
@@ -119,13 +117,13 @@ test "a rushed destination's chute can be lent from the movement of its cut-off"
 }
 
 test "the longest booking may be rushed all the way" {
-  var hub = with_part_filled_cages()
+  var hub = with_two_part_filled_cages()
   hub.sorter.book_truck(60, 7, Int.max_value(), Int.max_value())
   expect hub.run_to(11) == ["11: chute 0 lent to 7"]
 }
 
 test "a parcel that has to ride on to manual handling gets no chute in a rush, and is left behind" {
-  var settings = truck_hub([2, 4])
+  var settings = ten_trays([2, 4])
   settings.chutes[0].reserved_for = 1
   var hub = Hub(settings)
   hub.put(0, "A", 1)
@@ -144,7 +142,7 @@ test "a parcel that has to ride on to manual handling gets no chute in a rush, a
 // Returns a hub after move 10, with a rushed truck that's cut off at move 21. The cage for 7, at 2,
 // has one place left, and the chute at 6 is free. The first few trays have parcels for 7.
 fn with_nearly_full_cage(waiting: Int) -> Hub {
-  var settings = truck_hub([2, 6])
+  var settings = ten_trays([2, 6])
   settings.chutes[0].reserved_for = 7
   settings.lending.cage_change_moves = 10
   var hub = Hub(settings)

@@ -3,8 +3,8 @@
 import ./hub { Hub, ten_trays }
 
 // Returns a hub after move 20. Each of its three cages has one parcel, and D is waiting for 7.
-fn with_part_filled_cages() -> Hub {
-  var hub = Hub(ten_trays([2, 4, 6]))
+fn with_three_part_filled_cages() -> Hub {
+  var hub = Hub(ten_trays([2, 4, 6], busy_threshold: 1))
   for tray, barcode in ["A", "B", "C"] { hub.put(tray, barcode, tray + 1) }
   expect hub.run_to(20) == [
     "1: chute 0 lent to 1",
@@ -21,7 +21,7 @@ fn with_part_filled_cages() -> Hub {
 
 // Returns that hub after move 24, when a loan to 7 has sealed cage 100.
 fn with_sealed_cage() -> Hub {
-  var hub = with_part_filled_cages()
+  var hub = with_three_part_filled_cages()
   expect hub.run_to(21) == ["21: chute 0 lent to 7"] and hub.cages_to_change == [0]
   expect hub.run_to(24) == []
   hub
@@ -61,7 +61,7 @@ test "sealing a loan's cage again by hand doesn't free its destination" {
 }
 
 test "a cage that was sealed by hand, or is full, holds nothing back" {
-  var settings = ten_trays([2, 4])
+  var settings = ten_trays([2, 4], busy_threshold: 1)
   is_full = each(false, true)
   if is_full { settings.chutes[0].cage_capacity = 1 }
   var hub = Hub(settings)

@@ -1,13 +1,8 @@
 import /core/chute { Contents }
 import /sorter { AnotherLap, Tip }
-import ./hub { Hub, entry, hull, into, into_manual, leeds, small_hub, truck_hub, york }
-
-// Returns a hub that has just ordered parcel A, on tray 0, into York's cage.
-fn with_falling_parcel() -> Hub {
-  var hub = Hub(small_hub())
-  hub.put(0, "A", york)
-  expect hub.run(2) == [into(0, tray: 0)]
-  hub
+import ./hub {
+  Hub, entry, hull, into, into_manual, leeds, small_hub, ten_trays, with_falling_parcel,
+  with_parcels_for_7, york,
 }
 
 test "a parcel is tipped as it reaches its own cage, and is listed once its drop is confirmed" {
@@ -54,14 +49,14 @@ test "falling parcels fill a cage, which is due for a change once they have land
 }
 
 test "a sealed cage still lists the parcel that was falling" {
-  var hub = with_falling_parcel()
+  var hub = with_falling_parcel(small_hub())
   hub.sorter.seal_cage(0)
   expect hub.sorter.confirm_drop(0, :chute(0)) == :sorted
   expect hub.sorter.close_cage(0).parcels == [entry("A")]
 }
 
 test "a tip is ordered again only after it has failed" {
-  var hub = with_falling_parcel()
+  var hub = with_falling_parcel(small_hub())
   expect hub.run(8) == []
   hub.sorter.tip_failed(0)
   expect hub.sorter.tip_failed(0) fails :no_tip
@@ -69,20 +64,20 @@ test "a tip is ordered again only after it has failed" {
 }
 
 test "a parcel that didn't drop, or was lost, is on no list" {
-  var hub = with_falling_parcel()
+  var hub = with_falling_parcel(small_hub())
   if each(false, true) { hub.sorter.tip_failed(0) } else { hub.sorter.parcel_lost(0) }
   expect hub.sorter.close_cage(0).parcels == []
 }
 
 test "a parcel that lands in the wrong cage is listed there, as misplaced" {
-  var hub = with_falling_parcel()
+  var hub = with_falling_parcel(small_hub())
   expect hub.sorter.confirm_drop(0, :chute(1)) == :misplaced
   expect hub.sorter.close_cage(0).parcels == []
   expect hub.sorter.close_cage(1).parcels == [entry("A", is_misplaced: true)]
 }
 
 test "a correction that's too late names the cage" {
-  var hub = with_falling_parcel()
+  var hub = with_falling_parcel(small_hub())
   if each(false, true) { _ = hub.sorter.confirm_drop(0, :chute(0)) }
   expect hub.sorter.correct_address("B", leeds) == []
   expect hub.sorter.correct_address("A", york) == []
@@ -101,7 +96,7 @@ test "a late correction names every cage that has a parcel with the barcode" {
 }
 
 test "a tray with two barcodes is known by both, if it falls into a cage" {
-  var hub = with_falling_parcel()
+  var hub = with_falling_parcel(small_hub())
   hub.sorter.read_label(0, "B", york)
   expect hub.sorter.correct_address("B", leeds) == [100]
   expect hub.sorter.correct_address("A", leeds) == [100]
@@ -110,14 +105,14 @@ test "a tray with two barcodes is known by both, if it falls into a cage" {
 }
 
 test "a parcel that's corrected as it falls is listed as misplaced" {
-  var hub = with_falling_parcel()
+  var hub = with_falling_parcel(small_hub())
   _ = hub.sorter.correct_address("A", leeds)
   expect hub.sorter.confirm_drop(0, :chute(0)) == :misplaced
   expect hub.sorter.close_cage(0).parcels == [entry("A", is_misplaced: true)]
 }
 
 test "a late correction still counts if the tip fails, or the parcel is loaded again" {
-  var hub = with_falling_parcel()
+  var hub = with_falling_parcel(small_hub())
   _ = hub.sorter.correct_address("A", leeds)
   if each(false, true) {
     hub.sorter.tip_failed(0)
@@ -138,7 +133,7 @@ test "of two chutes that face each other, only one gets the parcel" {
 }
 
 test "answers that make no sense are refused, and the tip still waits" {
-  var hub = with_falling_parcel()
+  var hub = with_falling_parcel(small_hub())
   _ = hub.sorter.close_cage(1)
   expect hub.sorter.confirm_drop(0, :chute(1)) fails :no_cage
   expect hub.sorter.confirm_drop(0, :chute(each(-1, 2))) fails :no_such_chute
@@ -151,7 +146,7 @@ test "answers that make no sense are refused, and the tip still waits" {
 }
 
 test "a loop may start at any tray, and a missed movement's tip is answered as failed" {
-  var hub = Hub(truck_hub([2]), at_origin: 7)
+  var hub = Hub(ten_trays([2]), at_origin: 7)
   hub.put(7, "A", 7)
   expect hub.sorter.advance(9) fails :out_of_step
   expect hub.run_to(1) == ["1: chute 0 lent to 7"] and hub.at_origin == 8
@@ -170,7 +165,7 @@ test "a loop may start at any tray, and a missed movement's tip is answered as f
 }
 
 test "a parcel that's ordered into manual handling, but lands in its own cage, frees its place" {
-  var settings = truck_hub([8], reserved_for: 7)
+  var settings = ten_trays([8], reserved_for: 7)
   settings.manual.capacity = 1
   settings.manual.max_laps = 1
   var hub = Hub(settings)
@@ -184,11 +179,9 @@ test "a parcel that's ordered into manual handling, but lands in its own cage, f
 }
 
 test "a lost parcel gives back its place in the cage, which an unanswered tip keeps" {
-  var settings = truck_hub([2], reserved_for: 7)
+  var settings = ten_trays([2], reserved_for: 7)
   settings.chutes[0].cage_capacity = 1
-  var hub = Hub(settings)
-  hub.put(0, "A", 7)
-  hub.put(1, "B", 7)
+  var hub = with_parcels_for_7(["A", "B"], settings)
   expect hub.run(2) == [into(0, tray: 0)]
   if each(false, true) {
     hub.sorter.parcel_lost(0)
@@ -200,7 +193,7 @@ test "a lost parcel gives back its place in the cage, which an unanswered tip ke
 }
 
 test "unanswered tips are named in the order of their chutes, with manual handling last" {
-  var settings = truck_hub([6, 2], reserved_for: 7)
+  var settings = ten_trays([6, 2], reserved_for: 7)
   settings.chutes[1].reserved_for = 8
   var hub = Hub(settings)
   hub.put(6, "A", 7)

@@ -2,18 +2,10 @@
 
 import /core/chute { Contents }
 import /core/dock { ClosedCage }
-import ./hub { Hub, entry, into, ten_trays, truck_hub }
-
-// The one chute is at 2, and reserved for 7. A will be tipped at move 2, and B at move 3.
-fn with_a_and_b() -> Hub {
-  var hub = Hub(truck_hub([2], reserved_for: 7))
-  hub.put(0, "A", 7)
-  hub.put(1, "B", 7)
-  hub
-}
+import ./hub { Hub, entry, into, ten_trays, with_parcels_for_7 }
 
 test "an unsealed cage needs no change, and takes its parcels again" {
-  var hub = with_a_and_b()
+  var hub = with_parcels_for_7(["A", "B"])
   expect hub.run_to(2) == ["2: tray 0 into chute 0"]
   hub.sorter.seal_cage(0)
   expect hub.run_to(3) == [] and hub.cages_to_change == [0]
@@ -26,7 +18,7 @@ test "an unsealed cage needs no change, and takes its parcels again" {
 }
 
 test "one unsealing is enough, even with a parcel falling, and the cage can be sealed again" {
-  var hub = with_a_and_b()
+  var hub = with_parcels_for_7(["A", "B"])
   expect hub.run(2) == [into(0, 0)]
   hub.sorter.seal_cage(0)
   hub.sorter.seal_cage(0)
@@ -40,7 +32,7 @@ test "one unsealing is enough, even with a parcel falling, and the cage can be s
 }
 
 test "unsealing keeps a mark that was made while the cage was sealed" {
-  var hub = with_a_and_b()
+  var hub = with_parcels_for_7(["A", "B"])
   expect hub.run_to(2) == ["2: tray 0 into chute 0"]
   hub.sorter.seal_cage(0)
   expect hub.sorter.correct_address("A", 8) == [100]
@@ -50,7 +42,7 @@ test "unsealing keeps a mark that was made while the cage was sealed" {
 }
 
 test "unsealing gives a full cage no room, counting the parcels that are falling" {
-  var hub = with_a_and_b()
+  var hub = with_parcels_for_7(["A", "B"])
   for at, barcode in ["C", "D", "E", "F"] { hub.put(2 + at, barcode, 7) }
   expect hub.run_to(5) == [0, 1, 2, 3].map(tray => "{tray + 2}: tray {tray} into chute 0")
   expect hub.run(1) == [into(0, 4)]
@@ -63,7 +55,7 @@ test "unsealing gives a full cage no room, counting the parcels that are falling
 }
 
 test "unsealing needs a chute with a cage, but no seal" {
-  var hub = with_a_and_b()
+  var hub = with_parcels_for_7(["A", "B"])
   for chute in [-1, 1] { expect hub.sorter.unseal_cage(chute) fails :no_such_chute }
   hub.sorter.unseal_cage(0)
   expect hub.run_to(3) == ["2: tray 0 into chute 0", "3: tray 1 into chute 0"]
@@ -72,7 +64,7 @@ test "unsealing needs a chute with a cage, but no seal" {
 }
 
 test "a chute can be lent once its cage is unsealed" {
-  var hub = Hub(truck_hub([2]))
+  var hub = Hub(ten_trays([2]))
   hub.sorter.seal_cage(0)
   hub.put(0, "A", 7)
   expect hub.run_to(3) == []
@@ -82,7 +74,7 @@ test "a chute can be lent once its cage is unsealed" {
 }
 
 test "an unsealed cage counts as room at once, however long it was sealed" {
-  var settings = truck_hub([2, 4])
+  var settings = ten_trays([2, 4])
   settings.chutes[0].reserved_for = 7
   var hub = Hub(settings)
   hub.sorter.seal_cage(0)
@@ -97,8 +89,7 @@ test "an unsealed cage counts as room at once, however long it was sealed" {
 }
 
 test "a cage that a truck took stays sealed, whether or not it was also sealed by hand" {
-  var hub = Hub(truck_hub([2], reserved_for: 7))
-  hub.put(0, "A", 7)
+  var hub = with_parcels_for_7(["A"])
   hub.put(2, "B", 7)
   hub.book(50, 7, for_move: 3)
   expect hub.run_to(2) == ["2: tray 0 into chute 0"]
@@ -112,7 +103,7 @@ test "a cage that a truck took stays sealed, whether or not it was also sealed b
 }
 
 test "an unused cage that a cut-off left can be unsealed" {
-  var hub = with_a_and_b()
+  var hub = with_parcels_for_7(["A", "B"])
   hub.sorter.seal_cage(0)
   hub.book(50, 7, for_move: 1)
   expect hub.run_to(1) == ["1: truck 50 to 7 takes [], leaves [0, 1]"]
@@ -122,7 +113,7 @@ test "an unused cage that a cut-off left can be unsealed" {
 
 // Returns a hub after move 11. A is falling toward cage 100, for 7, which a loan to 8 has sealed.
 fn with_lent_chute() -> Hub {
-  var hub = Hub(ten_trays([2]))
+  var hub = Hub(ten_trays([2], busy_threshold: 1))
   hub.put(0, "A", 7)
   expect hub.run(10) == [into(0, 0)]
   hub.put(1, "B", 8)

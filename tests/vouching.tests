@@ -3,7 +3,7 @@
 
 import random
 import /core/parcel { Exit }
-import ./hub { Hub, truck_hub }
+import ./hub { Hub, ten_trays }
 
 const tray_count = 10
 const chute_count = 3
@@ -83,7 +83,7 @@ fn Shift.office_event(edit self, edit rng: random.Rng) {
 test "no list vouches for a parcel that wasn't tipped, or that the staff were to pull out" (
   seed: u32,
 ) {
-  var rng = random.new(seed), settings = truck_hub(List.filled_by(chute_count, chute => 2 * chute))
+  var rng = random.new(seed), settings = ten_trays(List.filled_by(chute_count, chute => 2 * chute))
   for edit chute in settings.chutes {
     if rng.below(3) > 0 { chute.reserved_for = rng.below(2) }
   }
