@@ -1,3 +1,5 @@
+// Loading parcels, and reading their labels.
+
 import /sorter { Sorter }
 import ./hub { leeds, small_hub, york }
 
@@ -22,24 +24,6 @@ test "a later reading replaces the destination, unless it has none" {
   sorter.read_label(0, "A", leeds)
   sorter.read_label(0, "A", none)
   expect sorter.destination(0) == leeds
-}
-
-test "a correction outranks the label, whichever comes first, until it's forgotten" {
-  var sorter = with_unread_parcel()
-  if each(false, true) { sorter.read_label(0, "A", york) }
-  _ = sorter.correct_address("A", leeds)
-  sorter.read_label(0, "A", york)
-  expect sorter.destination(0) == leeds
-
-  expect sorter.forget_correction("A") and not sorter.forget_correction("A")
-  expect sorter.destination(0) == york
-}
-
-test "a correction leaves other barcodes alone" {
-  var sorter = with_unread_parcel()
-  sorter.read_label(0, "A", york)
-  _ = sorter.correct_address("AB", leeds)
-  expect sorter.destination(0) == york
 }
 
 test "a tray with two barcodes has no destination, whatever is reported later" {

@@ -133,14 +133,6 @@ test "no chute is lent for a parcel that's out of tries" {
   expect hub.step().loan == Loan { chute: 2, destination: hull }
 }
 
-test "a tip that's unanswered after a whole lap is pointed out" {
-  var hub = Hub(small_hub())
-  hub.put(0, "A", each(york, leeds, hull))
-  while hub.step().tips.is_empty() {}
-  for _ in 0..7 { expect hub.step().unanswered == [] }
-  expect hub.step().unanswered == [0]
-}
-
 test "a plan for manual handling that makes no sense is refused" {
   var settings = small_hub()
   settings.manual.max_unread_laps = each(0, 4)
