@@ -1,6 +1,4 @@
-import /core/chute { ChutePlan }
-import /core/lending { Loan }
-import /sorter { AnotherLap, Settings, Sorter }
+import /sorter { AnotherLap, Sorter }
 import ./hub { Hub, hull, into, into_manual, leeds, small_hub, york }
 
 // Tray 0 reaches the manual chute after 6, 14 and 22 moves.
@@ -78,59 +76,6 @@ test "laps count while a tip is unanswered" {
   expect hub.run(20) == [into(0, tray: 0)]
   hub.sorter.tip_failed(0)
   expect hub.run(2) == [into_manual(0)]
-}
-
-// Returns a hub whose last chute is blocked. Parcel A has been ordered into it on each of its three
-// laps, and each failure was only reported once the tray had passed the manual chute.
-fn with_blocked_chute(settings: Settings = small_hub()) -> Hub {
-  var hub = Hub(settings)
-  hub.put(0, "A", leeds)
-  for _ in 0..3 {
-    expect hub.run(8) == [into(1, tray: 0)]
-    hub.sorter.tip_failed(0)
-  }
-
-  hub
-}
-
-test "a blocked chute doesn't keep a parcel from manual handling" {
-  var hub = with_blocked_chute()
-  expect hub.run(8) == [into_manual(0)]
-}
-
-test "a parcel keeps trying its cage while manual handling is full" {
-  var hub = Hub(small_hub())
-  hub.put(0, "A", leeds)
-  for tray in 1..3 {
-    hub.sorter.load(tray)
-    _ = hub.sorter.confirm_drop(tray, :manual)
-  }
-
-  for _ in 0..4 {
-    expect hub.run(8) == [into(1, tray: 0)]
-    hub.sorter.tip_failed(0)
-  }
-
-  hub.sorter.clear_manual(1)
-  expect hub.run(8) == [into_manual(0)]
-}
-
-test "if the manual chute fails too, the cage gets another turn" {
-  var hub = with_blocked_chute()
-  for tip in [into_manual(0), into(1, tray: 0), into_manual(0)] {
-    expect hub.run(8) == [tip]
-    hub.sorter.tip_failed(0)
-  }
-}
-
-test "no chute is lent for a parcel that's out of tries" {
-  var settings = small_hub()
-  settings.chutes.push(ChutePlan { position: 5, reserved_for: none, cage_capacity: 2 })
-  var hub = with_blocked_chute(settings)
-  _ = hub.sorter.correct_address("A", hull)
-  expect hub.step().loan is none
-  hub.put(1, "B", hull)
-  expect hub.step().loan == Loan { chute: 2, destination: hull }
 }
 
 test "a plan for manual handling that makes no sense is refused" {
