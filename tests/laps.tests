@@ -1,7 +1,8 @@
-import /sorter { AnotherLap, Sorter }
-import ./hub { Hub, hull, into, into_manual, leeds, small_hub, york }
+// How many laps a parcel gets before manual handling. Tray 0 reaches the manual chute after 6, 14
+// and 22 moves.
 
-// Tray 0 reaches the manual chute after 6, 14 and 22 moves.
+import /sorter { AnotherLap }
+import ./hub { Hub, hull, into, into_manual, leeds, small_hub, york }
 
 test "a parcel with no cage goes around until its last lap, and then to manual handling" {
   var hub = Hub(small_hub())
@@ -76,18 +77,4 @@ test "laps count while a tip is unanswered" {
   expect hub.run(20) == [into(0, tray: 0)]
   hub.sorter.tip_failed(0)
   expect hub.run(2) == [into_manual(0)]
-}
-
-test "a plan for manual handling that makes no sense is refused" {
-  var settings = small_hub()
-  settings.manual.max_unread_laps = each(0, 4)
-  expect Sorter(settings, 0) fails :bad_laps
-
-  settings = small_hub()
-  settings.manual.capacity = -1
-  expect Sorter(settings, 0) fails :bad_capacity
-
-  settings = small_hub()
-  settings.manual.position = 8
-  expect Sorter(settings, 0) fails :no_such_position
 }

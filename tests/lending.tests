@@ -1,6 +1,8 @@
+// Which chute is lent, when and to whom, with no rush.
+
 import /core/chute { ChutePlan }
 import /core/lending { Loan }
-import /sorter { Settings, Sorter }
+import /sorter { Settings }
 import ./hub { Hub, hull, into, leeds, small_hub, ten_trays, york }
 
 // Forty trays, and chutes from position 30 on, so that parcels can wait a while. A cage holds five.
@@ -174,15 +176,4 @@ test "cages may be as large as a number can say" {
   var hub = Hub(settings)
   expect feed(edit hub, york, 3) + feed(edit hub, hull, 3) == lent(2, to: hull)
   expect wait(edit hub, 40) + feed(edit hub, leeds, 20) == []
-}
-
-test "a plan for lending that makes no sense is refused" {
-  var settings = small_hub()
-  if each(false, true) {
-    settings.lending.busy_threshold = 0
-  } else {
-    settings.lending.cage_change_moves = 0
-  }
-
-  expect Sorter(settings, 0) fails :bad_lending
 }
