@@ -26,7 +26,7 @@ test "a blocked chute doesn't keep a parcel from manual handling" {
   expect hub.run(8) == [into_manual(0)]
 }
 
-test "a parcel keeps trying its cage while manual handling is full" {
+test "a parcel keeps trying its blocked chute while manual handling is full" {
   var hub = Hub(small_hub())
   hub.put(0, "A", leeds)
   for tray in 1..3 {
@@ -43,7 +43,7 @@ test "a parcel keeps trying its cage while manual handling is full" {
   expect hub.run(8) == [into_manual(0)]
 }
 
-test "if the manual chute fails too, the cage gets another turn" {
+test "a parcel whose tip into manual handling fails tries its blocked chute again" {
   var hub = with_blocked_chute()
   for tip in [into_manual(0), into(1, tray: 0), into_manual(0)] {
     expect hub.run(8) == [tip]
@@ -51,7 +51,7 @@ test "if the manual chute fails too, the cage gets another turn" {
   }
 }
 
-test "no chute is lent for a parcel that's out of tries" {
+test "no chute is lent for a parcel that a late failed tip has sent on to manual handling" {
   var settings = small_hub()
   settings.chutes.push(ChutePlan { position: 5, reserved_for: none, cage_capacity: 2 })
   var hub = with_blocked_chute(settings)

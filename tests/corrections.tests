@@ -132,7 +132,7 @@ test "a correction that names a falling parcel's cage marks it, even if it's tak
   expect hub.sorter.close_cage(0).parcels == [entry("A", is_misplaced: true)]
 }
 
-test "that leaves no mark if the tip fails" {
+test "a correction that's taken back during a fall leaves no mark if the tip fails" {
   var hub = with_correction_taken_back(chutes_for_7_and_8())
   hub.sorter.tip_failed(0)
   expect hub.run(9) == [] and hub.run(1) == [into(0, tray: 0)]
@@ -140,7 +140,7 @@ test "that leaves no mark if the tip fails" {
   expect hub.sorter.close_cage(0).parcels == [entry("A")]
 }
 
-test "it leaves none if the parcel lands in another of its cages" {
+test "a correction that's taken back leaves no mark in another cage than the one it named" {
   var hub = with_correction_taken_back(ten_trays([2, 4], reserved_for: 7))
   expect hub.sorter.confirm_drop(0, :chute(1)) == :sorted
   expect hub.sorter.close_cage(1).parcels == [entry("A")]
@@ -182,7 +182,7 @@ test "a tray with two barcodes is one entry, and a correction to either names it
   expect hub.sorter.close_cage(0).parcels == [entry("A", is_misplaced: true, second: "B")]
 }
 
-test "reading a barcode again doesn't make it the second" {
+test "a barcode that's read twice isn't listed as the tray's second" {
   var hub = with_falling_parcel(chutes_for_7_and_8())
   for barcode in ["A", "B", "A", "B"] { hub.sorter.read_label(0, barcode, 7) }
   expect hub.sorter.confirm_drop(0, :chute(0)) == :misplaced

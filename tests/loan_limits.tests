@@ -104,7 +104,7 @@ fn with_sealed_cage() -> Hub {
   hub
 }
 
-test "a destination seals no second cage while its first is still there" {
+test "a destination's loans seal no second cage while the first is still there" {
   var hub = with_sealed_cage()
   var lines = List<Text>()
   for move in 25..=50 {
@@ -115,7 +115,7 @@ test "a destination seals no second cage while its first is still there" {
   expect lines == ["49: tray 0 into manual"]
 }
 
-test "a destination that's held back lets the next one borrow, until its cage is closed" {
+test "a destination whose loan sealed a cage lets the next one borrow, until that's closed" {
   var hub = with_sealed_cage()
   hub.put(4, "E", 8)
   expect hub.run_to(30) == ["25: chute 1 lent to 8"]
@@ -123,7 +123,7 @@ test "a destination that's held back lets the next one borrow, until its cage is
   expect hub.run_to(31) == ["31: chute 2 lent to 7"] and hub.cages_to_change == [1, 2]
 }
 
-test "a destination that's held back may still borrow an unused cage" {
+test "a destination whose loan sealed a cage may still borrow an unused one" {
   var hub = with_sealed_cage()
   expect hub.sorter.close_cage(2).cage == 102
   hub.sorter.open_cage(2, 103)
@@ -137,7 +137,7 @@ test "sealing a loan's cage again by hand doesn't free its destination" {
   expect hub.run_to(30) == []
 }
 
-test "a cage that was sealed by hand, or is full, holds nothing back" {
+test "a cage that was sealed by hand, or is full, doesn't stop a loan from sealing another" {
   var settings = ten_trays([2, 4], busy_threshold: 1)
   is_full = each(false, true)
   if is_full { settings.chutes[0].cage_capacity = 1 }

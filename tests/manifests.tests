@@ -88,7 +88,7 @@ test "bad bookings change nothing, and a truck waits even for a cage that ends u
   expect hub.sorter.collect_manifest(50) == to_7(50, [])
 }
 
-test "cages are in order of closing, and count what fell in or was marked after the cut-off" {
+test "a manifest is in order of closing, and counts late drops and marked entries" {
   var hub = with_parcels_for_7(["A"], ten_trays([2, 4], reserved_for: 7))
   hub.book(50, 7, for_move: 9)
   _ = hub.run_to(2)

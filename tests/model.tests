@@ -616,14 +616,16 @@ fn run_shifts(seed: u32, has_trucks: Bool, has_unsealing: Bool = false) {
 
 test "the sorter agrees with a model of the hub" (seed: u32) { run_shifts(seed, has_trucks: false) }
 
-test "it agrees when trucks come and go" (seed: u32) { run_shifts(seed, has_trucks: true) }
+test "the sorter agrees with the model when trucks come and go" (seed: u32) {
+  run_shifts(seed, has_trucks: true)
+}
 
-test "it agrees when cages are sealed and unsealed" (seed: u32) {
+test "the sorter agrees with the model when cages are sealed and unsealed" (seed: u32) {
   run_shifts(seed, has_trucks: true, has_unsealing: true)
 }
 
 // Rushed destinations seldom compete on those shifts, so these start with a crowd of them.
-test "it agrees when every destination is rushed at once" (seed: u32) {
+test "the sorter agrees with the model when every destination is rushed at once" (seed: u32) {
   var rng = random.new(seed)
   for _ in 0..12 {
     var world = random_world(edit rng, most_trays: 20)

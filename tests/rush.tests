@@ -45,7 +45,7 @@ test "a rush seals a cage while more moves are left than a cage change may take"
   expect hub.cages_to_change == [0]
 }
 
-test "a rush seals no cage later than that, even for a parcel that would arrive in time" {
+test "a rush seals no cage with too few moves left to change it, even for a parcel in time" {
   var hub = with_two_part_filled_cages()
   has_near_parcel = each(false, true)
   if has_near_parcel { hub.put(0, "E", 7) }
@@ -86,7 +86,7 @@ test "a rush takes a chute that its parcel arrives at by the cut-off" {
     == ["1: chute 1 lent to 7", "3: tray 0 into chute 1", "3: truck 50 to 7 takes [1], leaves []"]
 }
 
-test "if there's no such chute, the destination gets its usual turn" {
+test "a rushed destination that can get to no chute by its cut-off has its usual turn" {
   var hub = Hub(ten_trays([8, 3]))
   hub.put(0, "A", 7)
   hub.book(50, 7, for_move: 2, rush_length: 5)
@@ -94,7 +94,7 @@ test "if there's no such chute, the destination gets its usual turn" {
     == ["1: chute 0 lent to 7", "2: truck 50 to 7 takes [], leaves [0]", "8: tray 0 into chute 0"]
 }
 
-test "one parcel has to both reach the chute and arrive in time" {
+test "a rush takes a chute only if one parcel can both reach it and arrive in time" {
   // After move 11, E is at 8 on its last lap, and would arrive in 4 moves. F is at 7 with a lap to
   // spare, and arrives in 5.
   var hub = Hub(ten_trays([2], max_laps: 2))
