@@ -31,8 +31,6 @@ None.
   and isn't tipped until it's loaded.
 - A correction may come before its parcel does, and still applies if the parcel is loaded again. It doesn't
   recall a tip that was ordered.
-- A correction for a parcel in a closed cage gets the same empty result as one that's in time, even if the
-  cage is on a manifest that hasn't been collected.
 - Two parcels with the same barcode are both sorted and both listed, and a correction applies to both. A cage
   that's named for one of them doesn't mark the other, if that was falling toward another and lands there.
 
@@ -50,10 +48,8 @@ None.
 - A drop at a chute with no cage is refused, and the parcel then has to be reported lost.
 
 ### Loans
-- A chute serves the destination that it's reserved for or was last lent to. It stops counting as room for
-  that once it has had none for more than `cage_change_moves`.
 - A destination's shortfall counts all its waiting parcels, even those that can't reach the chute. Of
-  destinations that are equally short, the lowest number gets the first of the usual turns.
+  destinations that are equally short, the lowest number borrows first.
 - A chute whose cage is missing, full or sealed isn't lent.
 
 ### Trucks
@@ -62,11 +58,10 @@ None.
 - A cut-off goes by the cage's destination, and not its chute's. So it takes a cage that a loan has sealed,
   which still holds that loan's destination back until it's closed. It takes full and hand-sealed ones too.
 - A cut-off's trays include a parcel that has to ride on to manual handling, although that one isn't
-  waiting and rushes nobody. They leave out one that's falling, wherever to, even if its tip then fails.
+  waiting and rushes nobody.
 - A manifest's counts include misplaced entries. A cage's number may be used again once it's closed, and so
   may be on a manifest twice.
 
-### Everything else
+### Order of results
 - `unanswered`, `cages_to_change` and the result of a correction are in the order of the chutes'
   numbers, with manual handling last.
-- The state is only in memory, and doesn't survive a restart.

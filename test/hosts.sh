@@ -5,14 +5,21 @@ set -eu
 stet build --lib c sorter.stet -o dist/c
 
 compile() {
-  cc -O2 -Wall -Wextra -Werror -iquote dist/c "hosts/c/$1.c" dist/c/libsorter.a -pthread -o "dist/$1"
+  cc -O2 -Wall -Wextra -Werror -iquote dist/c "$1" dist/c/libsorter.a -pthread -o "dist/$(basename "$1" .c)"
 }
 
-compile demo
+# README.md's one block of C has to print its one block of text.
+readme_block() { sed -n '/^```'"$1"'$/,/^```$/p' README.md | sed '1d;$d'; }
+readme_block c >dist/example.c
+compile dist/example.c
+dist/example >dist/example.out
+readme_block text | diff -u - dist/example.out
+
+compile hosts/c/demo.c
 dist/demo >dist/demo.out
 diff -u hosts/c/demo.expected dist/demo.out
 
-compile shift_test
+compile hosts/c/shift_test.c
 dist/shift_test
 
 # The same shift with trucks. A rush of three laps has to leave fewer parcels behind than none.
